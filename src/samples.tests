@@ -1,10 +1,75 @@
 // Helpers that the other tests share.
+import idmap { Id }
 import time { Date }
+import ./dimension { Dimension, Member }
 import ./interval { Interval }
+import ./version { Version }
 
 pub fn day(text: Str) -> Date { Date.parse(text) else panic("{text} isn't a date") }
 
 // An empty `end` means that there's none.
 pub fn between(start: Str, end: Str) -> Interval {
   Interval { start: day(start), end: if end.is_empty() { none } else { day(end) } }
+}
+
+// Each row has a key, a member, a name, a start and an end. The first is row 2, as in a file.
+pub fn versions(rows: [(Str, Str, Str, Str, Str)]) -> List<Version> {
+  List.filled_by(rows.size, at => {
+    (key, member, name, start, end) = rows[at]
+    Version { row: at + 2, key, member, name, valid: between(start, end) }
+  })
+}
+
+// Out of order, and with a gap in C1's history during 2019.
+pub fn customers() -> Dimension {
+  Dimension.of(versions([
+    ("103", "C1", "Zenith Group", "2020-01-01", ""),
+    ("101", "C1", "Acme Tools", "2010-01-01", "2015-07-01"),
+    ("201", "C2", "Blue Harbor", "2012-03-01", "2018-01-01"),
+    ("102", "C1", "Acme Industries", "2015-07-01", "2019-01-01"),
+    ("202", "C2", "Blue Harbor", "2018-01-01", ""),
+    ("301", "C3", "Café Müller", "2016-01-01", "2021-01-01"),
+  ])) catch e {
+    panic("{e}")
+  }
+}
+
+pub fn member_of(dimension: Dimension, natural_key: Str) -> Id<Member> {
+  dimension.members.find(natural_key) else panic("there's no member {natural_key}")
+}
+
+// A generated row. There are few members, names and days, so that rows often meet.
+pub data Sketch { member: Few, name: Few, start: Offset, days: Few? }
+pub type Few = Int where 0 <= it <= 3
+pub type Offset = Int where 0 <= it <= 11
+
+pub fn nth_day(offset: Int) -> Date {
+  day("2020-02-24").plus_days(offset) else panic("an offset is small")
+}
+
+pub fn sketched(sketches: [Sketch]) -> List<Version> {
+  names = ["Acme", "Acme Corp", "Cameo", "Zenith"]
+  List.filled_by(sketches.size, at => {
+    Sketch { member, name, start, days } = sketches[at]
+    valid = Interval { start: nth_day(start), end: days.map(count => nth_day(start + count)) }
+    Version { row: at + 2, key: "k{at}", member: "M{member}", name: names[name], valid }
+  })
+}
+
+// Says whether a sketch is valid on a day, without using the program's dates or intervals.
+pub fn Sketch.covers(self, offset: Int) -> Bool { @start <= offset < @start + (@days else 1000) }
+
+pub fn Sketch.clashes_with(self, other: Sketch) -> Bool {
+  first_shared = max(@start, other.start)
+  @member == other.member and @covers(first_shared) and other.covers(first_shared)
+}
+
+// Leaves out each sketch that would overlap an earlier one.
+pub fn without_clashes(sketches: [Sketch]) -> List<Sketch> {
+  var kept = List<Sketch>()
+  for sketch in sketches {
+    if not kept.any(other => sketch.clashes_with(other)) { kept.push(sketch) }
+  }
+
+  kept
 }

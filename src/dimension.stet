@@ -1,0 +1,84 @@
+// A dimension's members, each linked to its versions.
+import idmap { Groups, Id, IdMap, NamedIdMap }
+import time { Date }
+import ./version { Overlap, Version, both_apply, first_overlap, has_no_overlap }
+
+pub data Member { natural_key: Text }
+
+pub type Dimension {
+  pub readonly members: NamedIdMap<Text, Member> = NamedIdMap.new(),
+  pub readonly versions: IdMap<Version> = IdMap.new(),
+  histories: Groups<Member, Version> = Groups.new(),
+}
+  claim @histories.joins(@members.by_id, @versions)
+  // Every version is linked to the member that its row names.
+  claim every id: Id<Version> {
+    if @versions.has(id) {
+      @histories.owner_of(id) is some(owner) and @members.find(@versions.at(id).member) == owner
+    }
+  }
+  // No two members have the same natural key.
+  claim every id: Id<Member> {
+    if @members.has(id) { @members.find(@members.at(id).natural_key) == id }
+  }
+
+// The rows may be in any order.
+pub fn Dimension.of(take rows: List<Version>) -> Dimension fails Overlap {
+  claim succeeds == has_no_overlap(old rows)
+  claim if succeeds { is_permutation(result.versions.values, old rows) }
+  claim if fails Overlap(found) {
+    (old rows).has(found.earlier)
+      and (old rows).has(found.later)
+      and both_apply(found.earlier, found.later, found.later.valid.start)
+  }
+
+  // Adding them in this order also keeps each member's history in order.
+  rows.sort_by(row => row.valid.start)
+  if first_overlap(rows) is some(overlap) { fail overlap }
+
+  var dimension = Dimension {}
+  for at, row in rows {
+    invariant dimension.versions.values == rows[..at]
+
+    dimension.add(row)
+  }
+
+  dimension
+}
+
+fn Dimension.add(edit self, take version: Version) {
+  claim @versions.values == old @versions.values + [old version]
+
+  member = @members.find_or_add_by(version.member, _ => Member { natural_key: version.member })
+  @histories.put(member, @versions.add(version))
+}
+
+// Returns the member's versions, the earliest first.
+pub fn Dimension.history(self, member: Id<Member>) -> List<read Version> {
+  @histories.members_of(member).map(id => @versions.at(id))
+}
+
+// Returns the member's version that's valid on the date, and never a neighbor.
+pub fn Dimension.version_on(self, member: Id<Member>, date: Date) -> read Version? {
+  require @members.has(member)
+  spec natural_key = @members.at(member).natural_key
+  claim if result is some(found) {
+    @versions.values.has(found) and found.member == natural_key and found.valid.contains(date)
+  }
+
+  claim if result is none {
+    every version in @versions.values {
+      not (version.member == natural_key and version.valid.contains(date))
+    }
+  }
+
+  prove every at in 0..@versions.size() {
+    @versions.at(@versions.id_at(at)) == @versions.values[at]
+  }
+
+  for id in @histories.members_of(member) {
+    if @versions.at(id).valid.contains(date) { return @versions.at(id) }
+  }
+
+  none
+}
