@@ -1,0 +1,97 @@
+import ./samples { Sketch, between, sketched, versions }
+
+const header = "surrogate_key,member_id,name,valid_from,valid_to\n"
+const inclusive = Layout { has_inclusive_end: true }
+
+fn refusal(rows: Str, layout: Layout = Layout {}) -> Text? {
+  _ = parse(header + rows, layout) catch problem { return "{problem}" }
+  none
+}
+
+fn interval_of(dates: Str, layout: Layout) -> Interval {
+  parse("{header}1,C1,Acme,{dates}\n", layout)[0].valid
+}
+
+test "rows become versions, and keys keep their leading zeros" {
+  text = header + "007,C1,\"Acme, Inc.\",2010-01-01,2015-07-01\r\n 8 , C1 ,,2015-07-01,\r\n"
+  expect parse(text, Layout {}) == versions([
+    ("007", "C1", "Acme, Inc.", "2010-01-01", "2015-07-01"),
+    ("8", "C1", "", "2015-07-01", ""),
+  ])
+}
+
+test "columns are found by heading, in any order and case, with any usual separator" {
+  text = "\u{feff}TO,Region,Store,FROM,ID, SK \n,West,Acme,2010-01-01,C1,1\n"
+  layout = Layout { key: "sk", member: "id", name: "STORE", valid_from: "from", valid_to: "to" }
+  expect parse(text.replace(",", each(",", ";", "\t", "|")), layout)
+    == versions([("1", "C1", "Acme", "2010-01-01", "")])
+}
+
+test "a missing column is named, even if there are no rows" {
+  expect refusal("", Layout { name: "title" })
+    == "there's no column named title (--help shows how to name another)"
+  expect parse("", Layout {}) fails Problem.missing_column("surrogate_key")
+  expect parse(header, Layout {}).is_empty()
+}
+
+test "an end is the day after, unless it's said to be the last day" {
+  expect interval_of("2020-01-01,2020-02-29", Layout {}) == between("2020-01-01", "2020-02-29")
+  expect interval_of("2020-01-01,2020-02-29", inclusive) == between("2020-01-01", "2020-03-01")
+}
+
+test "there are several ways to write that there's no end" {
+  end = each("", "NULL", "null", `\N`, "9999-12-31")
+  expect interval_of("2020-01-01,{end}", each(Layout {}, inclusive)) == between("2020-01-01", "")
+}
+
+test "an interval may have no days, but may not run backward" {
+  expect interval_of("2020-01-02,2020-01-02", Layout {}).is_empty()
+  expect interval_of("2020-01-02,2020-01-01", inclusive).is_empty()
+  expect refusal("1,C1,Acme,2020-01-02,2020-01-01")
+    == "row 2: valid_to 2020-01-01 is before valid_from 2020-01-02"
+  expect refusal("1,C1,Acme,2020-01-03,2020-01-01", inclusive)
+    == "row 2: valid_to 2020-01-01 is before valid_from 2020-01-03"
+}
+
+test "a date that's missing, impossible or has a time is refused" {
+  cell = each("", "2021-02-29", "1/2/2020", "2020-01-01 09:30:00")
+  expect refusal("1,C1,Acme,{cell},")
+    == "row 2: valid_from isn't a date such as 2020-01-31: \"{cell}\""
+  expect refusal("1,C1,Acme,2020-01-01,soon")
+    == "row 2: valid_to isn't a date such as 2020-01-31: \"soon\""
+}
+
+test "a key has to be there, printable and unique, and a member has to be there" {
+  expect refusal(" ,C1,Acme,2020-01-01,") == "row 2: surrogate_key is blank"
+  expect refusal("1,,Acme,2020-01-01,") == "row 2: member_id is blank"
+  expect refusal("\"1{each("\n", "\r", "\t", "\x1b", "\u{202e}")}2\",C1,Acme,2020-01-01,")
+    == "row 2: surrogate_key has a control character"
+  expect refusal("1,C1,Acme,2020-01-01,\n1,C2,Zenith,2020-01-01,")
+    == "row 2 and row 3 both have the key 1"
+}
+
+test "rows are numbered as in a spreadsheet" {
+  text = header + "1,C1,\"Two\nlines\",2020-01-01,\n\n,,,,\n2,C2,Zenith,2020-01-01,\n"
+  expect parse(text, Layout {}).map(version => version.row) == [2, 5]
+}
+
+test "a row with too few cells is refused" {
+  expect parse(header + "1,C1,Acme,2020-01-01\n", Layout {}) fails csv.ParseError {
+    line: 2,
+    kind: :wrong_cell_count,
+  }
+}
+
+test "versions that are written out read back the same" (sketches: List<Sketch>) {
+  written = sketched(sketches)
+  rows = written.map(version => {
+    end = version.valid.end.map(date => "{date}") else ""
+    "{version.key},{version.member},{version.name},{version.valid.start},{end}\n"
+  })
+
+  expect parse(header + rows.join(""), Layout {}) == written
+}
+
+test "no cells cause a panic" (cells: [Text; 5], has_inclusive_end: Bool) {
+  _ = refusal(cells.join(","), Layout { has_inclusive_end })
+}
