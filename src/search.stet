@@ -1,0 +1,99 @@
+// Finds members by their current and other names.
+import idmap { Id }
+import text_search
+import time { Date }
+import unicode
+import extra/fuzzy
+import ./dimension { Dimension, Member }
+import ./version { Version }
+
+pub type Index {
+  pub readonly dimension: Dimension,
+  // The date that decides which names are current.
+  pub readonly today: Date,
+  // Every member's current name in alphabetical order, and then all their other names. The matcher
+  // breaks its last ties by position, so a current name comes ahead of the same name in the past.
+  names: List<Text>,
+  // The member that each of `names` belongs to.
+  owners: List<Id<Member>>,
+}
+  claim @owners.size == @names.size
+  claim every owner in @owners { @dimension.members.has(owner) }
+
+// What's shown for a member that was found.
+pub data Hit {
+  current: read Version,
+  // The version with the best match among the member's other names, if any of those match.
+  other: read Version?,
+}
+
+pub fn Index.new(take dimension: Dimension, today: Date) -> Index {
+  var owners = dimension.members.by_id.ids()
+  owners.sort_by(member => text_search.fold(current_version(dimension, member, today).name))
+
+  var names = owners.map(member => copy current_version(dimension, member, today).name)
+  for position in 0..dimension.members.by_id.size() {
+    member = owners[position]
+    var seen = Set.of([names[position]])
+    for version in dimension.history(member) {
+      if seen.has(version.name) { continue }
+      seen.add(version.name)
+      names.push(version.name)
+      owners.push(member)
+    }
+  }
+
+  Index { dimension, today, names, owners }
+}
+
+// Case never matters, since people remember a name but not how the warehouse capitalizes it.
+pub fn query(typed: Str) -> fuzzy.Query { fuzzy.query(unicode.lower_simple(typed)) }
+
+// Returns the members that have a matching name, each ranked by its best.
+pub fn Index.search(self, typed: Str) -> List<Id<Member>> {
+  claim every member in result { @dimension.members.has(member) }
+  claim result.all_distinct(member => @dimension.members.at(member).natural_key)
+
+  var members = List<Id<Member>>(), seen = Set<Id<Member>>()
+  for position in query(typed).best_match_indexes(@names, @names.size) {
+    member = @owners[position]
+    if seen.has(member) { continue }
+    seen.add(member)
+    members.push(member)
+  }
+
+  members
+}
+
+pub fn Index.hit(self, member: Id<Member>, typed: Str) -> Hit {
+  from self
+
+  current = current_version(@dimension, member, @today)
+  if typed.is_blank() { return Hit { current, other: none } }
+
+  wanted = query(typed)
+  var best: Int? = none, other: read Version? = none
+  for version in @dimension.history(member) {
+    if version.name == current.name { continue }
+    score = wanted.score(version.name) else continue
+
+    // Of equally good matches, the latest is shown.
+    if best is some(best_score) and score < best_score { continue }
+    (best, other) = (score, version)
+  }
+
+  Hit { current, other }
+}
+
+// A member that has ended goes by its last name, and one that hasn't begun by its first.
+fn current_version(dimension: Dimension, member: Id<Member>, today: Date) -> read Version {
+  if dimension.version_on(member, today) is some(version) { return version }
+
+  history = dimension.history(member)
+  started = history.filter(version => version.valid.start <= today)
+
+  // A version with no days was replaced by any other that has the same start.
+  started.max_by(version => (version.valid.start, not version.valid.is_empty()))
+    else history.first()
+    else panic("a member has at least one version")
+}

@@ -1,0 +1,117 @@
+import ./samples { Sketch, customers, day, member_of, nth_day, sketched, versions, without_clashes }
+import ./interval
+
+fn index_of(rows: [(Str, Str, Str, Str, Str)]) -> Index {
+  Index.new(Dimension.of(versions(rows)), day("2024-06-01"))
+}
+
+// Describes each hit by its current name, and any other name that matched.
+fn found(index: Index, typed: Str) -> List<Text> {
+  index.search(typed).map(member => {
+    hit = index.hit(member, typed)
+    if hit.other is some(other) { "{hit.current.name} < {other.name}" } else { hit.current.name }
+  })
+}
+
+fn customers_found(typed: Str) -> List<Text> {
+  found(Index.new(customers(), day("2024-06-01")), typed)
+}
+
+test "with nothing typed, every member is listed by its current name" {
+  expect customers_found(each("", "  ")) == ["Blue Harbor", "Café Müller", "Zenith Group"]
+}
+
+test "an old name finds the member, under its current name" {
+  expect customers_found("acme tools") == ["Zenith Group < Acme Tools"]
+  expect customers_found("indus") == ["Zenith Group < Acme Industries"]
+}
+
+test "a member is one hit, however many versions match" {
+  expect customers_found("acme") == ["Zenith Group < Acme Industries"]
+  expect customers_found("harbor") == ["Blue Harbor"]
+}
+
+test "case and accents don't matter" {
+  expect customers_found(each("cafe muller", "CAFÉ", "Mull")) == ["Café Müller"]
+  index = index_of([("1", "A", "ΟΔΟΣ Ромашка İZMİR", "2010-01-01", "")])
+  expect found(index, each("ΟΔΟΣ", "οδος", "ромашка", "РОМ", "İzmir", "izmir")).size == 1
+}
+
+test "all the typed words have to match in one name" {
+  expect customers_found("acme zenith").is_empty()
+}
+
+test "a good match on an old name beats a poor one on a current name, but loses a tie" {
+  index = index_of([
+    ("1", "A", "Acme", "2010-01-01", "2020-01-01"),
+    ("2", "A", "Birch", "2020-01-01", ""),
+    ("3", "B", "Alpaca Homes", "2010-01-01", ""),
+    ("4", "C", "Acme", "2020-01-01", ""),
+  ])
+  expect found(index, "acme") == ["Acme", "Birch < Acme", "Alpaca Homes"]
+}
+
+test "an old name that matches is shown even if the current one matches too" {
+  index = index_of([
+    ("1", "A", "Acme Ltd", "2010-01-01", "2020-01-01"),
+    ("2", "A", "Acme", "2020-01-01", ""),
+  ])
+  expect found(index, "acme") == ["Acme < Acme Ltd"]
+}
+
+test "a planned name can be found, but isn't current yet" {
+  index = index_of([
+    ("1", "A", "Acme", "2010-01-01", "2024-06-02"),
+    ("2", "A", "Birch", "2024-06-02", ""),
+    ("3", "B", "Cedar", "2030-01-01", "2031-01-01"),
+    ("4", "B", "Dogwood", "2031-01-01", ""),
+  ])
+  expect found(index, "") == ["Acme", "Cedar"] and found(index, "birch") == ["Acme < Birch"]
+}
+
+test "a member that has ended goes by the last name that was ever valid" {
+  index = index_of([
+    ("1", "A", "Acme", "2010-01-01", "2015-01-01"),
+    ("2", "A", "Brich", "2015-01-01", "2015-01-01"),
+    ("3", "A", "Birch", "2015-01-01", "2020-01-01"),
+  ])
+  expect found(index, "") == ["Birch"] and found(index, "brich") == ["Birch < Brich"]
+}
+
+test "a large dimension loses no member and repeats none" {
+  rows = List.filled_by(900, at => Version {
+    row: at + 2,
+    key: "{at}",
+    member: "M{at / 3}",
+    name: "Shop {at}",
+    valid: interval.Interval { start: nth_day(at), end: nth_day(at + 1) },
+  })
+
+  members = Index.new(Dimension.of(rows), nth_day(0)).search("shop")
+  expect members.size == 300 and Set.of(members).size == 300
+}
+
+test "the hits are the members that a scan of the rows finds, best first" (
+  drawn: List<Sketch>,
+  today: samples.Offset,
+) {
+  typed = each("", "acme", "corp", "cme", "e", "zz")
+  rows = sketched(without_clashes(drawn))
+  var best_scores = Map<Text, Int>()
+  for row in rows {
+    score = fuzzy.query(typed).score(row.name) else continue
+    best_scores[row.member] = max(score, best_scores.get(row.member) else score)
+  }
+
+  index = Index.new(Dimension.of(rows), nth_day(today))
+  hits = index.search(typed).map(member => index.hit(member, typed))
+  expect hits.map(hit => copy hit.current.member).sorted() == best_scores.keys().sorted()
+  expect hits.map(hit => -best_scores[hit.current.member]).is_sorted()
+
+  // What's shown explains why the member was found.
+  for hit in hits {
+    shown = [hit.current.name, hit.other?.name else hit.current.name]
+    expect shown.filter_map(name => fuzzy.query(typed).score(name)).max()
+      == best_scores[hit.current.member]
+  }
+}
