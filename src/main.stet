@@ -19,6 +19,7 @@ import ./view
 // CSV with a row for each version.
 data Options {
   file: cli.File,
+  date: Date?,                              // the date to start on, if not today
   key: Text = Layout {}.key,                // the column of surrogate keys
   member: Text = Layout {}.member,          // the column that says which member a row belongs to
   name: Text = Layout {}.name,              // the column of names
@@ -29,6 +30,7 @@ data Options {
 
 Options is cli.Cli {
   file as "FILE",
+  date as "--date YYYY-MM-DD",
   key as "--key COLUMN",
   member as "--member COLUMN",
   name as "--name COLUMN",
@@ -57,7 +59,7 @@ fn load(options: Options) -> Dimension {
   }
 }
 
-fn today() -> Date {
+fn local_date() -> Date {
   local = zone.local(system.time_zone()) catch e {
     fail Failure { message: "can't tell today's date: {e}" }
   }
@@ -81,7 +83,8 @@ fn run_on_screen(edit picker: Picker) -> ui.Ending {
 }
 
 fn run(options: Options) -> u8 {
-  var picker = Picker.new(Index.new(load(options), today()))
+  today = local_date()
+  var picker = Picker.new(Index.new(load(options), today), options.date else today)
   match run_on_screen(edit picker) {
     :quit => 1
     :interrupted => 130  // as a shell reports Ctrl-C

@@ -1,4 +1,5 @@
 // These tests run the real main on a simulated machine.
+import time
 import extra/tui
 import server/scenarios { HostProcess, becomes_true, run_command, start_command, write_file }
 
@@ -43,6 +44,17 @@ test "a member is found by its old name, and Esc leaves the screen" with scenari
     press(app, "acme", "was Acme Tools")
     app.type_text("\x1b")
     expect app.wait_for_exit(1s) == 1 and not screen(app).contains("Acme")
+  })
+}
+
+test "the date starts as today in the user's time zone, or as --date says" with scenarios {
+  on_machine(() => {
+    for (setting, offset) in [("TZ=EAST-14", 14h), ("TZ=WEST+12", -12h)] {
+      press(open("{setting} history.csv"), "", "← {time.date(Clock.now() + offset)} →")
+    }
+
+    press(open("history.csv --date 2015-06-30"), "zen", "Key for C1 on 2015-06-30: 101")
+    expect refusal("history.csv --date 2015-06-31").contains("--date")
   })
 }
 

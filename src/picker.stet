@@ -1,7 +1,10 @@
 // What the analyst has chosen so far. This module knows nothing about the screen.
 import idmap { Id }
+import time { Date }
 import ./dimension { Member }
 import ./search { Index }
+import ./steps { Direction, Step }
+import ./version { Version }
 
 // The screen copies its state for every key, so the large parts are shared.
 pub type Picker {
@@ -10,15 +13,17 @@ pub type Picker {
   pub readonly hits: Frozen<List<Id<Member>>>,
   // A position in `hits`.
   pub readonly selected: Size = 0,
+  pub readonly date: Date,
+  pub step: Step = :day,
 }
   claim every member in @hits.value { @index.dimension.members.has(member) }
   // No member is listed twice.
   claim @hits.value.all_distinct(member => @index.dimension.members.at(member).natural_key)
   claim @selected < @hits.value.size or @hits.value.is_empty()
 
-pub fn Picker.new(take index: Index) -> Picker {
+pub fn Picker.new(take index: Index, date: Date) -> Picker {
   hits = Frozen.of(index.search(""))
-  Picker { index: Frozen.of(index), hits }
+  Picker { index: Frozen.of(index), hits, date }
 }
 
 // Searches again, and selects the best hit.
@@ -32,4 +37,36 @@ pub fn Picker.select(edit self, position: Size) {
   require position < @hits.value.size or @hits.value.is_empty()
 
   @selected = position
+}
+
+pub fn Picker.member(self) -> Id<Member>? { @hits.value.get(@selected) }
+
+// Returns the selected member's versions, the earliest first.
+pub fn Picker.history(self) -> List<read Version> {
+  member = @member() else return []
+  @index.dimension.history(member)
+}
+
+pub fn Picker.move_date(edit self, direction: Direction) {
+  intervals = @history().map(version => version.valid)
+  if @step.from(@date, direction, intervals) is some(date) { @date = date }
+}
+
+// Whether a version belongs to the selected member, and is valid on the chosen date.
+pub spec fn Picker.asks_for(self, version: Version) -> Bool {
+  @selected < @hits.value.size
+    and @index.dimension.members.get(@hits.value[@selected]) is some(member)
+    and version.member == member.natural_key
+    and version.valid.contains(@date)
+}
+
+// Returns the version whose key the analyst is asking for.
+pub fn Picker.answer(self) -> read Version? {
+  spec loaded = @index.dimension.versions.values
+  claim if result is some(version) { loaded.has(version) and @asks_for(version) }
+  claim if result is none {
+    every version in loaded { not @asks_for(version) }
+  }
+
+  @index.dimension.version_on(try @member(), @date)
 }

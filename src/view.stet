@@ -3,21 +3,39 @@ import extra/term_ui as ui
 import extra/tui { Run, Style, StyledRange }
 import ./picker { Picker }
 import ./search { Hit }
+import ./steps { Step }
 
 const muted = Style { dim: true }
 const matched = Style { color: :yellow, bold: true }
+const found = Style { color: :green, bold: true }
+const warning = Style { color: :red, bold: true }
+const chosen = Style { color: :cyan, bold: true }
 
 // This runs again after every key, so it changes the state only in response to one.
 pub fn show(edit picker: Picker) {
+  ui.intercept_keys(event => handle_key(edit picker, event))
   ui.column(padding: (1, 0), () => {
     search_line(edit picker)
+    date_line(picker)
     ui.separator()
     hit_list(edit picker)
     ui.separator()
-    ui.label("↑↓ member  Esc quit", style: muted)
+    answer_line(picker)
+    ui.label("↑↓ member  ←→ date  Tab step  Esc quit", style: muted)
   })
+}
 
-  if ui.is_pressed(:escape) { ui.quit() }
+// Takes the keys that the name field would otherwise use. Returns false for any other.
+fn handle_key(edit picker: Picker, event: tui.Event) -> Bool {
+  match event {
+    :key(:left, :plain) => picker.move_date(:earlier)
+    :key(:right, :plain) => picker.move_date(:later)
+    :key(:tab, :plain) => picker.step = picker.step.next
+    :key(:escape, :plain) => ui.quit()
+    else => return false
+  }
+
+  true
 }
 
 fn search_line(edit picker: Picker) {
@@ -33,6 +51,35 @@ fn search_line(edit picker: Picker) {
       style: muted,
     )
   })
+}
+
+fn date_line(picker: Picker) {
+  ui.row(gap: 2, () => {
+    ui.label("Date", style: muted)
+    ui.label("← {picker.date} →", style: chosen)
+    ui.label("by", style: muted)
+    for step in Step.all {
+      if step == picker.step {
+        ui.label("[{step.name}]", style: chosen)
+      } else {
+        ui.label(step.name, style: muted)
+      }
+    }
+  })
+}
+
+// This wraps, so that a long key is never cut short.
+fn answer_line(picker: Picker) {
+  member = picker.member() else return ui.label("No member is selected.", style: muted)
+  version = picker.answer() else {
+    natural_key = picker.index.dimension.members.at(member).natural_key
+    return ui.text("No version of {natural_key} covers {picker.date}.", style: warning)
+  }
+
+  ui.styled_text([
+    Run { text: "Key for {version.member} on {picker.date}: " },
+    Run { text: version.key, style: found },
+  ])
 }
 
 fn hit_list(edit picker: Picker) {

@@ -5,15 +5,15 @@ import ./search { Index }
 
 const up = "\x1b[A"
 const down = "\x1b[B"
+const right = "\x1b[C"
+const left = "\x1b[D"
 const backspace = "\x7f"
 
 type Screen { picker: Picker, session: ui.Session }
 
 fn Screen.new(take dimension: Dimension, size: (Int, Int) = (72, 16)) -> Screen {
-  Screen {
-    picker: Picker.new(Index.new(dimension, day("2024-06-01"))),
-    session: ui.Session.new(size),
-  }
+  today = day("2024-06-01")
+  Screen { picker: Picker.new(Index.new(dimension, today), today), session: ui.Session.new(size) }
 }
 
 fn Screen.press(edit self, keys: Str) -> tui.Frame {
@@ -38,8 +38,9 @@ fn rows_of(frame: tui.Frame) -> List<Text> {
 fn selection_after(keys: Str) -> Text { ui.highlighted_text(frame_after(keys)) }
 
 test "it starts with every member listed" {
-  expect rows_of(frame_after(""))[..4] == [
+  expect rows_of(frame_after(""))[..5] == [
     "Name type a current or an old name 3 of 3 members",
+    "Date ← 2024-06-01 → by [day] month year version",
     "Blue Harbor C2",
     "Café Müller C3",
     "Zenith Group C1",
@@ -47,8 +48,12 @@ test "it starts with every member listed" {
 }
 
 test "a hit has the current name, with the matched old name beneath" {
-  expect rows_of(frame_after("tools"))[..3]
-    == ["Name tools 1 of 3 members", "Zenith Group C1", "was Acme Tools, 2010-01-01 to 2015-06-30"]
+  expect rows_of(frame_after("tools"))[..4] == [
+    "Name tools 1 of 3 members",
+    "Date ← 2024-06-01 → by [day] month year version",
+    "Zenith Group C1",
+    "was Acme Tools, 2010-01-01 to 2015-06-30",
+  ]
 }
 
 test "the letters that matched are picked out" {
@@ -72,6 +77,38 @@ test "a planned name, a blank name and a name with control characters are all sh
     ("1", "A", "", "2010-01-01", "2030-01-01"),
     ("2", "A", "Birch\x1b[2J\nLtd", "2030-01-01", ""),
   ])))
-  expect rows_of(screen.press("birch"))[1..3]
+  expect rows_of(screen.press("birch"))[2..4]
     == ["(no name) A", "will be Birch?[2J?Ltd, from 2030-01-01"]
+}
+
+fn answer_after(keys: Str) -> Text {
+  rows = rows_of(frame_after(keys))
+  rows[rows.size - 2]
+}
+
+test "Left and Right move the date, by the step that Tab chooses" {
+  expect answer_after("acme") == "Key for C1 on 2024-06-01: 103"
+  expect answer_after("acme{left}") == "Key for C1 on 2024-05-31: 103"
+  expect answer_after("acme\t{right}") == "Key for C1 on 2024-07-01: 103"
+  expect answer_after("acme\t\t{left.repeat(6)}") == "Key for C1 on 2018-06-01: 102"
+  expect answer_after("acme\t\t\t{left.repeat(9)}") == "Key for C1 on 2010-01-01: 101"
+  expect answer_after("acme\t\t\t{left.repeat(3)}\t{left}") == "Key for C1 on 2015-06-30: 101"
+}
+
+test "the date stays as it is for another search or another member" {
+  expect answer_after("\t\t{left.repeat(7)}") == "Key for C2 on 2017-06-01: 201"
+  expect answer_after("\t\t{left.repeat(7)}{down}") == "Key for C3 on 2017-06-01: 301"
+  expect answer_after("\t\t{left.repeat(7)}zen") == "Key for C1 on 2017-06-01: 102"
+}
+
+test "it says so if no version covers the date" {
+  expect answer_after("acme\t\t{left.repeat(5)}") == "No version of C1 covers 2019-06-01."
+  expect answer_after("cafe") == "No version of C3 covers 2024-06-01."
+  expect answer_after("qqq\t\t\t{left}") == "No member is selected."
+}
+
+test "a key that's longer than the screen is wide is shown whole" {
+  key = "0123456789abcdef".repeat(4)
+  var screen = Screen.new(Dimension.of(versions([(key, "A", "Acme", "2010-01-01", "")])), (40, 12))
+  expect rows_of(screen.press("")).join("").contains(key)
 }
