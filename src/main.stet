@@ -1,6 +1,7 @@
 // old-names FILE
 //
-// Finds a dimension's members by their current or past names.
+// Finds a dimension's members by their current or past names, and prints the surrogate key that was
+// valid on a chosen date.
 import cli
 import io
 import screen_io { ScreenIo }
@@ -13,7 +14,7 @@ import ./dimension { Dimension }
 import ./history_file { Layout }
 import ./picker { Picker }
 import ./search { Index }
-import ./view
+import ./view { App }
 
 // Finds a member of a dimension by any name that it has had. FILE is the dimension's history, as
 // CSV with a row for each version.
@@ -67,11 +68,14 @@ fn local_date() -> Date {
   local.to_local(Clock.now()).date
 }
 
-// Takes over the terminal, runs the view until it ends, and then puts the terminal back.
-fn run_on_screen(edit picker: Picker) -> ui.Ending {
-  (ending, received) = terminal.full_screen(time_to_stop, screen => with ScreenIo = screen.io() {
-    ui.run(edit picker, (edit draft, edit provider) => with ui.View = edit provider {
-      view.show(edit draft)
+// Takes over the terminal, runs the view until it ends, and then puts the terminal back. Standard
+// output is left for the key, so that `key=$(old-names FILE)` works.
+fn run_on_screen(edit app: App) -> ui.Ending {
+  (ending, received) = terminal.take_over_output(() => {
+    terminal.full_screen(time_to_stop, screen => with ScreenIo = screen.io() {
+      ui.run(edit app, (edit draft, edit provider) => with ui.View = edit provider {
+        view.show(edit draft)
+      })
     })
   }) catch e {
     fail Failure { message: "can't use the terminal: {e}" }
@@ -82,10 +86,25 @@ fn run_on_screen(edit picker: Picker) -> ui.Ending {
   ending
 }
 
+fn print_key(picker: Picker) {
+  claim before Console.print(line) {
+    any version in picker.index.dimension.versions.values {
+      picker.asks_for(version) and line == version.key
+    }
+  }
+
+  version = picker.answer() else panic("only a key that's on the screen can be accepted")
+  Console.print(version.key)
+}
+
 fn run(options: Options) -> u8 {
   today = local_date()
-  var picker = Picker.new(Index.new(load(options), today), options.date else today)
-  match run_on_screen(edit picker) {
+  var app = App { picker: Picker.new(Index.new(load(options), today), options.date else today) }
+  match run_on_screen(edit app) {
+    :quit if app.is_accepted => {
+      print_key(app.picker)
+      0
+    }
     :quit => 1
     :interrupted => 130  // as a shell reports Ctrl-C
   }

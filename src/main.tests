@@ -47,6 +47,29 @@ test "a member is found by its old name, and Esc leaves the screen" with scenari
   })
 }
 
+test "Enter prints the key that's shown, and nothing else goes to a pipe" with scenarios {
+  on_machine(() => {
+    app = start_command("history.csv --date 2015-07-01", has_piped_output: true, has_terminal: true)
+    press(app, "", "Esc quit")
+    press(app, "acme", "2015-07-01: 102")
+    press(app, "\x1b[D", "2015-06-30: 101")
+
+    // A key that's typed after Enter mustn't change the answer.
+    app.type_text("\r\x1b[C")
+    expect app.wait_for_exit(1s) == 0 and app.stdout() == "101\n"
+  })
+}
+
+test "no key is printed after Esc or Ctrl-C" with scenarios {
+  on_machine(() => {
+    app = start_command("history.csv --date 2015-07-01", has_piped_output: true, has_terminal: true)
+    press(app, "", "2015-07-01: 201")
+    (key, exit_code) = each(("\x1b", 1), ("\x03", 130))
+    app.type_text(key)
+    expect app.wait_for_exit(1s) == exit_code and app.stdout() == ""
+  })
+}
+
 test "the date starts as today in the user's time zone, or as --date says" with scenarios {
   on_machine(() => {
     for (setting, offset) in [("TZ=EAST-14", 14h), ("TZ=WEST+12", -12h)] {

@@ -5,37 +5,59 @@ import ./picker { Picker }
 import ./search { Hit }
 import ./steps { Step }
 
+const help = "↑↓ member  ←→ date  Tab step  Enter return key  Esc quit"
+
 const muted = Style { dim: true }
 const matched = Style { color: :yellow, bold: true }
 const found = Style { color: :green, bold: true }
 const warning = Style { color: :red, bold: true }
 const chosen = Style { color: :cyan, bold: true }
 
+pub data App {
+  picker: Picker,
+  // What came of the last key. It takes the place of the help until the next one.
+  notice: Run? = none,
+  // Whether the analyst left by accepting the key on the screen.
+  is_accepted: Bool = false,
+}
+
 // This runs again after every key, so it changes the state only in response to one.
-pub fn show(edit picker: Picker) {
-  ui.intercept_keys(event => handle_key(edit picker, event))
+pub fn show(edit app: App) {
+  ui.intercept_keys(event => handle_key(edit app, event))
   ui.column(padding: (1, 0), () => {
-    search_line(edit picker)
-    date_line(picker)
+    search_line(edit app.picker)
+    date_line(app.picker)
     ui.separator()
-    hit_list(edit picker)
+    hit_list(edit app.picker)
     ui.separator()
-    answer_line(picker)
-    ui.label("↑↓ member  ←→ date  Tab step  Esc quit", style: muted)
+    answer_line(app.picker)
+    ui.styled_text([app.notice else Run { text: help, style: muted }], wraps: false)
   })
 }
 
 // Takes the keys that the name field would otherwise use. Returns false for any other.
-fn handle_key(edit picker: Picker, event: tui.Event) -> Bool {
+fn handle_key(edit app: App, event: tui.Event) -> Bool {
+  app.notice = none
   match event {
-    :key(:left, :plain) => picker.move_date(:earlier)
-    :key(:right, :plain) => picker.move_date(:later)
-    :key(:tab, :plain) => picker.step = picker.step.next
+    :key(:left, :plain) => app.picker.move_date(:earlier)
+    :key(:right, :plain) => app.picker.move_date(:later)
+    :key(:tab, :plain) => app.picker.step = app.picker.step.next
+    :key(:enter, :plain) => accept(edit app)
     :key(:escape, :plain) => ui.quit()
     else => return false
   }
 
   true
+}
+
+fn accept(edit app: App) {
+  if app.picker.answer() is none {
+    app.notice = Run { text: "There's no key to return.", style: warning }
+    return
+  }
+
+  app.is_accepted = true
+  ui.quit()
 }
 
 fn search_line(edit picker: Picker) {

@@ -9,16 +9,19 @@ const right = "\x1b[C"
 const left = "\x1b[D"
 const backspace = "\x7f"
 
-type Screen { picker: Picker, session: ui.Session }
+type Screen { app: App, session: ui.Session }
 
 fn Screen.new(take dimension: Dimension, size: (Int, Int) = (72, 16)) -> Screen {
   today = day("2024-06-01")
-  Screen { picker: Picker.new(Index.new(dimension, today), today), session: ui.Session.new(size) }
+  Screen {
+    app: App { picker: Picker.new(Index.new(dimension, today), today) },
+    session: ui.Session.new(size),
+  }
 }
 
 fn Screen.press(edit self, keys: Str) -> tui.Frame {
   @session.send_keys(keys)
-  @session.render((edit provider) => with ui.View = edit provider { show(edit @picker) })
+  @session.render((edit provider) => with ui.View = edit provider { show(edit @app) })
 }
 
 fn frame_after(keys: Str) -> tui.Frame {
@@ -111,4 +114,11 @@ test "a key that's longer than the screen is wide is shown whole" {
   key = "0123456789abcdef".repeat(4)
   var screen = Screen.new(Dimension.of(versions([(key, "A", "Acme", "2010-01-01", "")])), (40, 12))
   expect rows_of(screen.press("")).join("").contains(key)
+}
+
+test "Enter does nothing but complain if there's no key" {
+  var screen = Screen.new(customers())
+  expect rows_of(screen.press("{each("cafe", "qqq")}\r")).last() == "There's no key to return."
+  expect not screen.session.has_quit() and not screen.app.is_accepted
+  expect screen.press(left).text().contains("Esc quit")
 }

@@ -39,9 +39,9 @@ fn main() {
   wait_for(terminal, edit screen, "Zenith Group")
   terminal.add("acme".bytes)
   wait_for(terminal, edit screen, "was Acme Tools")
-  terminal.add("\x1b".bytes)
+  terminal.add("\r".bytes)
 
   // Read to the end, since it can't end while the terminal's buffer is full.
   while tasks.limit_waits(10s, () => terminal.next()) is not none {}
-  if not exec.wait_for_end(child) is :exited(1) { panic("it didn't end cleanly") }
+  if not exec.wait_for_end(child) is :exited(0) { panic("it didn't end cleanly") }
 }
