@@ -1,6 +1,6 @@
 stet 55 sha384:26ddffcae810c9e652173bd82c143449b901fbec22662ef3d37be99e9c436ea6b13803723d2f2c6d0cbd96cded67af8a
 
-// All that this program may access. If its code needs more, stet check says what to add.
+// All that this program may access: the clipboard, the history file and the time zone.
 limits src/main.stet
-  may run nothing
+  may run pbcopy *, wl-copy *, xclip *, xsel *
   may read $1, /etc/localtime, /usr/share/zoneinfo

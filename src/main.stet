@@ -8,13 +8,14 @@ import screen_io { ScreenIo }
 import system
 import terminal
 import time { Date }
+import user
 import zone
 import extra/term_ui as ui
 import ./dimension { Dimension }
 import ./history_file { Layout }
 import ./picker { Picker }
 import ./search { Index }
-import ./view { App }
+import ./view { App, Clipboard }
 
 // Finds a member of a dimension by any name that it has had. FILE is the dimension's history, as
 // CSV with a row for each version.
@@ -43,6 +44,14 @@ Options is cli.Cli {
 const time_to_stop = 5s
 
 type Failure { message: Text }
+
+type DesktopClipboard {}
+
+DesktopClipboard is Clipboard {
+  fn put(self, text: Str) -> Clipboard.put {
+    if user.any_copy(text) { :copied } else { :unavailable }
+  }
+}
 
 fn load(options: Options) -> Dimension {
   text = io.read_text(options.file.path()) catch e { fail Failure { message: e.unquoted() } }
@@ -74,7 +83,7 @@ fn run_on_screen(edit app: App) -> ui.Ending {
   (ending, received) = terminal.take_over_output(() => {
     terminal.full_screen(time_to_stop, screen => with ScreenIo = screen.io() {
       ui.run(edit app, (edit draft, edit provider) => with ui.View = edit provider {
-        view.show(edit draft)
+        with Clipboard = DesktopClipboard {} { view.show(edit draft) }
       })
     })
   }) catch e {
@@ -87,11 +96,7 @@ fn run_on_screen(edit app: App) -> ui.Ending {
 }
 
 fn print_key(picker: Picker) {
-  claim before Console.print(line) {
-    any version in picker.index.dimension.versions.values {
-      picker.asks_for(version) and line == version.key
-    }
-  }
+  claim before Console.print(line) { picker.is_right_key(line) }
 
   version = picker.answer() else panic("only a key that's on the screen can be accepted")
   Console.print(version.key)

@@ -1,4 +1,5 @@
 // These tests run the real main on a simulated machine.
+import exec { Script }
 import time
 import extra/tui
 import server/scenarios { HostProcess, becomes_true, run_command, start_command, write_file }
@@ -67,6 +68,17 @@ test "no key is printed after Esc or Ctrl-C" with scenarios {
     (key, exit_code) = each(("\x1b", 1), ("\x03", 130))
     app.type_text(key)
     expect app.wait_for_exit(1s) == exit_code and app.stdout() == ""
+  })
+}
+
+test "Ctrl-Y gives the key to the desktop's clipboard, if there is one" with scenarios {
+  on_machine(() => {
+    Exec.only_scripts = true
+    press(open("history.csv --date 2015-07-01"), "\x19", "Couldn't copy")
+
+    Exec.register("xclip", Script { steps: [:read_to_end] })
+    press(open("DISPLAY=:0 history.csv --date 2015-07-01"), "\x19", "Copied 201.")
+    expect Exec.stdin_of(0) == "201"
   })
 }
 

@@ -60,6 +60,10 @@ pub spec fn Picker.asks_for(self, version: Version) -> Bool {
     and version.valid.contains(@date)
 }
 
+pub spec fn Picker.is_right_key(self, key: [u8]) -> Bool {
+  any version in @index.dimension.versions.values { @asks_for(version) and key == version.key }
+}
+
 // Returns the version whose key the analyst is asking for.
 pub fn Picker.answer(self) -> read Version? {
   spec loaded = @index.dimension.versions.values

@@ -5,13 +5,17 @@ import ./picker { Picker }
 import ./search { Hit }
 import ./steps { Step }
 
-const help = "↑↓ member  ←→ date  Tab step  Enter return key  Esc quit"
+const help = "↑↓ member  ←→ date  Tab step  Ctrl-Y copy  Enter return key  Esc quit"
 
 const muted = Style { dim: true }
 const matched = Style { color: :yellow, bold: true }
 const found = Style { color: :green, bold: true }
 const warning = Style { color: :red, bold: true }
 const chosen = Style { color: :cyan, bold: true }
+
+pub port Clipboard {
+  put(text: Str) within 15s -> copied | unavailable
+}
 
 pub data App {
   picker: Picker,
@@ -42,12 +46,25 @@ fn handle_key(edit app: App, event: tui.Event) -> Bool {
     :key(:left, :plain) => app.picker.move_date(:earlier)
     :key(:right, :plain) => app.picker.move_date(:later)
     :key(:tab, :plain) => app.picker.step = app.picker.step.next
+    :key(:char('y'), :ctrl) => app.notice = copy_key(app.picker)
     :key(:enter, :plain) => accept(edit app)
     :key(:escape, :plain) => ui.quit()
     else => return false
   }
 
   true
+}
+
+// Returns what to tell the analyst.
+fn copy_key(picker: Picker) -> Run {
+  claim before Clipboard.put(text) { picker.is_right_key(text) }
+
+  version = picker.answer() else return Run { text: "There's no key to copy.", style: warning }
+  if Clipboard.put(version.key) is :copied {
+    Run { text: "Copied {version.key}.", style: found }
+  } else {
+    Run { text: "Couldn't copy to the clipboard. Enter prints the key instead.", style: warning }
+  }
 }
 
 fn accept(edit app: App) {

@@ -7,11 +7,23 @@ const up = "\x1b[A"
 const down = "\x1b[B"
 const right = "\x1b[C"
 const left = "\x1b[D"
+const ctrl_y = "\x19"
 const backspace = "\x7f"
+
+type FakeClipboard { texts: List<Text> = [] }
+
+FakeClipboard is Clipboard {
+  fn put(edit self, text: Str) -> Clipboard.put {
+    @texts.push(text)
+    :copied
+  }
+}
+
+with Clipboard = FakeClipboard {}
 
 type Screen { app: App, session: ui.Session }
 
-fn Screen.new(take dimension: Dimension, size: (Int, Int) = (72, 16)) -> Screen {
+fn Screen.new(take dimension: Dimension, size: (Int, Int) = (80, 16)) -> Screen {
   today = day("2024-06-01")
   Screen {
     app: App { picker: Picker.new(Index.new(dimension, today), today) },
@@ -121,4 +133,21 @@ test "Enter does nothing but complain if there's no key" {
   expect rows_of(screen.press("{each("cafe", "qqq")}\r")).last() == "There's no key to return."
   expect not screen.session.has_quit() and not screen.app.is_accepted
   expect screen.press(left).text().contains("Esc quit")
+}
+
+test "Ctrl-Y copies the key that's shown, once, and the picker stays open" {
+  var screen = Screen.new(customers())
+  expect rows_of(screen.press("acme{ctrl_y}")).last() == "Copied 103."
+  expect rows_of(screen.press("\t\t{left.repeat(6)}{ctrl_y}")).last() == "Copied 102."
+  expect Clipboard.texts == ["103", "102"] and not screen.session.has_quit()
+}
+
+test "the clipboard is left alone if there's no key" {
+  expect rows_of(frame_after("{each("cafe", "qqq")}{ctrl_y}")).last() == "There's no key to copy."
+  expect Clipboard.put never called
+}
+
+test "a copy that failed isn't reported as done" {
+  Clipboard.put.answer_next(each(:unavailable, :timed_out))
+  expect frame_after(ctrl_y).text().contains("Couldn't copy")
 }
