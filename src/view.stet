@@ -4,8 +4,14 @@ import extra/tui { Run, Style, StyledRange }
 import ./picker { Picker }
 import ./search { Hit }
 import ./steps { Step }
+import ./version { Version }
 
 const help = "↑↓ member  ←→ date  Tab step  Ctrl-Y copy  Enter return key  Esc quit"
+
+const history_rows = 5
+
+// On a shorter screen, the hits need the room.
+const min_rows_for_history = 18
 
 const muted = Style { dim: true }
 const matched = Style { color: :yellow, bold: true }
@@ -28,15 +34,16 @@ pub data App {
 // This runs again after every key, so it changes the state only in response to one.
 pub fn show(edit app: App) {
   ui.intercept_keys(event => handle_key(edit app, event))
-  ui.column(padding: (1, 0), () => {
+  ui.with_size((_, rows) => ui.column(height: :fill, padding: (1, 0), () => {
     search_line(edit app.picker)
     date_line(app.picker)
     ui.separator()
     hit_list(edit app.picker)
+    if rows >= min_rows_for_history { history_table(app.picker) }
     ui.separator()
     answer_line(app.picker)
     ui.styled_text([app.notice else Run { text: help, style: muted }], wraps: false)
-  })
+  }))
 }
 
 // Takes the keys that the name field would otherwise use. Returns false for any other.
@@ -153,6 +160,35 @@ fn show_hit(hit: Hit, picker: Picker) {
       + [Run { text: ", {other.valid}", style: muted }],
     wraps: false,
   )
+}
+
+// Shows the selected member's versions around the chosen date, and marks the one that covers it.
+// Its height is fixed, so that the list above doesn't jump as the selection moves.
+fn history_table(picker: Picker) {
+  history = picker.history()
+  started = history.count(version => version.valid.start <= picker.date)
+  first = max(0, min(started - history_rows.ceil_div(2), history.size - history_rows))
+  shown = history[first..].first_items(history_rows)
+  answer_row = picker.answer()?.row
+
+  ui.separator()
+  ui.column(height: :fixed(history_rows + 1), () => {
+    if shown.size < history.size {
+      ui.label("Versions {first + 1} to {first + shown.size} of {history.size}", style: muted)
+    } else {
+      ui.label("Versions", style: muted)
+    }
+
+    for version in shown { history_row(version, is_answer: version.row == answer_row) }
+  })
+}
+
+fn history_row(version: Version, is_answer: Bool) {
+  ui.row(gap: 2, style: if is_answer { found } else { Style {} }, () => {
+    ui.label("{if is_answer { "▶" } else { " " }} {version.valid}", width: :fixed(32))
+    ui.label(version.name, width: :fill)
+    ui.label(version.key, width: :at_most(16))
+  })
 }
 
 // Returns the name with the letters that matched picked out.

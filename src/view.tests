@@ -1,6 +1,6 @@
 // A Session runs the view with no terminal.
 import ./dimension { Dimension }
-import ./samples { customers, day, versions }
+import ./samples { Sketch, customers, day, nth_day, sketched, versions, without_clashes }
 import ./search { Index }
 
 const up = "\x1b[A"
@@ -23,7 +23,7 @@ with Clipboard = FakeClipboard {}
 
 type Screen { app: App, session: ui.Session }
 
-fn Screen.new(take dimension: Dimension, size: (Int, Int) = (80, 16)) -> Screen {
+fn Screen.new(take dimension: Dimension, size: (Int, Int) = (80, 24)) -> Screen {
   today = day("2024-06-01")
   Screen {
     app: App { picker: Picker.new(Index.new(dimension, today), today) },
@@ -150,4 +150,33 @@ test "the clipboard is left alone if there's no key" {
 test "a copy that failed isn't reported as done" {
   Clipboard.put.answer_next(each(:unavailable, :timed_out))
   expect frame_after(ctrl_y).text().contains("Couldn't copy")
+}
+
+test "the history marks the version that covers the date, and none in a gap" {
+  expect rows_of(frame_after("acme\t\t{left.repeat(6)}"))[4..8] == [
+    "Versions",
+    "2010-01-01 to 2015-06-30 Acme Tools 101",
+    "▶ 2015-07-01 to 2018-12-31 Acme Industries 102",
+    "from 2020-01-01 Zenith Group 103",
+  ]
+  expect not frame_after("acme\t\t{left.repeat(5)}").text().contains("▶")
+}
+
+test "a long history scrolls with the date" {
+  sketches = List.filled_by(12, start => Sketch { member: 0, name: 0, start, days: 1 })
+  var screen = Screen.new(Dimension.of(sketched(sketches)))
+  expect rows_of(screen.press("\t\t\t{left}")).has("Versions 8 to 12 of 12")
+  for at in reverse 0..12 {
+    expect rows_of(screen.press(left)).has("▶ {nth_day(at)} to {nth_day(at)} Acme k{at}")
+  }
+
+  expect rows_of(screen.press(left)).has("Versions 1 to 5 of 12")
+}
+
+test "a small screen keeps the hit and the key, and a tiny one does no harm" {
+  var small = Screen.new(customers(), (40, 8))
+  var tiny = Screen.new(customers(), (each(0..3), each(0..3)))
+  rows = rows_of(small.press("tools"))
+  expect rows.has("Zenith Group C1") and rows.has("Key for C1 on 2024-06-01: 103")
+  _ = tiny.press("tools{down}{left}")
 }
