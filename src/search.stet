@@ -5,6 +5,7 @@ import time { Date }
 import unicode
 import extra/fuzzy
 import ./dimension { Dimension, Member }
+import ./interval { Interval }
 import ./version { Version }
 
 pub type Index {
@@ -23,9 +24,12 @@ pub type Index {
 // What's shown for a member that was found.
 pub data Hit {
   current: read Version,
-  // The version with the best match among the member's other names, if any of those match.
-  other: read Version?,
+  // The best match among the member's other names, if any of those match.
+  other: OtherName?,
 }
+
+// A name often lasts for several versions, and `used` covers all of those.
+pub data OtherName { name: Text, used: Interval }
 
 pub fn Index.new(take dimension: Dimension, today: Date) -> Index {
   var owners = dimension.members.by_id.ids()
@@ -72,17 +76,25 @@ pub fn Index.hit(self, member: Id<Member>, typed: Str) -> Hit {
   if typed.is_blank() { return Hit { current, other: none } }
 
   wanted = query(typed)
-  var best: Int? = none, other: read Version? = none
-  for version in @dimension.history(member) {
-    if version.name == current.name { continue }
-    score = wanted.score(version.name) else continue
+  history = @dimension.history(member)
+  var best: (Int, Int)? = none, other: OtherName? = none
+  for run in history.chunks_by(version => version.name[..]) {
+    name = run[0].name
+    if name == current.name { continue }
 
-    // Of equally good matches, the latest is shown.
-    if best is some(best_score) and score < best_score { continue }
-    (best, other) = (score, version)
+    // As in the ranking, a tie goes to the shorter name. After that it goes to the latest.
+    rank = (wanted.score(name) else continue, -name.size)
+    if best is some(best_rank) and rank < best_rank { continue }
+    (best, other) = (rank, OtherName { name, used: span(run) })
   }
 
   Hit { current, other }
+}
+
+// Returns the interval from the start of these consecutive versions to their end.
+fn span(run: [read Version]) -> Interval {
+  last = run.last_where(version => not version.valid.is_empty()) else run[0]
+  Interval { start: run[0].valid.start, end: last.valid.end }
 }
 
 // A member that has ended goes by its last name, and one that hasn't begun by its first.

@@ -27,7 +27,7 @@ test "an old name finds the member, under its current name" {
 }
 
 test "a member is one hit, however many versions match" {
-  expect customers_found("acme") == ["Zenith Group < Acme Industries"]
+  expect customers_found("acme") == ["Zenith Group < Acme Tools"]
   expect customers_found("harbor") == ["Blue Harbor"]
 }
 
@@ -57,6 +57,18 @@ test "an old name that matches is shown even if the current one matches too" {
     ("2", "A", "Acme", "2020-01-01", ""),
   ])
   expect found(index, "acme") == ["Acme < Acme Ltd"]
+}
+
+test "an old name is dated by all the versions in a row that had it" {
+  index = index_of([
+    ("1", "A", "Acme", "2010-01-01", "2012-01-01"),
+    ("2", "A", "Acme", "2012-01-01", "2015-01-01"),
+    ("3", "A", "Acme", "2013-01-01", "2013-01-01"),
+    ("4", "A", "Acme International", "2015-01-01", "2020-01-01"),
+    ("5", "A", "Birch", "2020-01-01", ""),
+  ])
+  expect index.hit(member_of(index.dimension, "A"), "acme").other
+    == OtherName { name: "Acme", used: samples.between("2010-01-01", "2015-01-01") }
 }
 
 test "a planned name can be found, but isn't current yet" {

@@ -153,11 +153,11 @@ fn show_hit(hit: Hit, picker: Picker) {
   })
 
   other = hit.other else return
-  verb = if other.valid.start > picker.index.today { "will be" } else { "was" }
+  verb = if other.used.start > picker.index.today { "will be" } else { "was" }
   ui.styled_text(
     [Run { text: "  {verb} ", style: muted }]
       + name_runs(other.name, picker.typed)
-      + [Run { text: ", {other.valid}", style: muted }],
+      + [Run { text: ", {other.used}", style: muted }],
     wraps: false,
   )
 }
