@@ -180,3 +180,55 @@ test "a small screen keeps the hit and the key, and a tiny one does no harm" {
   expect rows.has("Zenith Group C1") and rows.has("Key for C1 on 2024-06-01: 103")
   _ = tiny.press("tools{down}{left}")
 }
+
+table Press    | keys: Str {
+  letter_a     | "a"
+  letter_z     | "z"
+  erase        | "\x7f"
+  next_hit     | "\x1b[B"
+  previous_hit | "\x1b[A"
+  next_day     | "\x1b[C"
+  previous_day | "\x1b[D"
+}
+
+// This reads the selected member off the screen, and counts the days itself.
+test "after any keys, the screen and the clipboard agree with the rows" (
+  drawn: List<Sketch>,
+  presses: List<Press>,
+) {
+  sketches = without_clashes(drawn)
+  index = Index.new(Dimension.of(sketched(sketches)), nth_day(6))
+  var screen = Screen {
+    app: App { picker: Picker.new(index, nth_day(3)) },
+    session: ui.Session.new((60, 16)),
+  }
+
+  var offset = 3, copied = List<Text>()
+  for press in presses.first_items(12) {
+    offset += Int(press is :next_day) - Int(press is :previous_day)
+    frame = screen.press(press.keys + ctrl_y)
+    rows = rows_of(frame)
+    listed = rows[2..rows.size - 2].filter_map(row => member_in(row))
+    expect Set.of(listed).size == listed.size
+
+    answer = rows[rows.size - 2]
+    member = member_in(ui.highlighted_text(frame)) else {
+      expect listed.is_empty() and answer == "No member is selected."
+      continue
+    }
+
+    if sketches.find_where(sketch => sketch.member == member and sketch.covers(offset))
+        is some(at) {
+      expect answer == "Key for M{member} on {nth_day(offset)}: k{at}"
+      copied.push("k{at}")
+    } else {
+      expect answer == "No version of M{member} covers {nth_day(offset)}."
+    }
+  }
+
+  expect Clipboard.texts == copied
+}
+
+fn member_in(text: Str) -> Int? {
+  [0, 1, 2, 3].first_where(member => text.contains(" M{member}"))
+}
