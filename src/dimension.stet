@@ -29,6 +29,7 @@ pub fn Dimension.of(take rows: List<Version>) -> Dimension fails Overlap {
   claim if fails Overlap(found) {
     (old rows).has(found.earlier)
       and (old rows).has(found.later)
+      and (found.earlier != found.later or (old rows).count_of(found.later) > 1)
       and both_apply(found.earlier, found.later, found.later.valid.start)
   }
 

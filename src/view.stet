@@ -33,6 +33,8 @@ pub data App {
 
 // This runs again after every key, so it changes the state only in response to one.
 pub fn show(edit app: App) {
+  claim never uses Clipboard except [copy_key]
+
   ui.intercept_keys(event => handle_key(edit app, event))
   ui.with_size((_, rows) => ui.column(height: :fill, padding: (1, 0), () => {
     search_line(edit app.picker)
