@@ -73,6 +73,7 @@ pub fn Dimension.version_on(self, member: Id<Member>, date: Date) -> read Versio
     }
   }
 
+  // Every stored version has an id, and so is in its member's history.
   prove every at in 0..@versions.size() {
     @versions.at(@versions.id_at(at)) == @versions.values[at]
   }

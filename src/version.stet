@@ -56,6 +56,8 @@ pub fn first_overlap(versions: [Version]) -> Overlap? {
   // For each member, the position of its latest version so far that has any days.
   var latest = Map<Text, Size>()
   for at, version in versions {
+    // Nothing overlaps so far, and each earlier version had ended by the time that its member's
+    // latest one started. So a new version only has to be compared with that one.
     invariant has_no_overlap(versions[..at])
     invariant every member, position in latest {
       position < at and versions[position].member == member
