@@ -12,3 +12,19 @@
 3. If no version covers the date, I'm told so, and I get no key. If one does, I get its key.
 4. A history in which two versions of a member share a day never loads, and I'm told both rows. One without such a pair is never refused as overlapping.
 5. I can find a member by any name that it has had, and the hit shows its current name.
+
+## Other rules
+- Rows are numbered as in a spreadsheet, where the header is row 1. Malformed CSV is reported by line.
+- Loading stops at the first problem. Of several overlaps, that's the one that begins earliest.
+- A surrogate key is text, and is returned as written. One that's blank, repeated or has a control character is refused.
+- A blank member or start date is refused, and so is an interval that runs backward. A blank name is allowed.
+- A date with a time of day is refused, since one day could then have two keys.
+- A version with no days, as when a row was replaced on the day it was made, loads. Its name can be found, but it overlaps nothing and its key is never returned.
+- Spaces around a cell and blank rows are ignored, and so is the ASCII case of a heading.
+- All the typed words have to match within one name. With nothing typed, members are in alphabetical order.
+- A member ranks by its best name. A tie goes to the shorter name, and then to a current one.
+- A hit shows its best-matching other name even if the current name matches too. A name that starts after today is shown as "will be".
+- Typing selects the best hit and leaves the date alone.
+- A step by month or year into a shorter month lands on its last day. A step with nowhere to go does nothing.
+- "Today" is the date in the user's time zone when the program starts.
+- The table of versions is left out on a screen of fewer than 18 rows.
