@@ -1,7 +1,5 @@
-// Types into the built program, PROGRAM, on a terminal of its own, and checks what it draws.
-//
-// This needs an optimized build, in which it takes a second or two. A development build checks all
-// of an IdMap each time that a value is added, and so times out on this many rows.
+// Types into the built program, PROGRAM, on a terminal of its own, and checks what it draws. The
+// scripts beside this file choose how large a history it's given.
 import exec
 import io
 import net
@@ -9,11 +7,9 @@ import settings
 import tasks
 import extra/tui
 
-const member_count = 250_000
-
-// A million rows, the newest first. Each member was renamed in 2005 and 2010, and has a gap in
+// Four rows for each member, the newest first. Each was renamed in 2005 and 2010, and has a gap in
 // 2015.
-fn large_history() -> Text {
+fn history(member_count: Int) -> Text {
   var text = "surrogate_key,member_id,name,valid_from,valid_to\n"
   for member in 0..member_count {
     text.add("{member}4,C{member},Zenith Group #{member}#,2016-01-01,\n")
@@ -33,7 +29,8 @@ fn wait_for(terminal: net.Conn, edit screen: tui.Pane, text: Str) {
   }
 }
 
-fn main() {
+// Finds the member with the number `wanted` by its first name, and returns with one of its keys.
+pub fn find_a_key(member_count: Int, wanted: Int) {
   program = settings.program("PROGRAM") else panic("PROGRAM isn't set")
   options = exec.Start {
     input: :terminal,
@@ -43,19 +40,23 @@ fn main() {
     input_permit: exec.any_input(),
   }
 
-  io.save("history.csv", large_history())
+  io.save("history.csv", history(member_count))
   :started(child) = exec.start("{program} history.csv", options) else panic("it didn't start")
   terminal = Exec.stream(child, :input) else panic("it has no terminal")
   var screen = tui.Pane.new(80, 24, 0)
-  wait_for(terminal, edit screen, "250,000 of 250,000 members")
-  terminal.add("tools #123456#".bytes)
-  wait_for(terminal, edit screen, "was Acme Tools #123456#, 2000-01-01 to 2004-12-31")
+  wait_for(
+    terminal,
+    edit screen,
+    "{member_count.with_commas()} of {member_count.with_commas()} members",
+  )
+  terminal.add("tools #{wanted}#".bytes)
+  wait_for(terminal, edit screen, "was Acme Tools #{wanted}#, 2000-01-01 to 2004-12-31")
 
   // Two steps back by version reach the start of the gap, and one more by day leaves it.
   terminal.add("\t\t\t\x1b[D\x1b[D".bytes)
-  wait_for(terminal, edit screen, "No version of C123456 covers 2015-01-01.")
+  wait_for(terminal, edit screen, "No version of C{wanted} covers 2015-01-01.")
   terminal.add("\t\x1b[D".bytes)
-  wait_for(terminal, edit screen, "Key for C123456 on 2014-12-31: 1234563")
+  wait_for(terminal, edit screen, "Key for C{wanted} on 2014-12-31: {wanted}3")
   terminal.add("\r".bytes)
 
   // Read to the end, since it can't end while the terminal's buffer is full.
@@ -63,5 +64,5 @@ fn main() {
   if not exec.wait_for_end(child) is :exited(0) { panic("it didn't end cleanly") }
 
   printed = screen.frame(0).text()
-  if printed.trim() != "1234563" { panic("it left {printed} on the terminal") }
+  if printed.trim() != "{wanted}3" { panic("it left {printed} on the terminal") }
 }

@@ -1,0 +1,4 @@
+// Runs the built program on 4,000 rows, which any kind of build loads at once.
+import ./analyst
+
+fn main() { analyst.find_a_key(member_count: 1000, wanted: 456) }
