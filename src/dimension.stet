@@ -54,8 +54,26 @@ fn Dimension.add(edit self, take version: Version) {
   @histories.put(member, @versions.add(version))
 }
 
+// Whether a version was loaded, and its row names this member.
+pub spec fn Dimension.is_version_of(self, version: Version, member: Id<Member>) -> Bool {
+  @versions.values.has(version)
+    and @members.has(member)
+    and version.member == @members.at(member).natural_key
+}
+
 // Returns the member's versions, the earliest first.
 pub fn Dimension.history(self, member: Id<Member>) -> List<read Version> {
+  require @members.has(member)
+  claim every version in result { @is_version_of(version, member) }
+  claim every version in @versions.values {
+    if @is_version_of(version, member) { result.has(version) }
+  }
+
+  // Every stored version has an id, and so is in its member's history.
+  prove every at in 0..@versions.size() {
+    @versions.at(@versions.id_at(at)) == @versions.values[at]
+  }
+
   @histories.members_of(member).map(id => @versions.at(id))
 }
 

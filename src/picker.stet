@@ -19,6 +19,10 @@ pub type Picker {
   claim every member in @hits.value { @index.dimension.members.has(member) }
   // No member is listed twice.
   claim @hits.value.all_distinct(member => @index.dimension.members.at(member).natural_key)
+  // The hits are the members that have had a name like what's typed now.
+  claim if @index.value.is_ranked_in_full(@typed) {
+    @index.value.misses_nobody(@typed, @hits.value) and @index.value.all_match(@typed, @hits.value)
+  }
   claim @selected < @hits.value.size or @hits.value.is_empty()
 
 pub fn Picker.new(take index: Index, date: Date) -> Picker {
@@ -30,6 +34,8 @@ pub fn Picker.new(take index: Index, date: Date) -> Picker {
 
 // Searches again, and selects the best hit.
 pub fn Picker.search_for(edit self, typed: Str) {
+  claim @typed == typed
+
   @hits = Frozen.of(@index.value.search(typed))
   @typed = typed
   @selected = 0

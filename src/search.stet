@@ -20,6 +20,31 @@ pub type Index {
 }
   claim @owners.size == @names.size
   claim every owner in @owners { @dimension.members.has(owner) }
+  // Every name that a member has had is listed for that member.
+  claim every member: Id<Member> { lists_names_of(member, @dimension, @names, @owners) }
+  // No name is listed for a member that never had it.
+  claim every at in 0..@names.size { has_had(@dimension, @owners[at], @names[at]) }
+
+pub spec fn has_had(dimension: Dimension, member: Id<Member>, name: [u8]) -> Bool {
+  any version in dimension.versions.values {
+    dimension.is_version_of(version, member) and version.name == name
+  }
+}
+
+spec fn is_listed(member: Id<Member>, name: [u8], names: [Text], owners: [Id<Member>]) -> Bool {
+  any at in 0..min(names.size, owners.size) { names[at] == name and owners[at] == member }
+}
+
+spec fn lists_names_of(
+  member: Id<Member>,
+  dimension: Dimension,
+  names: [Text],
+  owners: [Id<Member>],
+) -> Bool {
+  every version in dimension.versions.values {
+    if dimension.is_version_of(version, member) { is_listed(member, version.name, names, owners) }
+  }
+}
 
 // What's shown for a member that was found.
 pub data Hit {
@@ -38,10 +63,30 @@ pub fn Index.new(take dimension: Dimension, today: Date) -> Index {
   owners.sort_by(member => text_search.fold(current_version(dimension, member, today).name))
 
   var names = owners.map(member => copy current_version(dimension, member, today).name)
+  spec members = owners
+  spec current_names = names
   for position in 0..dimension.members.by_id.size() {
+    invariant owners.size == names.size
+      and members.is_prefix_of(owners)
+      and current_names.is_prefix_of(names)
+    invariant every at in 0..names.size { has_had(dimension, owners[at], names[at]) }
+    invariant every done in 0..position { lists_names_of(members[done], dimension, names, owners) }
+
     member = owners[position]
     var seen = Set.of([names[position]])
-    for version in dimension.history(member) {
+    history = dimension.history(member)
+    for count, version in history {
+      invariant owners.size == names.size
+        and members.is_prefix_of(owners)
+        and current_names.is_prefix_of(names)
+      invariant every at in 0..names.size { has_had(dimension, owners[at], names[at]) }
+      invariant every done in 0..position {
+        lists_names_of(members[done], dimension, names, owners)
+      }
+
+      invariant every name in seen { is_listed(member, name, names, owners) }
+      invariant every done in 0..count { seen.has(history[done].name) }
+
       if seen.has(version.name) { continue }
       seen.add(version.name)
       names.push(version.name)
@@ -55,13 +100,58 @@ pub fn Index.new(take dimension: Dimension, today: Date) -> Index {
 // Case never matters, since people remember a name but not how the warehouse capitalizes it.
 pub fn query(typed: Str) -> fuzzy.Query { fuzzy.query(unicode.lower_simple(typed)) }
 
+pub spec fn matches(typed: Str, name: Str) -> Bool {
+  opaque
+  query(typed).score(name) is not none
+}
+
+// What extra/fuzzy documents but doesn't claim: given room for every name, its ranking has just the
+// names that have a score.
+pub spec fn Index.is_ranked_in_full(self, typed: Str) -> Bool {
+  ranking = query(typed).best_match_indexes(@names, @names.size)
+  every at in 0..@names.size { ranking.has(at) == matches(typed, @names[at]) }
+}
+
+// Whether `hits` has each member that has ever had a matching name.
+pub spec fn Index.misses_nobody(self, typed: Str, hits: [Id<Member>]) -> Bool {
+  every member: Id<Member> {
+    every version in @dimension.versions.values {
+      if @dimension.is_version_of(version, member) and matches(typed, version.name) {
+        hits.has(member)
+      }
+    }
+  }
+}
+
+// Whether each of `hits` has had a matching name.
+pub spec fn Index.all_match(self, typed: Str, hits: [Id<Member>]) -> Bool {
+  every member in hits {
+    any version in @dimension.versions.values {
+      @dimension.is_version_of(version, member) and matches(typed, version.name)
+    }
+  }
+}
+
 // Returns the members that have a matching name, each ranked by its best.
 pub fn Index.search(self, typed: Str) -> List<Id<Member>> {
   claim every member in result { @dimension.members.has(member) }
   claim result.all_distinct(member => @dimension.members.at(member).natural_key)
+  claim if @is_ranked_in_full(typed) { @misses_nobody(typed, result) }
+  claim if @is_ranked_in_full(typed) { @all_match(typed, result) }
+  tested claim @is_ranked_in_full(typed)
 
   var members = List<Id<Member>>(), seen = Set<Id<Member>>()
-  for position in query(typed).best_match_indexes(@names, @names.size) {
+  ranking = query(typed).best_match_indexes(@names, @names.size)
+  for rank, position in ranking {
+    invariant every member in seen { members.has(member) }
+    invariant every done in 0..rank {
+      ranking[done] < @owners.size and members.has(@owners[ranking[done]])
+    }
+
+    invariant every member in members {
+      any at in 0..@owners.size { ranking.has(at) and @owners[at] == member }
+    }
+
     member = @owners[position]
     if seen.has(member) { continue }
     seen.add(member)
@@ -101,6 +191,9 @@ fn span(run: [read Version]) -> Interval {
 
 // A member that has ended goes by its last name, and one that hasn't begun by its first.
 fn current_version(dimension: Dimension, member: Id<Member>, today: Date) -> read Version {
+  require dimension.members.has(member)
+  claim dimension.is_version_of(result, member)
+
   if dimension.version_on(member, today) is some(version) { return version }
 
   history = dimension.history(member)

@@ -91,6 +91,7 @@ test "a member that has ended goes by the last name that was ever valid" {
 }
 
 test "a large dimension loses no member and repeats none" {
+  set_max_claim_steps(200_000_000)
   rows = List.filled_by(900, at => Version {
     row: at + 2,
     key: "{at}",
@@ -101,6 +102,43 @@ test "a large dimension loses no member and repeats none" {
 
   members = Index.new(Dimension.of(rows), nth_day(0)).search("shop")
   expect members.size == 300 and Set.of(members).size == 300
+}
+
+type Name = Text where it.size <= 80
+
+// The claims take the matcher's word for what matches, so this is what ties it to rule 5.
+test "typing any name in full finds the member that had it" (old_name: Name, new_name: Name) {
+  index = index_of([
+    ("1", "A", old_name, "2010-01-01", "2020-01-01"),
+    ("2", "A", new_name, "2020-01-01", ""),
+  ])
+  expect index.search(each(old_name, new_name)) == [member_of(index.dimension, "A")]
+}
+
+test "every character matches itself, whatever its case or accent" {
+  for code in 0..0x2_0000 {
+    char = Char.of(u32(code)) else continue
+    expect query("A{char}b").score("A{char}b") is not none
+  }
+}
+
+// The matcher changes to other code at 256 names, and again for a name that's long or isn't ASCII.
+test "in a large dimension, any kind of old name finds just the members that had it" {
+  old_names = ["Acme", "Müller", "Ромашка", "Quay " + "and sons ".repeat(30)]
+  rows = List.filled_by(400, at => Version {
+    row: at + 2,
+    key: "{at}",
+    member: "M{at / 2}",
+    name: if at % 2 == 0 { old_names[at / 2 % 4] } else { "Zip {at}" },
+    valid: interval.Interval { start: nth_day(at % 2), end: nth_day(at % 2 + 1) },
+  })
+
+  index = Index.new(Dimension.of(rows), nth_day(1))
+  name = each(old_names)
+  expect index.search(name)
+      .map(member => copy index.dimension.members.at(member).natural_key)
+      .sorted()
+    == rows.filter(row => row.name == name).map(row => copy row.member).sorted()
 }
 
 test "the hits are the members that a scan of the rows finds, best first" (
