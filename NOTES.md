@@ -3,7 +3,7 @@
 ## Open questions about the spec
 - **Does an overlap refuse just that member, or the whole file?** The whole file: the picker doesn't open. With the member merely left out, an analyst could take a lookalike's key without knowing that the right one was missing.
 - **Is `valid_to` a version's last day, or the day after?** Warehouses do both. It's the day after, unless `--inclusive-end` is given.
-- **Which name is current, if a member has ended or has a rename planned?** The one that's valid today. Failing that it's the latest to have started, or the first if none has. It doesn't follow the chosen date.
+- **Which name is current, if a member has ended or has a rename planned?** The one that's valid today. Failing that it's the latest to have started, or the first if none has. A version with no days only counts if the member has no other kind. It doesn't follow the chosen date.
 - **Do members that don't match stay below those that "rise to the top"?** No, they're hidden, so that Enter can't return the key of a member that doesn't match.
 
 ## Rules that must always hold

@@ -163,6 +163,8 @@ pub fn Index.search(self, typed: Str) -> List<Id<Member>> {
 
 pub fn Index.hit(self, member: Id<Member>, typed: Str) -> Hit {
   from self
+  require @dimension.members.has(member)
+  claim is_current(result.current, @dimension, member, @today)
 
   current = current_version(@dimension, member, @today)
   if typed.is_blank() { return Hit { current, other: none } }
@@ -189,18 +191,48 @@ fn span(run: [read Version]) -> Interval {
   Interval { start: run[0].valid.start, end: last.valid.end }
 }
 
+// Whether a member goes by `version` today, in preference to `other` or no less. A version with
+// days comes ahead of one with none, then the latest to have started, and then the next to start.
+spec fn is_as_current(version: Version, other: Version, today: Date) -> Bool {
+  (start, other_start) = (version.valid.start, other.valid.start)
+  if version.valid.is_empty() != other.valid.is_empty() { return other.valid.is_empty() }
+  if other_start <= today { other_start <= start <= today } else { start <= other_start }
+}
+
+// Whether a member goes by this version's name today.
+pub spec fn is_current(
+  version: Version,
+  dimension: Dimension,
+  member: Id<Member>,
+  today: Date,
+) -> Bool {
+  dimension.is_version_of(version, member)
+    and (version.valid.contains(today) or every other in dimension.versions.values {
+      if dimension.is_version_of(other, member) {
+        not other.valid.contains(today) and is_as_current(version, other, today)
+      }
+    })
+}
+
 // A member that has ended goes by its last name, and one that hasn't begun by its first.
 fn current_version(dimension: Dimension, member: Id<Member>, today: Date) -> read Version {
   require dimension.members.has(member)
-  claim dimension.is_version_of(result, member)
+  claim is_current(result, dimension, member, today)
+
+  // Nobody is listed under a name that was never valid, unless they had no other.
+  claim every version in dimension.versions.values {
+    if dimension.is_version_of(version, member) and result.valid.is_empty() {
+      version.valid.is_empty()
+    }
+  }
 
   if dimension.version_on(member, today) is some(version) { return version }
 
   history = dimension.history(member)
-  started = history.filter(version => version.valid.start <= today)
-
-  // A version with no days was replaced by any other that has the same start.
-  started.max_by(version => (version.valid.start, not version.valid.is_empty()))
-    else history.first()
+  has_days = history.any(version => not version.valid.is_empty())
+  candidates = history.filter(version => not (has_days and version.valid.is_empty()))
+  started = candidates.filter(version => version.valid.start <= today)
+  started.max_by(version => version.valid.start)
+    else candidates.min_by(version => version.valid.start)
     else panic("a member has at least one version")
 }

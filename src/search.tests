@@ -90,8 +90,19 @@ test "a member that has ended goes by the last name that was ever valid" {
   expect found(index, "") == ["Birch"] and found(index, "brich") == ["Birch < Brich"]
 }
 
+test "a name that was never valid isn't current, unless the member had no other" {
+  index = index_of([
+    ("1", "A", "Acme", "2010-01-01", "2020-01-01"),
+    ("2", "A", "Acne", "2013-01-01", "2013-01-01"),
+    ("3", "B", "Brich", "2020-01-01", "2020-01-01"),
+    ("4", "B", "Birch", "2030-01-01", ""),
+    ("5", "C", "Cedra", "2015-01-01", "2015-01-01"),
+    ("6", "C", "Cedar", "2016-01-01", "2016-01-01"),
+  ])
+  expect found(index, "") == ["Acme", "Birch", "Cedar"] and found(index, "acne") == ["Acme < Acne"]
+}
+
 test "a large dimension loses no member and repeats none" {
-  set_max_claim_steps(200_000_000)
   rows = List.filled_by(900, at => Version {
     row: at + 2,
     key: "{at}",
