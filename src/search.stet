@@ -98,7 +98,10 @@ pub fn Index.new(take dimension: Dimension, today: Date) -> Index {
 }
 
 // Case never matters, since people remember a name but not how the warehouse capitalizes it.
-pub fn query(typed: Str) -> fuzzy.Query { fuzzy.query(unicode.lower_simple(typed)) }
+// Any kind of space by itself counts as nothing typed, though the matcher only ignores ASCII's.
+pub fn query(typed: Str) -> fuzzy.Query {
+  fuzzy.query(if typed.is_blank() { "" } else { unicode.lower_simple(typed) })
+}
 
 pub spec fn matches(typed: Str, name: Str) -> Bool {
   opaque
@@ -166,13 +169,41 @@ pub fn Index.hit(self, member: Id<Member>, typed: Str) -> Hit {
   require @dimension.members.has(member)
   claim is_current(result.current, @dimension, member, @today)
 
+  // The name beneath is another that this member has had, and it matches.
+  claim if result.other is some(other) {
+    has_had(@dimension, member, other.name)
+      and other.name != result.current.name
+      and matches(typed, other.name)
+  }
+
+  // There's one whenever something was typed and such a name matches it.
+  claim if result.other is none and not typed.is_blank() {
+    every version in @dimension.versions.values {
+      if @dimension.is_version_of(version, member) and version.name != result.current.name {
+        not matches(typed, version.name)
+      }
+    }
+  }
+
   current = current_version(@dimension, member, @today)
   if typed.is_blank() { return Hit { current, other: none } }
 
   wanted = query(typed)
   history = @dimension.history(member)
   var best: (Int, Int)? = none, other: OtherName? = none
-  for run in history.chunks_by(version => version.name[..]) {
+  runs = history.chunks_by(version => version.name[..])
+  prove every version in history {
+    any run in runs { run[0].name == version.name }
+  }
+
+  for at, run in runs {
+    invariant (best is none) == (other is none)
+    invariant if other is none {
+      every done in 0..at {
+        runs[done][0].name == current.name or not matches(typed, runs[done][0].name)
+      }
+    }
+
     name = run[0].name
     if name == current.name { continue }
 

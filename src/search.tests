@@ -18,7 +18,18 @@ fn customers_found(typed: Str) -> List<Text> {
 }
 
 test "with nothing typed, every member is listed by its current name" {
-  expect customers_found(each("", "  ")) == ["Blue Harbor", "Café Müller", "Zenith Group"]
+  expect customers_found(each("", "  ", "\u{a0}", "\u{3000}"))
+    == ["Blue Harbor", "Café Müller", "Zenith Group"]
+}
+
+test "a space that isn't ASCII doesn't find a member without showing why" {
+  index = index_of([
+    ("1", "A", "Acme\u{a0}Ltd", "2010-01-01", "2020-01-01"),
+    ("2", "A", "Birch", "2020-01-01", ""),
+    ("3", "B", "Cedar", "2020-01-01", ""),
+  ])
+  expect found(index, "\u{a0}") == ["Birch", "Cedar"]
+  expect found(index, "e\u{a0}l") == ["Birch < Acme\u{a0}Ltd"]
 }
 
 test "an old name finds the member, under its current name" {
