@@ -2,7 +2,7 @@
 import extra/term_ui as ui
 import extra/tui { Run, Style, StyledRange }
 import ./picker { Picker }
-import ./search { Hit }
+import ./search
 import ./steps { Step }
 import ./version { Version }
 
@@ -34,9 +34,19 @@ pub data App {
 // This runs again after every key, so it changes the state only in response to one.
 pub fn show(edit app: App) {
   claim never uses Clipboard except [copy_key]
+  claim identical(app.picker.index, old app.picker.index)
 
   ui.intercept_keys(event => handle_key(edit app, event))
-  ui.with_size((_, rows) => ui.column(height: :fill, padding: (1, 0), () => {
+  ui.with_size((_, rows) => layout(edit app, rows))
+}
+
+fn layout(edit app: App, rows: Size) {
+  // There's always an answer, and it isn't left over from before a search or a selection.
+  claim answer_line.calls.size == 1
+  claim every answer_line(drawn) returned _ { identical(drawn, app.picker) }
+  claim every history_table(drawn) returned _ { identical(drawn, app.picker) }
+
+  ui.column(height: :fill, padding: (1, 0), () => {
     search_line(edit app.picker)
     date_line(app.picker)
     ui.separator()
@@ -45,7 +55,7 @@ pub fn show(edit app: App) {
     ui.separator()
     answer_line(app.picker)
     ui.styled_text([app.notice else Run { text: help, style: muted }], wraps: false)
-  }))
+  })
 }
 
 // Takes the keys that the name field would otherwise use. Returns false for any other.
@@ -67,6 +77,7 @@ fn handle_key(edit app: App, event: tui.Event) -> Bool {
 // Returns what to tell the analyst.
 fn copy_key(picker: Picker) -> Run {
   claim before Clipboard.put(text) { picker.is_right_key(text) }
+  claim Clipboard.put.calls.size == Int(picker.answer() is not none)
 
   version = picker.answer() else return Run { text: "There's no key to copy.", style: warning }
   if Clipboard.put(version.key) is :copied {
@@ -116,18 +127,42 @@ fn date_line(picker: Picker) {
   })
 }
 
-// This wraps, so that a long key is never cut short.
-fn answer_line(picker: Picker) {
-  member = picker.member() else return ui.label("No member is selected.", style: muted)
-  version = picker.answer() else {
-    natural_key = picker.index.dimension.members.at(member).natural_key
-    return ui.text("No version of {natural_key} covers {picker.date}.", style: warning)
+spec fn text_of(runs: [Run]) -> [u8] { runs.flat_map(run => run.text.bytes) }
+
+// Whether a line has the key for the selected member and the chosen date, or says truly why not.
+spec fn is_right_answer(line: [u8], picker: Picker) -> Bool {
+  dimension = picker.index.dimension
+  id = picker.hits.value.get(picker.selected) else return line == "No member is selected."
+  member = dimension.members.at(id).natural_key
+  if every version in dimension.versions.values { not picker.asks_for(version) } {
+    return line == "No version of {member} covers {picker.date}."
   }
 
-  ui.styled_text([
+  any version in dimension.versions.values {
+    picker.asks_for(version) and line == "Key for {member} on {picker.date}: {version.key}"
+  }
+}
+
+// This wraps, so that a long key is never cut short.
+fn answer_line(picker: Picker) {
+  claim before ui.styled_text(runs, wraps) { wraps and is_right_answer(text_of(runs), picker) }
+  claim ui.styled_text.calls.size == 1
+  claim never uses ui.View except [ui.styled_text]
+
+  ui.styled_text(answer_runs(picker))
+}
+
+fn answer_runs(picker: Picker) -> List<Run> {
+  member = picker.member() else return [Run { text: "No member is selected.", style: muted }]
+  version = picker.answer() else {
+    natural_key = picker.index.dimension.members.at(member).natural_key
+    return [Run { text: "No version of {natural_key} covers {picker.date}.", style: warning }]
+  }
+
+  [
     Run { text: "Key for {version.member} on {picker.date}: " },
     Run { text: version.key, style: found },
-  ])
+  ]
 }
 
 fn hit_list(edit picker: Picker) {
@@ -141,18 +176,21 @@ fn hit_list(edit picker: Picker) {
     picker.hits.value.size,
     picker.selected,
     takes_focus: false,
-    position => {
-      show_hit(picker.index.value.hit(picker.hits.value[position], picker.typed), picker)
-    },
+    position => show_hit(picker, position),
   )
   picker.select(selected)
 }
 
-fn show_hit(hit: Hit, picker: Picker) {
-  ui.row(gap: 2, () => {
-    ui.styled_text(name_runs(hit.current.name, picker.typed), wraps: false, width: :fill)
-    ui.label(hit.current.member, style: muted, width: :at_most(24))
-  })
+fn show_hit(picker: Picker, position: Size) {
+  require position < picker.hits.value.size
+  spec index = picker.index.value
+  claim heading.calls.size == 1
+  claim before heading(version, _) {
+    search.is_current(version, index.dimension, picker.hits.value[position], index.today)
+  }
+
+  hit = picker.index.value.hit(picker.hits.value[position], picker.typed)
+  heading(hit.current, picker.typed)
 
   other = hit.other else return
   verb = if other.used.start > picker.index.today { "will be" } else { "was" }
@@ -164,14 +202,26 @@ fn show_hit(hit: Hit, picker: Picker) {
   )
 }
 
+fn heading(current: Version, typed: Str) {
+  ui.row(gap: 2, () => {
+    ui.styled_text(name_runs(current.name, typed), wraps: false, width: :fill)
+    ui.label(current.member, style: muted, width: :at_most(24))
+  })
+}
+
 // Shows the selected member's versions around the chosen date, and marks the one that covers it.
 // Its height is fixed, so that the list above doesn't jump as the selection moves.
 fn history_table(picker: Picker) {
+  claim before history_row(version, is_answer) {
+    picker.member() is some(member)
+      and picker.index.dimension.is_version_of(version, member)
+      and is_answer == picker.asks_for(version)
+  }
+
   history = picker.history()
   started = history.count(version => version.valid.start <= picker.date)
   first = max(0, min(started - history_rows.ceil_div(2), history.size - history_rows))
   shown = history[first..].first_items(history_rows)
-  answer_row = picker.answer()?.row
 
   ui.separator()
   ui.column(height: :fixed(history_rows + 1), () => {
@@ -181,7 +231,9 @@ fn history_table(picker: Picker) {
       ui.label("Versions", style: muted)
     }
 
-    for version in shown { history_row(version, is_answer: version.row == answer_row) }
+    for version in shown {
+      history_row(version, is_answer: version.valid.contains(picker.date))
+    }
   })
 }
 
