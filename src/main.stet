@@ -17,6 +17,12 @@ import ./picker { Picker }
 import ./search { Index }
 import ./view { App, Clipboard }
 
+// Standard output is for the key, and for --help. The screen writes to it too, but only while the
+// terminal has taken its place.
+claim never uses Stdout except [print_key, cli.read, cli.report, terminal.full_screen, ScreenIo]
+claim before terminal.full_screen inside terminal.take_over_output { true }
+claim never uses print_key except [run]
+
 // Finds a member of a dimension by any name that it has had. FILE is the dimension's history, as
 // CSV with a row for each version.
 data Options {
@@ -80,6 +86,9 @@ fn local_date() -> Date {
 // Takes over the terminal, runs the view until it ends, and then puts the terminal back. Standard
 // output is left for the key, so that `key=$(old-names FILE)` works.
 fn run_on_screen(edit app: App) -> ui.Ending {
+  // So the key can only come from the history that was loaded.
+  claim never uses Index.new
+
   (ending, received) = terminal.take_over_output(() => {
     terminal.full_screen(time_to_stop, screen => with ScreenIo = screen.io() {
       ui.run(edit app, (edit draft, edit provider) => with ui.View = edit provider {
@@ -97,12 +106,29 @@ fn run_on_screen(edit app: App) -> ui.Ending {
 
 fn print_key(picker: Picker) {
   claim before Console.print(line) { picker.is_right_key(line) }
+  claim Console.print.calls.size == 1
+  claim never uses Stdout except [Console.print]
 
   version = picker.answer() else panic("only a key that's on the screen can be accepted")
   Console.print(version.key)
 }
 
 fn run(options: Options) -> u8 {
+  // It prints one key if it exits with 0, and otherwise none.
+  claim print_key.calls.size == Int(succeeds and result == 0)
+  claim before print_key(picker) {
+    any run_on_screen(app) returned :quit { app.is_accepted and identical(app.picker, picker) }
+  }
+
+  // The screen opens on the history that was loaded, as of today and at the date that was asked
+  // for.
+  claim before run_on_screen(app) {
+    (any load(_) returned dimension { identical(app.picker.index.dimension, dimension) })
+      and any local_date returned today {
+        app.picker.index.today == today and app.picker.date == (options.date else today)
+      }
+  }
+
   today = local_date()
   var app = App { picker: Picker.new(Index.new(load(options), today), options.date else today) }
   match run_on_screen(edit app) {

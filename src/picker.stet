@@ -26,7 +26,7 @@ pub type Picker {
   claim @selected < @hits.value.size or @hits.value.is_empty()
 
 pub fn Picker.new(take index: Index, date: Date) -> Picker {
-  claim identical(result.index.value, old index)
+  claim identical(result.index.value, old index) and result.date == date
 
   hits = Frozen.of(index.search(""))
   Picker { index: Frozen.of(index), hits, date }

@@ -57,7 +57,7 @@ pub data Hit {
 pub data OtherName { name: Text, used: Interval }
 
 pub fn Index.new(take dimension: Dimension, today: Date) -> Index {
-  claim identical(result.dimension, old dimension)
+  claim identical(result.dimension, old dimension) and result.today == today
 
   var owners = dimension.members.by_id.ids()
   owners.sort_by(member => text_search.fold(current_version(dimension, member, today).name))
