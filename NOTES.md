@@ -14,13 +14,13 @@
 5. I can find a member by any name that it has had, and the hit shows its current name.
 
 ## Other rules
-- Rows are numbered as in a spreadsheet, where the header is row 1. Malformed CSV is reported by line.
+- Rows are numbered as in a spreadsheet, so blank rows count, and a line break inside a cell doesn't. Malformed CSV is reported by line.
 - Loading stops at the first problem. Of several overlaps, that's the one that begins earliest.
 - A surrogate key is text, and is returned as written. One that's blank, repeated or has a control character is refused.
 - A blank member or start date is refused, and so is an interval that runs backward. A blank name is allowed.
 - A date with a time of day is refused, since one day could then have two keys.
 - A version with no days, as when a row was replaced on the day it was made, loads. Its name can be found, but it overlaps nothing and its key is never returned.
-- Spaces around a cell and blank rows are ignored, and so is the ASCII case of a heading.
+- Spaces around a cell and blank rows are ignored, and so is the ASCII case of a heading. A heading that's repeated is refused.
 - All the typed words have to match within one name. With nothing typed, members are in alphabetical order.
 - A member ranks by its best name. A tie goes to the shorter name, and then to a current one.
 - A hit shows its best-matching other name even if the current name matches too. A name that starts after today is shown as "will be".

@@ -2,6 +2,7 @@
 import csv
 import time { Date }
 import ./interval { Interval }
+import ./sheet { Sheet }
 import ./version { Version }
 
 // What a file calls its columns, and what its end dates mean.
@@ -35,22 +36,21 @@ const open_ends = ["", "NULL", "null", `\N`, "9999-12-31"]
 
 // Returns a version for each row, in the file's order.
 pub fn parse(text: Str, layout: Layout) -> List<Version> fails Problem | csv.ParseError {
-  var reader = csv.named_reader(text, csv.guess_separator(text))
-  reader.rename_columns(heading => heading.trim().lower_ascii())
-  columns = Columns {
-    key: find_column(reader.names, layout.key),
-    member: find_column(reader.names, layout.member),
-    name: find_column(reader.names, layout.name),
-    valid_from: find_column(reader.names, layout.valid_from),
-    valid_to: find_column(reader.names, layout.valid_to),
+  var sheet = Sheet.new(text, csv.guess_separator(text))
+  if not sheet.next() { fail Problem.missing_column(layout.key) }
+  if has_repeat(sheet.reader.row) {
+    fail csv.ParseError { line: sheet.reader.line, kind: :duplicate_column }
   }
 
-  var versions = List<Version>(), row_of_key = Map<Text, Size>()
-  while reader.next() {
-    // A spreadsheet saves a blank row as a line of separators.
-    if reader.row.all(cell => cell.is_blank()) { continue }
+  columns = find_columns(sheet.reader.row, layout)
 
-    version = parse_row(reader.row_number, reader.row, columns, layout)
+  var versions = List<Version>(), row_of_key = Map<Text, Size>()
+  while sheet.next() {
+    if sheet.reader.row.size != columns.count {
+      fail csv.ParseError { line: sheet.reader.line, kind: :wrong_cell_count }
+    }
+
+    version = parse_row(sheet.row_number, sheet.reader.row, columns, layout)
     if row_of_key.get(version.key) is some(first_row) {
       fail Problem.repeated_key(version.key, first_row, version.row)
     }
@@ -62,11 +62,31 @@ pub fn parse(text: Str, layout: Layout) -> List<Version> fails Problem | csv.Par
   versions
 }
 
-type Columns { key: Size, member: Size, name: Size, valid_from: Size, valid_to: Size }
+// How many columns there are, and the positions of those that are read.
+type Columns { count: Size, key: Size, member: Size, name: Size, valid_from: Size, valid_to: Size }
 
-fn find_column(headings: [Text], wanted: Str) -> Size {
-  headings.find(wanted.trim().lower_ascii()) else fail Problem.missing_column(wanted)
+fn find_columns(header: [Text], layout: Layout) -> Columns {
+  Columns {
+    count: header.size,
+    key: find_column(header, layout.key),
+    member: find_column(header, layout.member),
+    name: find_column(header, layout.name),
+    valid_from: find_column(header, layout.valid_from),
+    valid_to: find_column(header, layout.valid_to),
+  }
 }
+
+fn find_column(header: [Text], wanted: Str) -> Size {
+  header.find_where(cell => heading(cell) == heading(wanted))
+    else fail Problem.missing_column(wanted)
+}
+
+fn has_repeat(header: [Text]) -> Bool {
+  headings = header.map(cell => heading(cell)).filter(text => not text.is_empty())
+  Set.of(headings).size < headings.size
+}
+
+fn heading(cell: Str) -> Text { cell.trim().lower_ascii() }
 
 fn parse_row(row: Size, cells: [Text], columns: Columns, layout: Layout) -> Version {
   key = cells[columns.key].trim()

@@ -75,8 +75,27 @@ test "rows are numbered as in a spreadsheet" {
   expect parse(text, Layout {}).map(version => version.row) == [2, 5]
 }
 
-test "a row with too few cells is refused" {
-  expect parse(header + "1,C1,Acme,2020-01-01\n", Layout {}) fails csv.ParseError {
+test "a blank row is ignored and counted, even above the header or if it's only spaces" {
+  blank = each("", "  ", ",,,,", " , ", "\u{a0}")
+  text = "{blank}\n{header}{blank}\r\n1,C1,Acme,2020-01-01,\n{blank}"
+  expect parse(text, Layout {}).map(version => version.row) == [4]
+}
+
+test "a heading may be blank, but may not be repeated" {
+  expect parse("\u{feff}\"\",," + header, Layout {}).is_empty()
+  expect parse(
+    "\n{each("name", " NAME ", "note,Note")}," + header,
+    Layout {},
+  ) fails csv.ParseError { line: 2, kind: :duplicate_column }
+}
+
+test "malformed CSV is reported by its line" {
+  text = header + "1,C1,\"Two\nlines\",2020-01-01,\n2,C2,\"Zenith,2020-01-01,\n"
+  expect parse(text, Layout {}) fails csv.ParseError { line: 4, kind: :unclosed_quote }
+}
+
+test "a row with too few cells or too many is refused" {
+  expect parse(header + "1,C1,Acme,2020-01-01{each("", ",,")}\n", Layout {}) fails csv.ParseError {
     line: 2,
     kind: :wrong_cell_count,
   }

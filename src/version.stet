@@ -3,7 +3,7 @@ import time { Date }
 import ./interval { Interval }
 
 pub data Version {
-  // Where it is in the file, counting the header as row 1.
+  // Where it is in the file, as a spreadsheet numbers its rows.
   row: Size,
   // The surrogate key. It's text, since it may be a hash or have leading zeros.
   key: Text,

@@ -1,0 +1,69 @@
+// Reads CSV a row at a time, and numbers the rows as a spreadsheet does.
+//
+// csv.Reader has such a number too, but claims nothing about it. This one is proved.
+import csv
+
+pub type Cells = List<List<u8>>
+
+// Every row of a file, with the blank ones. Row 1 is at position 0.
+pub spec fn rows_in(text: [u8], separator: u8) -> List<Cells> {
+  rows_from(csv.without_bom(text, true), separator)
+}
+
+spec fn rows_from(text: [u8], separator: u8) -> List<Cells> {
+  decreases text.size
+
+  rest = csv.after_records(text, separator, true, 1)
+  if rest.size >= text.size { return [] }
+  [csv.cells_of(text, separator)] + rows_from(rest, separator)
+}
+
+pub spec fn is_blank(row: Cells) -> Bool {
+  every cell in row {
+    every char in utf8_chars(cell) { is_blank_char(char) }
+  }
+}
+
+pub type Sheet {
+  pub readonly reader: csv.Reader,
+  // The number of the row that was read last, or 0 at first.
+  pub readonly row_number: Size = 0,
+  pub readonly rows: ProofOnly<List<Cells>>,
+}
+  claim @reader.is_exact() and @reader.names.size == 0
+  claim @row_number <= @rows.size
+  claim @reader.has_failed()
+    or @rows[@row_number..] == rows_from(@reader.remaining(), @reader.separator_byte())
+
+pub fn Sheet.new(text: Str, separator: csv.Separator) -> Sheet {
+  claim result.rows == rows_in(text, separator) and result.row_number == 0
+
+  reader = csv.reader_with_blank_lines(text.trim_prefix("\u{feff}"), separator)
+  Sheet { reader, rows: proof_only(rows_in(text, separator)) }
+}
+
+// Reads the next row that isn't blank into `reader.row`. Returns false if there's none.
+pub fn Sheet.next(edit self) -> Bool fails csv.ParseError {
+  claim @rows == old @rows
+  claim if succeeds and result {
+    old @row_number < @row_number
+      and @reader.row == @rows[@row_number - 1]
+      and not is_blank(@rows[@row_number - 1])
+  }
+
+  // Only blank rows are passed over.
+  claim if succeeds {
+    every at in old @row_number..if result { @row_number - 1 } else { @rows.size } {
+      is_blank(@rows[at])
+    }
+  }
+
+  while @reader.next() {
+    @row_number += 1
+
+    // A spreadsheet saves a blank row as a line of separators.
+    if not @reader.row.all(cell => cell.is_blank()) { return true }
+  }
+
+  false
+}
