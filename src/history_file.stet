@@ -1,8 +1,11 @@
 // Reads a dimension's history from CSV.
 import csv
 import time { Date }
+import ./history_meaning {
+  are_as_written, column_of, entry_in, has_each_row, header_of, is_entry, means_no_end,
+}
 import ./interval { Interval }
-import ./sheet { Sheet }
+import ./sheet { Sheet, is_blank, rows_in }
 import ./version { Version }
 
 // What a file calls its columns, and what its end dates mean.
@@ -36,6 +39,14 @@ const open_ends = ["", "NULL", "null", `\N`, "9999-12-31"]
 
 // Returns a version for each row, in the file's order.
 pub fn parse(text: Str, layout: Layout) -> List<Version> fails Problem | csv.ParseError {
+  spec rows = rows_in(text, csv.guess_separator(text))
+  claim if succeeds { are_as_written(result, rows, layout) }
+
+  // No row is dropped, and none is read twice.
+  claim if succeeds { has_each_row(result, rows, rows.size) }
+  claim if succeeds { result.all_distinct(version => version.row) }
+  claim if succeeds { result.all_distinct(version => version.key) }
+
   var sheet = Sheet.new(text, csv.guess_separator(text))
   if not sheet.next() { fail Problem.missing_column(layout.key) }
   if has_repeat(sheet.reader.row) {
@@ -44,8 +55,23 @@ pub fn parse(text: Str, layout: Layout) -> List<Version> fails Problem | csv.Par
 
   columns = find_columns(sheet.reader.row, layout)
 
+  spec header = sheet.reader.row
+  spec header_number = sheet.row_number
+  prove rows.find_where(row => not is_blank(row)) == header_number - 1
+  prove header == header_of(rows)
+
   var versions = List<Version>(), row_of_key = Map<Text, Size>()
   while sheet.next() {
+    invariant sheet.rows == rows and header_number <= sheet.row_number
+    invariant are_as_written(versions, rows, layout)
+    invariant has_each_row(versions, rows, sheet.row_number)
+    invariant every read_so_far in versions {
+      read_so_far.row <= sheet.row_number and row_of_key.has(read_so_far.key)
+    }
+
+    invariant versions.all_distinct(each => each.row)
+    invariant versions.all_distinct(each => each.key)
+
     if sheet.reader.row.size != columns.count {
       fail csv.ParseError { line: sheet.reader.line, kind: :wrong_cell_count }
     }
@@ -65,7 +91,17 @@ pub fn parse(text: Str, layout: Layout) -> List<Version> fails Problem | csv.Par
 // How many columns there are, and the positions of those that are read.
 type Columns { count: Size, key: Size, member: Size, name: Size, valid_from: Size, valid_to: Size }
 
+spec fn Columns.fit(self, header: sheet.Cells, layout: Layout) -> Bool {
+  column_of(layout.key, header) == @key
+    and column_of(layout.member, header) == @member
+    and column_of(layout.name, header) == @name
+    and column_of(layout.valid_from, header) == @valid_from
+    and column_of(layout.valid_to, header) == @valid_to
+}
+
 fn find_columns(header: [Text], layout: Layout) -> Columns {
+  claim if succeeds { result.fit(header, layout) }
+
   Columns {
     count: header.size,
     key: find_column(header, layout.key),
@@ -77,6 +113,8 @@ fn find_columns(header: [Text], layout: Layout) -> Columns {
 }
 
 fn find_column(header: [Text], wanted: Str) -> Size {
+  claim if succeeds { column_of(wanted, header) == result }
+
   header.find_where(cell => heading(cell) == heading(wanted))
     else fail Problem.missing_column(wanted)
 }
@@ -89,6 +127,13 @@ fn has_repeat(header: [Text]) -> Bool {
 fn heading(cell: Str) -> Text { cell.trim().lower_ascii() }
 
 fn parse_row(row: Size, cells: [Text], columns: Columns, layout: Layout) -> Version {
+  claim if succeeds { result.row == row }
+  claim every header: List<Text> {
+    if succeeds and columns.fit(header, layout) {
+      entry_in(cells, header, layout).describes(result, layout.has_inclusive_end)
+    }
+  }
+
   key = cells[columns.key].trim()
   member = cells[columns.member].trim()
   if key.is_empty() { fail Problem.bad_row(row, "{layout.key} is blank") }
@@ -106,6 +151,13 @@ fn parse_row(row: Size, cells: [Text], columns: Columns, layout: Layout) -> Vers
 
 // Returns the first day on which the row is no longer valid, if there is one.
 fn parse_end(row: Size, start: Date, cell: Str, layout: Layout) -> Date? {
+  claim if succeeds { (result is none) == means_no_end(cell) }
+  claim if succeeds and result is some(end) {
+    time.parsed_date(cell) is some(written) and every date: Date {
+      (date < end) == if layout.has_inclusive_end { date <= written } else { date < written }
+    }
+  }
+
   if open_ends.has(cell) { return none }
 
   written = parse_date(row, layout.valid_to, cell)

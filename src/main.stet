@@ -60,6 +60,22 @@ DesktopClipboard is Clipboard {
 }
 
 fn load(options: Options) -> Dimension {
+  // The versions are the rows of the file that was named, read as the options say.
+  claim before history_file.parse(text, layout) {
+    (any io.read_text(path) returned contents { path == options.file.path() and contents == text })
+      and layout.has_inclusive_end == options.inclusive_end
+      and (layout.key, layout.member, layout.name) == (options.key, options.member, options.name)
+      and (layout.valid_from, layout.valid_to) == (options.valid_from, options.valid_to)
+  }
+
+  claim before Dimension.of(rows) {
+    any history_file.parse(_, _) returned parsed { parsed == rows }
+  }
+
+  claim if succeeds {
+    any Dimension.of(_) returned dimension { identical(result, dimension) }
+  }
+
   text = io.read_text(options.file.path()) catch e { fail Failure { message: e.unquoted() } }
   layout = Layout {
     key: options.key,
