@@ -2,10 +2,11 @@
 import csv
 import time { Date }
 import ./history_meaning {
-  are_as_written, column_of, entry_in, has_each_row, header_of, is_entry, means_no_end,
+  are_as_written, column_of, entry_at, entry_in, has_each_row, header_of, is_entry, is_missing,
+  is_real, is_table, means_no_end, repeats_a_heading,
 }
 import ./interval { Interval }
-import ./sheet { Sheet, is_blank, rows_in }
+import ./sheet { Cells, Sheet, is_blank, is_csv, rows_in }
 import ./version { Version }
 
 // What a file calls its columns, and what its end dates mean.
@@ -47,6 +48,12 @@ pub fn parse(text: Str, layout: Layout) -> List<Version> fails Problem | csv.Par
   claim if succeeds { result.all_distinct(version => version.row) }
   claim if succeeds { result.all_distinct(version => version.key) }
 
+  // A file is only refused for a fault that it has, so one with none always loads.
+  claim if fails Problem(problem) { is_real(problem, rows, layout) }
+  claim if fails csv.ParseError(_) {
+    not (is_csv(text, csv.guess_separator(text)) and is_table(rows))
+  }
+
   var sheet = Sheet.new(text, csv.guess_separator(text))
   if not sheet.next() { fail Problem.missing_column(layout.key) }
   if has_repeat(sheet.reader.row) {
@@ -62,15 +69,22 @@ pub fn parse(text: Str, layout: Layout) -> List<Version> fails Problem | csv.Par
 
   var versions = List<Version>(), row_of_key = Map<Text, Size>()
   while sheet.next() {
+    invariant sheet.is_well_formed == is_csv(text, csv.guess_separator(text))
     invariant sheet.rows == rows and header_number <= sheet.row_number
     invariant are_as_written(versions, rows, layout)
     invariant has_each_row(versions, rows, sheet.row_number)
-    invariant every read_so_far in versions {
-      read_so_far.row <= sheet.row_number and row_of_key.has(read_so_far.key)
+    invariant every earlier in versions {
+      earlier.row <= sheet.row_number and row_of_key.has(earlier.key)
     }
 
-    invariant versions.all_distinct(each => each.row)
-    invariant versions.all_distinct(each => each.key)
+    invariant every key, number in row_of_key {
+      number <= sheet.row_number
+        and is_entry(number, rows)
+        and entry_at(number, rows, layout).key == key
+    }
+
+    invariant versions.all_distinct(earlier => earlier.row)
+    invariant versions.all_distinct(earlier => earlier.key)
 
     if sheet.reader.row.size != columns.count {
       fail csv.ParseError { line: sheet.reader.line, kind: :wrong_cell_count }
@@ -91,7 +105,7 @@ pub fn parse(text: Str, layout: Layout) -> List<Version> fails Problem | csv.Par
 // How many columns there are, and the positions of those that are read.
 type Columns { count: Size, key: Size, member: Size, name: Size, valid_from: Size, valid_to: Size }
 
-spec fn Columns.fit(self, header: sheet.Cells, layout: Layout) -> Bool {
+spec fn Columns.fit(self, header: Cells, layout: Layout) -> Bool {
   column_of(layout.key, header) == @key
     and column_of(layout.member, header) == @member
     and column_of(layout.name, header) == @name
@@ -101,6 +115,9 @@ spec fn Columns.fit(self, header: sheet.Cells, layout: Layout) -> Bool {
 
 fn find_columns(header: [Text], layout: Layout) -> Columns {
   claim if succeeds { result.fit(header, layout) }
+  claim if fails Problem(problem) {
+    problem is :missing_column(wanted) and is_missing(wanted, header, layout)
+  }
 
   Columns {
     count: header.size,
@@ -120,14 +137,35 @@ fn find_column(header: [Text], wanted: Str) -> Size {
 }
 
 fn has_repeat(header: [Text]) -> Bool {
-  headings = header.map(cell => heading(cell)).filter(text => not text.is_empty())
-  Set.of(headings).size < headings.size
+  claim result == repeats_a_heading(header)
+
+  var seen = Set<Text>()
+  for at, cell in header {
+    invariant not repeats_a_heading(header[..at])
+    invariant every done in 0..at { seen.has(header[done].trim().lower_ascii()) }
+    invariant every text in seen {
+      any done in 0..at { header[done].trim().lower_ascii() == text }
+    }
+
+    text = heading(cell)
+    if not text.is_empty() and seen.has(text) { return true }
+    seen.add(text)
+  }
+
+  false
 }
 
 fn heading(cell: Str) -> Text { cell.trim().lower_ascii() }
 
 fn parse_row(row: Size, cells: [Text], columns: Columns, layout: Layout) -> Version {
   claim if succeeds { result.row == row }
+  claim if fails Problem(problem) { problem is :bad_row(number, _) and number == row }
+  claim every header: List<Text> {
+    if columns.fit(header, layout) {
+      succeeds == entry_in(cells, header, layout).is_valid(layout.has_inclusive_end)
+    }
+  }
+
   claim every header: List<Text> {
     if succeeds and columns.fit(header, layout) {
       entry_in(cells, header, layout).describes(result, layout.has_inclusive_end)
@@ -151,6 +189,10 @@ fn parse_row(row: Size, cells: [Text], columns: Columns, layout: Layout) -> Vers
 
 // Returns the first day on which the row is no longer valid, if there is one.
 fn parse_end(row: Size, start: Date, cell: Str, layout: Layout) -> Date? {
+  claim succeeds
+    == (means_no_end(cell)
+      or (time.parsed_date(cell) is some(written)
+        and time.epoch_day(start) <= time.epoch_day(written) + Int(layout.has_inclusive_end)))
   claim if succeeds { (result is none) == means_no_end(cell) }
   claim if succeeds and result is some(end) {
     time.parsed_date(cell) is some(written) and every date: Date {
@@ -174,7 +216,7 @@ fn parse_end(row: Size, start: Date, cell: Str, layout: Layout) -> Date? {
   end
 }
 
-fn parse_date(row: Size, heading: Str, cell: Str) -> Date {
+fn parse_date(row: Size, column: Str, cell: Str) -> Date {
   Date.parse(cell)
-    else fail Problem.bad_row(row, "{heading} isn't a date such as 2020-01-31: \"{cell}\"")
+    else fail Problem.bad_row(row, "{column} isn't a date such as 2020-01-31: \"{cell}\"")
 }

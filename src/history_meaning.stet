@@ -1,7 +1,7 @@
 // What a history file says, for the claims about loading one. This follows README.md's "The file",
 // and shares no code with the loader, so that one slip can't change both.
-import time { Date, parsed_date }
-import ./history_file { Layout }
+import time { Date, epoch_day, parsed_date }
+import ./history_file { Layout, Problem }
 import ./sheet { Cells, is_blank }
 import ./version { Version }
 
@@ -16,6 +16,11 @@ pub spec data Entry {
 
 pub spec fn column_of(heading: [u8], header: Cells) -> Int? {
   header.find_where(cell => cell.trim().lower_ascii() == heading.trim().lower_ascii())
+}
+
+pub spec fn is_missing(heading: Text, header: Cells, layout: Layout) -> Bool {
+  [layout.key, layout.member, layout.name, layout.valid_from, layout.valid_to].has(heading)
+    and column_of(heading, header) is none
 }
 
 spec fn cell_under(heading: [u8], header: Cells, row: Cells) -> [u8] {
@@ -57,6 +62,25 @@ pub spec fn Entry.describes(self, version: Version, has_inclusive_end: Bool) -> 
     }
 }
 
+spec fn is_text(cell: [u8]) -> Bool { is_utf8(cell) and cell.size <= Size.max_items() }
+
+spec fn is_printable(cell: Str) -> Bool {
+  every char in cell.chars { not char.is_unsafe_to_print() }
+}
+
+// Whether an entry has to load, as long as no other has its key.
+pub spec fn Entry.is_valid(self, has_inclusive_end: Bool) -> Bool {
+  opaque
+  @key != ""
+    and @member != ""
+    and is_text(@key)
+    and is_printable(@key)
+    and parsed_date(@from) is some(start)
+    and (means_no_end(@to)
+      or (parsed_date(@to) is some(end)
+        and epoch_day(start) <= epoch_day(end) + Int(has_inclusive_end)))
+}
+
 // The header is the first row that isn't blank.
 pub spec fn header_of(rows: [Cells]) -> Cells { rows.first_where(row => not is_blank(row)) else [] }
 
@@ -85,5 +109,34 @@ pub spec fn has_each_row(versions: [Version], rows: [Cells], last: Int) -> Bool 
     if is_entry(number, rows) {
       any version in versions { version.row == number }
     }
+  }
+}
+
+// Whether the file really has this problem, in the rows that it names.
+pub spec fn is_real(problem: Problem, rows: [Cells], layout: Layout) -> Bool {
+  match problem {
+    :missing_column(heading) => is_missing(heading, header_of(rows), layout)
+    :bad_row(number, _) => is_entry(number, rows)
+      and not entry_at(number, rows, layout).is_valid(layout.has_inclusive_end)
+    :repeated_key(key, first, second) => first < second
+      and is_entry(first, rows)
+      and entry_at(first, rows, layout).key == key
+      and is_entry(second, rows)
+      and entry_at(second, rows, layout).key == key
+  }
+}
+
+pub spec fn repeats_a_heading(header: Cells) -> Bool {
+  any j in 0..header.size {
+    any i in 0..j {
+      header[j].trim() != "" and header[i].trim().lower_ascii() == header[j].trim().lower_ascii()
+    }
+  }
+}
+
+// Whether each entry has one cell under each heading, and no heading is repeated.
+pub spec fn is_table(rows: [Cells]) -> Bool {
+  not repeats_a_heading(header_of(rows)) and every number in 1..=rows.size {
+    if is_entry(number, rows) { rows[number - 1].size == header_of(rows).size }
   }
 }
