@@ -43,12 +43,13 @@ pub data Sketch { member: Few, name: Few, start: Offset, days: Few? }
 pub type Few = Int where 0 <= it <= 3
 pub type Offset = Int where 0 <= it <= 11
 
+pub const names = ["Acme", "Acme Corp", "Cameo", "Zenith"]
+
 pub fn nth_day(offset: Int) -> Date {
   day("2020-02-24").plus_days(offset) else panic("an offset is small")
 }
 
 pub fn sketched(sketches: [Sketch]) -> List<Version> {
-  names = ["Acme", "Acme Corp", "Cameo", "Zenith"]
   List.filled_by(sketches.size, at => {
     Sketch { member, name, start, days } = sketches[at]
     valid = Interval { start: nth_day(start), end: days.map(count => nth_day(start + count)) }
@@ -57,7 +58,9 @@ pub fn sketched(sketches: [Sketch]) -> List<Version> {
 }
 
 // Says whether a sketch is valid on a day, without using the program's dates or intervals.
-pub fn Sketch.covers(self, offset: Int) -> Bool { @start <= offset < @start + (@days else 1000) }
+pub fn Sketch.covers(self, offset: Int) -> Bool {
+  @start <= offset and (@days is not some(count) or offset < @start + count)
+}
 
 pub fn Sketch.clashes_with(self, other: Sketch) -> Bool {
   first_shared = max(@start, other.start)
