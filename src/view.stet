@@ -218,9 +218,14 @@ fn history_table(picker: Picker) {
       and is_answer == picker.asks_for(version)
   }
 
+  claim if picker.answer() is not none { history_row(is_answer: true) called }
+
   history = picker.history()
-  started = history.count(version => version.valid.start <= picker.date)
-  first = max(0, min(started - history_rows.ceil_div(2), history.size - history_rows))
+
+  // The covering version needn't be the last to have started, since those may have no days.
+  middle = history.find_where(version => version.valid.contains(picker.date))
+    else (history.count(version => version.valid.start <= picker.date) - 1)
+  first = max(0, min(middle - history_rows / 2, history.size - history_rows))
   shown = history[first..].first_items(history_rows)
 
   ui.separator()

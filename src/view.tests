@@ -349,3 +349,16 @@ test "the same holds for a member with a long history" (
   sketches = drawn.map(sketch => Sketch { ..sketch, member: 0 })
   check_presses(without_clashes(sketches), presses, tabs, has_table: true)
 }
+
+// The versions with no days start later than the one that covers the date.
+test "the mark stays in view past a run of versions with no days" {
+  replaced = List.filled_by(8, at => Sketch { member: 0, name: 1, start: at + 1, days: 0 })
+  sketches = replaced + [Sketch { member: 0, name: 0, start: 0, days: none }]
+  check_presses(sketches, List.filled(8, Press.later), tabs: 0, has_table: true)
+}
+
+test "the table needs a screen of 18 rows" {
+  rows = each(17, 18)
+  var screen = Screen.new(customers(), (80, rows))
+  expect screen.press("").text().contains("▶") == (rows == 18)
+}
