@@ -15,11 +15,25 @@ pub fn Interval.contains(self, date: Date) -> Bool {
 
 pub fn Interval.has_ended_by(self, date: Date) -> Bool { @end is some(end) and end <= date }
 
-pub fn Interval.is_empty(self) -> Bool { @has_ended_by(@start) }
+pub fn Interval.is_empty(self) -> Bool {
+  claim result == not @contains(@start)
+
+  @has_ended_by(@start)
+}
+
+spec fn Interval.is_last_day(self, last: Date) -> Bool {
+  @contains(last) and every date: Date {
+    if date > last { not @contains(date) }
+  }
+}
 
 // This names the last valid day, and not `end`, so that a reader needn't know the convention.
 pub Interval is Shown {
   fn text(self) -> Text {
+    claim if @end is not none and not @is_empty() {
+      any last: Date { @is_last_day(last) and result == "{@start} to {last}" }
+    }
+
     end = @end else return "from {@start}"
     if @is_empty() { return "replaced at once on {@start}" }
     last_day = end.plus_days(-1) else panic("an end comes after its start")

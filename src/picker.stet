@@ -34,7 +34,7 @@ pub fn Picker.new(take index: Index, date: Date) -> Picker {
 
 // Searches again, and selects the best hit.
 pub fn Picker.search_for(edit self, typed: Str) {
-  claim @typed == typed
+  claim @typed == typed and @selected == 0 and @date == old @date
 
   @hits = Frozen.of(@index.value.search(typed))
   @typed = typed
@@ -43,6 +43,7 @@ pub fn Picker.search_for(edit self, typed: Str) {
 
 pub fn Picker.select(edit self, position: Size) {
   require position < @hits.value.size or @hits.value.is_empty()
+  claim identical(self, Picker { ..old self, selected: position })
 
   @selected = position
 }
@@ -56,6 +57,8 @@ pub fn Picker.history(self) -> List<read Version> {
 }
 
 pub fn Picker.move_date(edit self, direction: Direction) {
+  claim identical(self, Picker { ..old self, date: @date })
+
   intervals = @history().map(version => version.valid)
   if @step.from(@date, direction, intervals) is some(date) { @date = date }
 }

@@ -60,6 +60,8 @@ fn layout(edit app: App, rows: Size) {
 
 // Takes the keys that the name field would otherwise use. Returns false for any other.
 fn handle_key(edit app: App, event: tui.Event) -> Bool {
+  claim before copy_key(picker) { identical(picker, old app.picker) }
+
   app.notice = none
   match event {
     :key(:left, :plain) => app.picker.move_date(:earlier)
@@ -88,6 +90,12 @@ fn copy_key(picker: Picker) -> Run {
 }
 
 fn accept(edit app: App) {
+  claim if app.picker.answer() is none {
+    app.is_accepted == old app.is_accepted and ui.quit never called
+  } else {
+    app.is_accepted and ui.quit called
+  }
+
   if app.picker.answer() is none {
     app.notice = Run { text: "There's no key to return.", style: warning }
     return
@@ -166,6 +174,11 @@ fn answer_runs(picker: Picker) -> List<Run> {
 }
 
 fn hit_list(edit picker: Picker) {
+  // The list has every hit, and the key is for the one that the analyst has moved to.
+  claim picker.hits.value.is_empty() or any ui.list(_, count, _) returned moved_to {
+    count == picker.hits.value.size and picker.selected == moved_to
+  }
+
   if picker.hits.value.is_empty() {
     ui.label("No member has had a name like that.")
     return ui.spacer()
