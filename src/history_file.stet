@@ -62,6 +62,7 @@ pub fn parse(text: Str, layout: Layout) -> List<Version> fails Problem | csv.Par
 
   columns = find_columns(sheet.reader.row, layout)
 
+  // The first row that was read is the one that the claims call the header.
   spec header = sheet.reader.row
   spec header_number = sheet.row_number
   prove rows.find_where(row => not is_blank(row)) == header_number - 1

@@ -22,6 +22,7 @@ import ./view { App, Clipboard }
 claim never uses Stdout except [print_key, cli.read, cli.report, terminal.full_screen, ScreenIo]
 claim before terminal.full_screen inside terminal.take_over_output { true }
 claim never uses print_key except [run]
+claim never uses user.any_copy except [Clipboard.put]
 
 // Finds a member of a dimension by any name that it has had. FILE is the dimension's history, as
 // CSV with a row for each version.
@@ -55,6 +56,8 @@ type DesktopClipboard {}
 
 DesktopClipboard is Clipboard {
   fn put(self, text: Str) -> Clipboard.put {
+    claim before user.any_copy(copied) { copied == text }
+
     if user.any_copy(text) { :copied } else { :unavailable }
   }
 }

@@ -63,6 +63,8 @@ pub fn Index.new(take dimension: Dimension, today: Date) -> Index {
   owners.sort_by(member => text_search.fold(current_version(dimension, member, today).name))
 
   var names = owners.map(member => copy current_version(dimension, member, today).name)
+
+  // The lists only grow, so a name stays listed once its member is done.
   spec members = owners
   spec current_names = names
   for position in 0..dimension.members.by_id.size() {
@@ -192,6 +194,8 @@ pub fn Index.hit(self, member: Id<Member>, typed: Str) -> Hit {
   history = @dimension.history(member)
   var best: (Int, Int)? = none, other: OtherName? = none
   runs = history.chunks_by(version => version.name[..])
+
+  // So it's enough to try the first name of each run.
   prove every version in history {
     any run in runs { run[0].name == version.name }
   }
@@ -222,8 +226,9 @@ fn span(run: [read Version]) -> Interval {
   Interval { start: run[0].valid.start, end: last.valid.end }
 }
 
-// Whether a member goes by `version` today, in preference to `other` or no less. A version with
-// days comes ahead of one with none, then the latest to have started, and then the next to start.
+// Whether `version` has as good a right as `other` to be current, if neither is valid today. One
+// with days comes ahead of one with none, then the latest to have started, and then the next to
+// start.
 spec fn is_as_current(version: Version, other: Version, today: Date) -> Bool {
   (start, other_start) = (version.valid.start, other.valid.start)
   if version.valid.is_empty() != other.valid.is_empty() { return other.valid.is_empty() }

@@ -18,6 +18,8 @@ pub data Overlap { earlier: Version, later: Version }
 
 pub Overlap is Shown {
   fn text(self) -> Text {
+    claim result.contains("row {@earlier.row} (") and result.contains("row {@later.row} (")
+
     "member {@later.member} has versions that overlap on {@later.valid.start}: "
       + "{describe(@earlier)} and {describe(@later)}"
   }
