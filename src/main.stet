@@ -135,6 +135,12 @@ fn print_key(picker: Picker) {
 fn run(options: Options) -> u8 {
   // It prints one key if it exits with 0, and otherwise none.
   claim print_key.calls.size == Int(succeeds and result == 0)
+  claim if succeeds {
+    any run_on_screen(app) returned ending {
+      (result == 0) == (ending is :quit and app.is_accepted)
+    }
+  }
+
   claim before print_key(picker) {
     any run_on_screen(app) returned :quit { app.is_accepted and identical(app.picker, picker) }
   }

@@ -48,7 +48,11 @@ pub fn Picker.select(edit self, position: Size) {
   @selected = position
 }
 
-pub fn Picker.member(self) -> Id<Member>? { @hits.value.get(@selected) }
+pub fn Picker.member(self) -> Id<Member>? {
+  claim if @hits.value.is_empty() { result is none } else { result == @hits.value[@selected] }
+
+  @hits.value.get(@selected)
+}
 
 // Returns the selected member's versions, the earliest first.
 pub fn Picker.history(self) -> List<read Version> {
