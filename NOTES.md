@@ -3,7 +3,7 @@
 ## Open questions about the spec
 - **Does an overlap refuse just that member, or the whole file?** The whole file: the picker doesn't open. With the member merely left out, an analyst could take a lookalike's key without knowing that the right one was missing.
 - **Is `valid_to` a version's last day, or the day after?** Warehouses do both. It's the day after, unless `--inclusive-end` is given.
-- **Which name is current, if a member has ended or has a rename planned?** The one that's valid today. Failing that it's the latest to have started, or the first if none has. A version with no days only counts if the member has no other kind. It doesn't follow the chosen date.
+- **Which name is current, if a member has ended or has a rename planned?** The one that's valid today. Failing that it's the latest to have started, or the first if none has. A version with no days only counts if the member has no other kind. The current name doesn't follow the chosen date.
 - **Do members that don't match stay below those that "rise to the top"?** No, they're hidden, so that Enter can't return the key of a member that doesn't match.
 
 ## Rules that must always hold
@@ -21,7 +21,7 @@
 - A date with a time of day is refused, since one day could then have two keys.
 - A version with no days, as when a row was replaced on the day it was made, loads. Its name can be found, but it overlaps nothing and its key is never returned.
 - Spaces around a cell and blank rows are ignored, and so is the ASCII case of a heading. A heading that's repeated is refused.
-- All the typed words have to match within one name. With nothing typed, members are in alphabetical order.
+- All the typed words have to match within one name. Spaces alone, of any kind, count as nothing typed. With nothing typed, members are in alphabetical order.
 - A member ranks by its best name. A tie goes to the shorter name, and then to a current one.
 - A hit shows its best-matching other name even if the current name matches too. A name that starts after today is shown as "will be".
 - Typing selects the best hit and leaves the date alone.

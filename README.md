@@ -52,11 +52,32 @@ If your end dates are the last valid day, add `--inclusive-end`. The screen alwa
 If two versions of a member overlap, the file is refused and both rows are named. A million rows load in about two seconds and 500 MB, and a keystroke then takes up to about 0.15 s.
 
 ## What's proved
-These hold for the rows once they've been read from the file:
-- They're refused as overlapping exactly when two rows of one member share a day, and the refusal holds two such rows. Otherwise every row is kept.
+**Loading,** from the file's text and the options:
+- Each row below the header that isn't blank becomes one version, with that row's number, key, member and name. No row is dropped, and no key is there twice.
+- A version is valid on just the days that its row gives, with or without `--inclusive-end`.
+- Rows are refused as overlapping exactly when two of one member share a day, and the message has the numbers of two such rows.
+- Text with no fault is never refused. A row that's refused by its number really has a fault, and a column that's called missing really is.
+
+**Searching:**
+- Every name that a member has had is in the index under that member, and no other name is.
 - The list of hits never has a member twice.
-- The lookup gives a version of the selected member whose interval contains the chosen date, and gives none only if there's no such version.
-- The key that Enter prints or Ctrl-Y copies is the key of such a version.
+- The hits are just the members that have had a name which matches what's typed. This holds if extra/fuzzy's ranking has just the names that it gives a score, and that is only tested.
+- A hit is given its member's current name. It's also given another of that member's names that matches, whenever something is typed and there's such a name.
+
+**The key:**
+- The answer line has the key of a version of the selected member whose interval contains the chosen date. It says "No version covers" exactly when that member has none.
+- The table has only that member's versions. It includes one that covers the date, if there is one, and marks only those that do. The end that's written for an interval is its last valid day.
+- The key that's printed or copied is the key of such a version. With none, Enter doesn't exit and nothing is copied.
+- If the screen ends with a key accepted, that one line is printed and the exit code is 0. Otherwise no key is printed. Nothing else writes to standard output, apart from `--help` and the screen, which only draws while the terminal has taken its place.
+
+The proofs take the claims of Stet's libraries as given, including what CSV and a date's text mean. They don't rule out a panic. On the screen they stop at what's handed to the widgets.
 
 ## What's only tested
-Reading the CSV, including row numbers and the end-date conventions. Which members match, how they rank and which names a hit shows. What each keystroke does, and what's drawn, including the key on the screen and the wording of messages. The clipboard is tested against stand-ins for the desktop's programs.
+- Guessing the separator, the line number for malformed CSV, and the wording of other messages.
+- Which names match what's typed, including that a name matches itself and that all match when nothing is typed.
+- The order of hits and of the table's rows, which old name is the best match, and the dates beneath a hit.
+- Which keystroke does what, how far a step moves the date, and what today's date is.
+- Drawing: the letters of a hit's names, the highlight, a row of the table, and what fits on a small screen. Random keystrokes compare the hits, the date, the table, the answer line, the clipboard and Enter with a model.
+- The clipboard, against stand-ins for the desktop's programs.
+
+The files and programs that it may use are checked at run time, against the limits in package.stet.
