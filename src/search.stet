@@ -143,10 +143,9 @@ pub fn Index.search(self, typed: Str) -> List<Id<Member>> {
   claim result.all_distinct(member => @dimension.members.at(member).natural_key)
   claim if @is_ranked_in_full(typed) { @misses_nobody(typed, result) }
   claim if @is_ranked_in_full(typed) { @all_match(typed, result) }
-  tested claim @is_ranked_in_full(typed)
 
   var members = List<Id<Member>>(), seen = Set<Id<Member>>()
-  ranking = query(typed).best_match_indexes(@names, @names.size)
+  ranking = rank_names(@names, typed)
   for rank, position in ranking {
     invariant every member in seen { members.has(member) }
     invariant every done in 0..rank {
@@ -164,6 +163,14 @@ pub fn Index.search(self, typed: Str) -> List<Id<Member>> {
   }
 
   members
+}
+
+// Returns the positions of the names that match, the best first.
+fn rank_names(names: [Text], typed: Str) -> List<Size> {
+  // This is what `is_ranked_in_full` assumes.
+  tested claim every at in 0..names.size { result.has(at) == matches(typed, names[at]) }
+
+  query(typed).best_match_indexes(names, names.size)
 }
 
 pub fn Index.hit(self, member: Id<Member>, typed: Str) -> Hit {
