@@ -70,6 +70,16 @@ test "a key has to be there, printable and unique, and a member has to be there"
     == "row 2 and row 3 both have the key 1"
 }
 
+test "a no-break space doesn't make another member or another key" {
+  expect parse(header + "1\u{a0},C1\u{a0},Acme,2020-01-01,", Layout {})
+    == versions([("1", "C1", "Acme", "2020-01-01", "")])
+}
+
+test "a key or a member that's only a no-break space is blank" {
+  expect refusal("\u{a0},C1,Acme,2020-01-01,") == "row 2: surrogate_key is blank"
+  expect refusal("1,\u{a0},Acme,2020-01-01,") == "row 2: member_id is blank"
+}
+
 test "rows are numbered as in a spreadsheet" {
   text = header + "1,C1,\"Two\nlines\",2020-01-01,\n\n,,,,\n2,C2,Zenith,2020-01-01,\n"
   expect parse(text, Layout {}).map(version => version.row) == [2, 5]
