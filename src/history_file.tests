@@ -121,6 +121,27 @@ test "versions that are written out read back the same" (sketches: List<Sketch>)
   expect parse(header + rows.join(""), Layout {}) == written
 }
 
+type Padding = List<u8> where it.size <= 3
+
+fn spaces_in(padding: Padding) -> Text {
+  padding.map(choice => "{samples.spaces[choice % samples.spaces.size]}").join("")
+}
+
+test "no spaces around a heading or a cell change what a file says" (
+  sketch: Sketch,
+  before: Padding,
+  after: Padding,
+) {
+  [version] = sketched([sketch]) else panic("a sketch is one version")
+  end = version.valid.end.map(date => "{date}") else ""
+  cells = [version.key, version.member, version.name, "{version.valid.start}", end]
+  rows = [header.trim().split(',').map(cell => copy cell), copy cells[..]].map(row => {
+    row.map(cell => "\"{spaces_in(before)}{cell}{spaces_in(after)}\"").join(",")
+  })
+
+  expect parse(rows.join("\n"), Layout {}) == [version]
+}
+
 test "no cells cause a panic" (cells: [Text; 5], has_inclusive_end: Bool) {
   _ = refusal(cells.join(","), Layout { has_inclusive_end })
 }

@@ -2,7 +2,7 @@
 // and shares no code with the loader, so that one slip can't change both.
 import time { Date, epoch_day, parsed_date }
 import ./history_file { Layout, Problem }
-import ./sheet { Cells, is_blank }
+import ./sheet { Cells, is_blank, is_spaces }
 import ./version { Version }
 
 // The five cells that are read from a row, without the spaces around them.
@@ -71,8 +71,8 @@ spec fn is_printable(cell: Str) -> Bool {
 // Whether an entry has to load, as long as no other has its key.
 pub spec fn Entry.is_valid(self, has_inclusive_end: Bool) -> Bool {
   opaque
-  @key != ""
-    and @member != ""
+  not is_spaces(@key)
+    and not is_spaces(@member)
     and is_text(@key)
     and is_printable(@key)
     and parsed_date(@from) is some(start)

@@ -45,6 +45,12 @@ pub type Offset = Int where 0 <= it <= 11
 
 pub const names = ["Acme", "Acme Corp", "Cameo", "Zenith"]
 
+// Every character that counts as a space, including those with no width.
+pub const spaces: List<Char> = List
+  .filled_by(0x1_0000, code => code)
+  .filter_map(code => Char.of(u32(code)))
+  .filter(char => "{char}".is_blank())
+
 pub fn nth_day(offset: Int) -> Date {
   day("2020-02-24").plus_days(offset) else panic("an offset is small")
 }

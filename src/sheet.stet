@@ -33,10 +33,12 @@ spec fn is_csv_from(text: [u8], separator: u8) -> Bool {
       and (rest.size >= text.size or is_csv_from(rest, separator)))
 }
 
+pub spec fn is_spaces(cell: [u8]) -> Bool {
+  every char in utf8_chars(cell) { is_blank_char(char) }
+}
+
 pub spec fn is_blank(row: Cells) -> Bool {
-  every cell in row {
-    every char in utf8_chars(cell) { is_blank_char(char) }
-  }
+  every cell in row { is_spaces(cell) }
 }
 
 pub type Sheet {
