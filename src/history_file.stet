@@ -6,7 +6,7 @@ import ./history_meaning {
   is_real, is_table, means_no_end, repeats_a_heading,
 }
 import ./interval { Interval }
-import ./sheet { Cells, Sheet, is_blank, is_csv, rows_in }
+import ./sheet { Cells, Sheet, is_blank, is_csv, rows_in, trim_spaces }
 import ./version { Version }
 
 // What a file calls its columns, and what its end dates mean.
@@ -143,9 +143,9 @@ fn has_repeat(header: [Text]) -> Bool {
   var seen = Set<Text>()
   for at, cell in header {
     invariant not repeats_a_heading(header[..at])
-    invariant every done in 0..at { seen.has(header[done].trim().lower_ascii()) }
+    invariant every done in 0..at { seen.has(heading(header[done])) }
     invariant every text in seen {
-      any done in 0..at { header[done].trim().lower_ascii() == text }
+      any done in 0..at { heading(header[done]) == text }
     }
 
     text = heading(cell)
@@ -156,7 +156,7 @@ fn has_repeat(header: [Text]) -> Bool {
   false
 }
 
-fn heading(cell: Str) -> Text { cell.trim().lower_ascii() }
+fn heading(cell: Str) -> Text { trim_spaces(cell).lower_ascii() }
 
 fn parse_row(row: Size, cells: [Text], columns: Columns, layout: Layout) -> Version {
   claim if succeeds { result.row == row }
@@ -173,19 +173,25 @@ fn parse_row(row: Size, cells: [Text], columns: Columns, layout: Layout) -> Vers
     }
   }
 
-  key = cells[columns.key].trim()
-  member = cells[columns.member].trim()
-  if key.is_empty() { fail Problem.bad_row(row, "{layout.key} is blank") }
-  if member.is_empty() { fail Problem.bad_row(row, "{layout.member} is blank") }
+  key = trim_spaces(cells[columns.key])
+  member = trim_spaces(cells[columns.member])
+  if key.is_blank() { fail Problem.bad_row(row, "{layout.key} is blank") }
+  if member.is_blank() { fail Problem.bad_row(row, "{layout.member} is blank") }
 
   // A key is printed and pasted as it is, so it has to be just what the screen shows.
   if key.chars.any(char => char.is_unsafe_to_print()) {
     fail Problem.bad_row(row, "{layout.key} has a control character")
   }
 
-  start = parse_date(row, layout.valid_from, cells[columns.valid_from].trim())
-  end = parse_end(row, start, cells[columns.valid_to].trim(), layout)
-  Version { row, key, member, name: cells[columns.name].trim(), valid: Interval { start, end } }
+  start = parse_date(row, layout.valid_from, trim_spaces(cells[columns.valid_from]))
+  end = parse_end(row, start, trim_spaces(cells[columns.valid_to]), layout)
+  Version {
+    row,
+    key,
+    member,
+    name: trim_spaces(cells[columns.name]),
+    valid: Interval { start, end },
+  }
 }
 
 // Returns the first day on which the row is no longer valid, if there is one.

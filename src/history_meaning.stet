@@ -1,8 +1,8 @@
 // What a history file says, for the claims about loading one. This follows README.md's "The file",
-// and shares no code with the loader, so that one slip can't change both.
+// and is kept apart from the loader, so that one slip can't change both. They share `trim_spaces`.
 import time { Date, epoch_day, parsed_date }
 import ./history_file { Layout, Problem }
-import ./sheet { Cells, is_blank, is_spaces }
+import ./sheet { Cells, is_blank, trim_spaces }
 import ./version { Version }
 
 // The five cells that are read from a row, without the spaces around them.
@@ -14,8 +14,14 @@ pub spec data Entry {
   to: List<u8>,
 }
 
+spec fn trimmed(cell: [u8]) -> [u8] {
+  if is_text(cell) { trim_spaces(cell).bytes } else { cell }
+}
+
+spec fn heading_in(cell: [u8]) -> [u8] { trimmed(cell).lower_ascii() }
+
 pub spec fn column_of(heading: [u8], header: Cells) -> Int? {
-  header.find_where(cell => cell.trim().lower_ascii() == heading.trim().lower_ascii())
+  header.find_where(cell => heading_in(cell) == heading_in(heading))
 }
 
 pub spec fn is_missing(heading: Text, header: Cells, layout: Layout) -> Bool {
@@ -25,7 +31,7 @@ pub spec fn is_missing(heading: Text, header: Cells, layout: Layout) -> Bool {
 
 spec fn cell_under(heading: [u8], header: Cells, row: Cells) -> [u8] {
   column = column_of(heading, header) else return []
-  if column < row.size { row[column].trim() } else { [] }
+  if column < row.size { trimmed(row[column]) } else { [] }
 }
 
 pub spec fn entry_in(row: Cells, header: Cells, layout: Layout) -> Entry {
@@ -71,8 +77,8 @@ spec fn is_printable(cell: Str) -> Bool {
 // Whether an entry has to load, as long as no other has its key.
 pub spec fn Entry.is_valid(self, has_inclusive_end: Bool) -> Bool {
   opaque
-  not is_spaces(@key)
-    and not is_spaces(@member)
+  not is_blank([@key])
+    and not is_blank([@member])
     and is_text(@key)
     and is_printable(@key)
     and parsed_date(@from) is some(start)
@@ -129,7 +135,7 @@ pub spec fn is_real(problem: Problem, rows: [Cells], layout: Layout) -> Bool {
 pub spec fn repeats_a_heading(header: Cells) -> Bool {
   any j in 0..header.size {
     any i in 0..j {
-      header[j].trim() != "" and header[i].trim().lower_ascii() == header[j].trim().lower_ascii()
+      heading_in(header[j]) != "" and heading_in(header[i]) == heading_in(header[j])
     }
   }
 }
