@@ -91,6 +91,13 @@ test "a blank row is ignored and counted, even above the header or if it's only 
   expect parse(text, Layout {}).map(version => version.row) == [4]
 }
 
+test "a line of spaces doesn't hide the bars between the cells" {
+  bars = header.replace(",", "|")
+  text =
+    each(" \n{bars}", "{bars} \n") + "1|C1|Acme, Inc.|2020-01-01|\n2|C2|Birch, Ltd|2020-01-01|\n"
+  expect parse(text, Layout {}).map(version => copy version.name) == ["Acme, Inc.", "Birch, Ltd"]
+}
+
 test "a heading may be blank, but may not be repeated" {
   expect parse("\u{feff}\"\",," + header, Layout {}).is_empty()
   expect parse(
