@@ -1,6 +1,7 @@
 import ./samples { Sketch, between, sketched, versions }
 
-const header = "surrogate_key,member_id,name,valid_from,valid_to\n"
+const headings: List<Text> = ["surrogate_key", "member_id", "name", "valid_from", "valid_to"]
+const header: Text = headings.join(",") + "\n"
 const inclusive = Layout { has_inclusive_end: true }
 
 fn refusal(rows: Str, layout: Layout = Layout {}) -> Text? {
@@ -118,14 +119,49 @@ test "a row with too few cells or too many is refused" {
   }
 }
 
+fn cells_of(version: Version) -> List<Text> {
+  end = version.valid.end.map(date => "{date}") else ""
+  [version.key, version.member, version.name, "{version.valid.start}", end]
+}
+
 test "versions that are written out read back the same" (sketches: List<Sketch>) {
   written = sketched(sketches)
-  rows = written.map(version => {
-    end = version.valid.end.map(date => "{date}") else ""
-    "{version.key},{version.member},{version.name},{version.valid.start},{end}\n"
-  })
-
+  rows = written.map(version => cells_of(version).join(",") + "\n")
   expect parse(header + rows.join(""), Layout {}) == written
+}
+
+table Mark  | text: Str {
+  comma     | ","
+  semicolon | ";"
+  tab       | "\t"
+  bar       | "|"
+}
+
+type Marks = List<Mark> where it.size <= 8
+type Gaps = List<samples.Few> where it.size <= 6
+
+// `marks` go in every name, and in the heading of a column that's ignored. `gaps` chooses what's
+// above each row.
+test "a file reads the same with any separator, whatever its cells and blank rows hold" (
+  sketches: List<Sketch>,
+  separator: Mark,
+  marks: Marks,
+  gaps: Gaps,
+) {
+  note = marks.map(mark => "{mark.text}x").join("")
+  var rows: List<List<Text>> = [headings + ["note{note}"]]
+  written = sketched(sketches).map(version => Version { ..version, name: version.name + note })
+  for version in written { rows.push(cells_of(version) + [""]) }
+
+  blank_rows = ["", "\n", " \n", "{separator.text.repeat(5)}\n"]
+  var text = ""
+  for at, row in rows {
+    quoted = row.map(cell => if cell.contains(separator.text) { "\"{cell}\"" } else { copy cell })
+    text.add("{blank_rows[gaps.get(at) else 0]}{quoted.join(separator.text)}\n")
+  }
+
+  expect parse(text, Layout {}).map(version => cells_of(version))
+    == written.map(version => cells_of(version))
 }
 
 type Padding = List<u8> where it.size <= 3
@@ -140,9 +176,7 @@ test "no spaces around a heading or a cell change what a file says" (
   after: Padding,
 ) {
   [version] = sketched([sketch]) else panic("a sketch is one version")
-  end = version.valid.end.map(date => "{date}") else ""
-  cells = [version.key, version.member, version.name, "{version.valid.start}", end]
-  rows = [header.trim().split(',').map(cell => copy cell), copy cells[..]].map(row => {
+  rows = [headings, cells_of(version)].map(row => {
     row.map(cell => "\"{spaces_in(before)}{cell}{spaces_in(after)}\"").join(",")
   })
 
