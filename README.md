@@ -73,7 +73,7 @@ If two versions of a member overlap, the file is refused and both rows are named
 The proofs take the claims of Stet's libraries as given, including what CSV and a date's text mean. They don't rule out a panic. On the screen they stop at what's handed to the widgets.
 
 ## What's only tested
-- Guessing the separator, removing the spaces around a cell, the line number for malformed CSV, and the wording of other messages.
+- Finding the separator, removing the spaces around a cell, the line number for malformed CSV, and the wording of other messages.
 - Which names match what's typed, including that a name matches itself and that all match when nothing is typed.
 - The order of hits and of the table's rows, which old name is the best match, and the dates beneath a hit.
 - Which keystroke does what, how far a step moves the date, and what today's date is.

@@ -40,7 +40,8 @@ const open_ends = ["", "NULL", "null", `\N`, "9999-12-31"]
 
 // Returns a version for each row, in the file's order.
 pub fn parse(text: Str, layout: Layout) -> List<Version> fails Problem | csv.ParseError {
-  spec rows = rows_in(text, csv.guess_separator(text))
+  spec rows = rows_in(text, separator_in(text, layout))
+  spec is_well_formed = is_csv(text, separator_in(text, layout))
   claim if succeeds { are_as_written(result, rows, layout) }
 
   // No row is dropped, and none is read twice.
@@ -50,11 +51,9 @@ pub fn parse(text: Str, layout: Layout) -> List<Version> fails Problem | csv.Par
 
   // A file is only refused for a fault that it has, so one with none always loads.
   claim if fails Problem(problem) { is_real(problem, rows, layout) }
-  claim if fails csv.ParseError(_) {
-    not (is_csv(text, csv.guess_separator(text)) and is_table(rows))
-  }
+  claim if fails csv.ParseError(_) { not (is_well_formed and is_table(rows)) }
 
-  var sheet = Sheet.new(text, csv.guess_separator(text))
+  var sheet = Sheet.new(text, separator_in(text, layout))
   if not sheet.next() { fail Problem.missing_column(layout.key) }
   if has_repeat(sheet.reader.row) {
     fail csv.ParseError { line: sheet.reader.line, kind: :duplicate_column }
@@ -70,7 +69,7 @@ pub fn parse(text: Str, layout: Layout) -> List<Version> fails Problem | csv.Par
 
   var versions = List<Version>(), row_of_key = Map<Text, Size>()
   while sheet.next() {
-    invariant sheet.is_well_formed == is_csv(text, csv.guess_separator(text))
+    invariant sheet.is_well_formed == is_well_formed
     invariant sheet.rows == rows and header_number <= sheet.row_number
     invariant are_as_written(versions, rows, layout)
     invariant has_each_row(versions, rows, sheet.row_number)
@@ -101,6 +100,25 @@ pub fn parse(text: Str, layout: Layout) -> List<Version> fails Problem | csv.Par
   }
 
   versions
+}
+
+// Returns the separator that finds the most of the layout's columns in the header. csv's guess goes
+// by the shape of the first rows, which can mislead it, so it only settles a tie.
+fn separator_in(text: Str, layout: Layout) -> csv.Separator {
+  separators: List<csv.Separator> = [csv.guess_separator(text), ',', ';', '\t', '|']
+  separators.max_by(separator => count_columns(text, separator, layout))
+    else panic("there are separators")
+}
+
+fn count_columns(text: Str, separator: csv.Separator, layout: Layout) -> Size {
+  var sheet = Sheet.new(text, separator)
+  has_header = sheet.next() catch _ { false }
+  if not has_header { return 0 }
+
+  found = sheet.reader.row.map(cell => heading(cell))
+  [layout.key, layout.member, layout.name, layout.valid_from, layout.valid_to].count(
+    wanted => found.has(heading(wanted))
+  )
 }
 
 // How many columns there are, and the positions of those that are read.

@@ -99,6 +99,11 @@ test "a line of spaces doesn't hide the bars between the cells" {
   expect parse(text, Layout {}).map(version => copy version.name) == ["Acme, Inc.", "Birch, Ltd"]
 }
 
+test "the column that's called missing is the one that is, whatever the separator" {
+  text = " \nsurrogate_key,member_id,name,valid_from\n".replace(",", each(Mark.all).text)
+  expect parse(text, Layout {}) fails Problem.missing_column("valid_to")
+}
+
 test "a heading may be blank, but may not be repeated" {
   expect parse("\u{feff}\"\",," + header, Layout {}).is_empty()
   expect parse(
