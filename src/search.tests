@@ -82,6 +82,19 @@ test "an old name is dated by all the versions in a row that had it" {
     == OtherName { name: "Acme", used: samples.between("2010-01-01", "2015-01-01") }
 }
 
+test "a version with no days doesn't change the dates of an old name" {
+  (name, date) = each(("Acme", "2005-01-01"), ("Acne", "2012-01-01"), ("Acme", "2022-01-01"))
+  index = index_of([
+    ("1", "A", name, date, date),
+    ("2", "A", "Birch", "2000-01-01", "2010-01-01"),
+    ("3", "A", "Acme", "2010-01-01", "2012-01-01"),
+    ("4", "A", "Acme", "2012-01-01", "2020-01-01"),
+    ("5", "A", "Cedar", "2020-01-01", ""),
+  ])
+  expect index.hit(member_of(index.dimension, "A"), "acme").other
+    == OtherName { name: "Acme", used: samples.between("2010-01-01", "2020-01-01") }
+}
+
 test "a planned name can be found, but isn't current yet" {
   index = index_of([
     ("1", "A", "Acme", "2010-01-01", "2024-06-02"),
