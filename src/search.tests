@@ -200,3 +200,31 @@ test "the hits are the members that a scan of the rows finds, best first" (
       == best_scores[hit.current.member]
   }
 }
+
+test "an old name is dated by a whole stretch of days on which the member had it" (
+  drawn: List<Sketch>,
+  today: samples.Offset,
+) {
+  sketches = without_clashes(drawn.map(sketch => Sketch { ..sketch, member: 0 }))
+  index = Index.new(Dimension.of(sketched(sketches)), nth_day(today))
+  typed = each(samples.names)
+  member = index.search(typed).first() else return
+  other = index.hit(member, typed).other else return
+
+  // The member's name on each day that a row covers. The last day comes after every end.
+  var days = List<(Int, Str)>()
+  for offset in 0..16 {
+    sketch = sketches.first_where(row => row.covers(offset)) else continue
+    days.push((offset, samples.names[sketch.name]))
+  }
+
+  stretches = days.chunks_by(named => named.1).filter(stretch => stretch[0].1 == other.name)
+  if stretches.is_empty() {
+    expect sketched(sketches).any(row => row.name == other.name and row.valid == other.used)
+  } else {
+    stretch = stretches[stretches.size - 1]
+    (first, last) = (stretch[0].0, stretch[stretch.size - 1].0)
+    expect other.used.start == nth_day(first)
+    expect other.used.end == if last == 15 { none } else { nth_day(last + 1) }
+  }
+}
