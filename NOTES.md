@@ -24,6 +24,7 @@
 - All the typed words have to match within one name. Spaces alone, of any kind, count as nothing typed. With nothing typed, members are in alphabetical order.
 - A member ranks by its best name. A tie goes to the shorter name, and then to a current one.
 - A hit shows its best-matching other name even if the current name matches too. A name that starts after today is shown as "will be".
+- That name is dated by the latest stretch of versions that had it, including any gaps between them. A version with no days only counts if the name was never valid.
 - Typing selects the best hit and leaves the date alone.
 - A step by month or year into a shorter month lands on its last day. A step with nowhere to go does nothing.
 - "Today" is the date in the user's time zone when the program starts.

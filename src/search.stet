@@ -198,39 +198,63 @@ pub fn Index.hit(self, member: Id<Member>, typed: Str) -> Hit {
   if typed.is_blank() { return Hit { current, other: none } }
 
   wanted = query(typed)
-  history = @dimension.history(member)
+  stretches = name_stretches(@dimension.history(member))
   var best: (Int, Int)? = none, other: OtherName? = none
-  runs = history.chunks_by(version => version.name[..])
-
-  // So it's enough to try the first name of each run.
-  prove every version in history {
-    any run in runs { run[0].name == version.name }
-  }
-
-  for at, run in runs {
+  for at, stretch in stretches {
     invariant (best is none) == (other is none)
     invariant if other is none {
       every done in 0..at {
-        runs[done][0].name == current.name or not matches(typed, runs[done][0].name)
+        stretches[done].name == current.name or not matches(typed, stretches[done].name)
       }
     }
 
-    name = run[0].name
-    if name == current.name { continue }
+    if stretch.name == current.name { continue }
 
-    // As in the ranking, a tie goes to the shorter name. After that it goes to the latest.
-    rank = (wanted.score(name) else continue, -name.size)
+    // As in the ranking, a tie goes to the shorter name. After that it goes to the one that's
+    // listed last, so a name that was valid comes ahead of one that never was.
+    rank = (wanted.score(stretch.name) else continue, -stretch.name.size)
     if best is some(best_rank) and rank < best_rank { continue }
-    (best, other) = (rank, OtherName { name, used: span(run) })
+    (best, other) = (rank, stretch)
   }
 
   Hit { current, other }
 }
 
+// Returns each stretch of time for which the member had one name, the earliest first. Versions with
+// no days have no part in those, and are listed by themselves ahead of them.
+fn name_stretches(history: [read Version]) -> List<OtherName> {
+  claim every stretch in result {
+    any version in history { version.name == stretch.name }
+  }
+
+  claim every version in history {
+    any stretch in result { stretch.name == version.name }
+  }
+
+  replaced = history.filter(version => version.valid.is_empty())
+  replaced.map(version => OtherName { name: version.name, used: version.valid })
+    + join_runs(history.filter(version => not version.valid.is_empty()))
+}
+
+// Joins the consecutive versions that have the same name.
+fn join_runs(versions: [read Version]) -> List<OtherName> {
+  claim every version in versions {
+    any stretch in result { stretch.name == version.name }
+  }
+
+  runs = versions.chunks_by(version => version.name[..])
+
+  // So it's enough to take the first name of each run.
+  prove every version in versions {
+    any run in runs { run[0].name == version.name }
+  }
+
+  runs.map(run => OtherName { name: run[0].name, used: span(run) })
+}
+
 // Returns the interval from the start of these consecutive versions to their end.
 fn span(run: [read Version]) -> Interval {
-  last = run.last_where(version => not version.valid.is_empty()) else run[0]
-  Interval { start: run[0].valid.start, end: last.valid.end }
+  Interval { start: run[0].valid.start, end: run[run.size - 1].valid.end }
 }
 
 // Whether `version` has as good a right as `other` to be current, if neither is valid today. One
