@@ -32,6 +32,12 @@ test "a space that isn't ASCII doesn't find a member without showing why" {
   expect found(index, "e\u{a0}l") == ["Birch < Acme\u{a0}Ltd"]
 }
 
+test "a Japanese keyboard's space, or a pasted no-break space, separates words" {
+  index = index_of([("1", "A", "山田 商店", "2010-01-01", "")])
+  expect found(index, "山田\u{3000}商店") == ["山田 商店"]
+  expect customers_found("acme tools\u{a0}") == ["Zenith Group < Acme Tools"]
+}
+
 test "an old name finds the member, under its current name" {
   expect customers_found("acme tools") == ["Zenith Group < Acme Tools"]
   expect customers_found("indus") == ["Zenith Group < Acme Industries"]
