@@ -156,6 +156,14 @@ test "typing any name in full finds the member that had it" (old_name: Name, new
   expect index.search(each(old_name, new_name)) == [member_of(index.dimension, "A")]
 }
 
+test "every kind of space that's typed counts as a plain one" {
+  index = Index.new(customers(), day("2024-06-01"))
+  typed = each(" ", "acme tools", "tools acme", " e ", "r  b", "acme zenith")
+  for space in samples.spaces {
+    expect found(index, typed.replace(" ", "{space}")) == found(index, typed)
+  }
+}
+
 test "every character matches itself, whatever its case or accent" {
   for code in 0..0x2_0000 {
     char = Char.of(u32(code)) else continue
