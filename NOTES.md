@@ -21,7 +21,7 @@
 - A date with a time of day is refused, since one day could then have two keys.
 - A version with no days, as when a row was replaced on the day it was made, loads. Its name can be found, but it overlaps nothing and its key is never returned.
 - Spaces of any kind around a cell are ignored, though a quoted cell has to have them inside its quotes. Blank rows are ignored, and so is the ASCII case of a heading. A heading that's repeated is refused.
-- All the typed words have to match within one name. Spaces alone, of any kind, count as nothing typed. With nothing typed, members are in alphabetical order.
+- All the typed words have to match within one name. Any kind of space separates them, and spaces alone count as nothing typed. With nothing typed, members are in alphabetical order.
 - A member ranks by its best name. A tie goes to the shorter name, and then to a current one.
 - A hit shows its best-matching other name even if the current name matches too. A name that starts after today is shown as "will be".
 - That name is dated by the latest stretch of versions that had it, including any gaps between them. A version with no days only counts if the name was never valid.

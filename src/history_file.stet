@@ -6,7 +6,8 @@ import ./history_meaning {
   is_real, is_table, means_no_end, repeats_a_heading,
 }
 import ./interval { Interval }
-import ./sheet { Cells, Sheet, is_blank, is_csv, rows_in, trim_spaces }
+import ./sheet { Cells, Sheet, is_blank, is_csv, rows_in }
+import ./spaces { trim_spaces }
 import ./version { Version }
 
 // What a file calls its columns, and what its end dates mean.

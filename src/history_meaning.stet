@@ -2,7 +2,8 @@
 // and is kept apart from the loader, so that one slip can't change both. They share `trim_spaces`.
 import time { Date, epoch_day, parsed_date }
 import ./history_file { Layout, Problem }
-import ./sheet { Cells, is_blank, trim_spaces }
+import ./sheet { Cells, is_blank }
+import ./spaces { trim_spaces }
 import ./version { Version }
 
 // The five cells that are read from a row, without the spaces around them.

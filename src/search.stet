@@ -6,6 +6,7 @@ import unicode
 import extra/fuzzy
 import ./dimension { Dimension, Member }
 import ./interval { Interval }
+import ./spaces { with_plain_spaces }
 import ./version { Version }
 
 pub type Index {
@@ -100,9 +101,8 @@ pub fn Index.new(take dimension: Dimension, today: Date) -> Index {
 }
 
 // Case never matters, since people remember a name but not how the warehouse capitalizes it.
-// Any kind of space by itself counts as nothing typed, though the matcher only ignores ASCII's.
 pub fn query(typed: Str) -> fuzzy.Query {
-  fuzzy.query(if typed.is_blank() { "" } else { unicode.lower_simple(typed) })
+  fuzzy.query(unicode.lower_simple(with_plain_spaces(typed)))
 }
 
 pub spec fn matches(typed: Str, name: Str) -> Bool {

@@ -3,7 +3,6 @@
 // csv.Reader has such a number too, but claims nothing about it. This one is proved.
 import csv
 import system
-import unicode
 
 pub type Cells = List<List<u8>>
 
@@ -38,17 +37,6 @@ pub spec fn is_blank(row: Cells) -> Bool {
   every cell in row {
     every char in utf8_chars(cell) { is_blank_char(char) }
   }
-}
-
-// Removes every kind of space from both ends. `trim` only knows ASCII's, and would leave a cell
-// that looks like another but isn't equal to it.
-pub fn trim_spaces(cell: Str) -> Str { unicode.trim_where(cell, char => is_space(char)) }
-
-// This counts the spaces that have no width too, as `Str.is_blank` does.
-fn is_space(char: Char) -> Bool {
-  claim result == is_blank_char(Int(char))
-
-  char.is_space() or char is '\u{200b}'..='\u{200d}' | '\u{2060}' | '\u{feff}'
 }
 
 pub type Sheet {
