@@ -54,6 +54,16 @@ test "case and accents don't matter" {
   expect found(index, each("ΟΔΟΣ", "οδος", "ромашка", "РОМ", "İzmir", "izmir")).size == 1
 }
 
+test "ß is SS in capitals" {
+  index = index_of([
+    ("1", "A", "Großhandel Weiß", "2010-01-01", ""),
+    ("2", "B", "GROSSHANDEL WEISS", "2010-01-01", "2020-01-01"),
+    ("3", "B", "Birch", "2020-01-01", ""),
+  ])
+  expect found(index, each("großhandel", "WEISS"))
+    == ["Großhandel Weiß", "Birch < GROSSHANDEL WEISS"]
+}
+
 test "all the typed words have to match in one name" {
   expect customers_found("acme zenith").is_empty()
 }
