@@ -181,6 +181,20 @@ test "every character matches itself, whatever its case or accent" {
   }
 }
 
+test "a name is found in any case, whichever case it's stored in" {
+  set_time_limit(120s)
+  for code in 0..0x2_0000 {
+    char = Char.of(u32(code)) else continue
+    written = "x{char}y"
+    (upper, lower) = (unicode.upper(written), unicode.lower(written))
+    if upper == "X{char}Y" and lower == written { continue }
+
+    forms = Set.of([written, upper, lower, unicode.nfd(written)]).keys()
+    index = index_of(forms.map(name => (name[..], name[..], name[..], "2010-01-01", "")))
+    for typed in forms { expect index.search(typed).size == forms.size }
+  }
+}
+
 // The matcher changes to other code at 256 names, and again for a name that's long or isn't ASCII.
 test "in a large dimension, any kind of old name finds just the members that had it" {
   old_names = ["Acme", "Müller", "Ромашка", "Quay " + "and sons ".repeat(30)]
