@@ -15,6 +15,7 @@ pub type Index {
   pub readonly today: Date,
   // Every member's current name in alphabetical order, and then all their other names. The matcher
   // breaks its last ties by position, so a current name comes ahead of the same name in the past.
+  // Each is in its `searchable` form.
   names: List<Text>,
   // The member that each of `names` belongs to.
   owners: List<Id<Member>>,
@@ -24,11 +25,17 @@ pub type Index {
   // Every name that a member has had is listed for that member.
   claim every member: Id<Member> { lists_names_of(member, @dimension, @names, @owners) }
   // No name is listed for a member that never had it.
-  claim every at in 0..@names.size { has_had(@dimension, @owners[at], @names[at]) }
+  claim every at in 0..@names.size { may_list(@dimension, @owners[at], @names[at]) }
 
 pub spec fn has_had(dimension: Dimension, member: Id<Member>, name: [u8]) -> Bool {
   any version in dimension.versions.values {
     dimension.is_version_of(version, member) and version.name == name
+  }
+}
+
+spec fn may_list(dimension: Dimension, member: Id<Member>, searched: [u8]) -> Bool {
+  any version in dimension.versions.values {
+    dimension.is_version_of(version, member) and searchable(version.name) == searched
   }
 }
 
@@ -43,7 +50,9 @@ spec fn lists_names_of(
   owners: [Id<Member>],
 ) -> Bool {
   every version in dimension.versions.values {
-    if dimension.is_version_of(version, member) { is_listed(member, version.name, names, owners) }
+    if dimension.is_version_of(version, member) {
+      is_listed(member, searchable(version.name), names, owners)
+    }
   }
 }
 
@@ -63,7 +72,7 @@ pub fn Index.new(take dimension: Dimension, today: Date) -> Index {
   var owners = dimension.members.by_id.ids()
   owners.sort_by(member => text_search.fold(current_version(dimension, member, today).name))
 
-  var names = owners.map(member => copy current_version(dimension, member, today).name)
+  var names = owners.map(member => searchable(current_version(dimension, member, today).name))
 
   // The lists only grow, so a name stays listed once its member is done.
   spec members = owners
@@ -72,7 +81,7 @@ pub fn Index.new(take dimension: Dimension, today: Date) -> Index {
     invariant owners.size == names.size
       and members.is_prefix_of(owners)
       and current_names.is_prefix_of(names)
-    invariant every at in 0..names.size { has_had(dimension, owners[at], names[at]) }
+    invariant every at in 0..names.size { may_list(dimension, owners[at], names[at]) }
     invariant every done in 0..position { lists_names_of(members[done], dimension, names, owners) }
 
     member = owners[position]
@@ -82,17 +91,18 @@ pub fn Index.new(take dimension: Dimension, today: Date) -> Index {
       invariant owners.size == names.size
         and members.is_prefix_of(owners)
         and current_names.is_prefix_of(names)
-      invariant every at in 0..names.size { has_had(dimension, owners[at], names[at]) }
+      invariant every at in 0..names.size { may_list(dimension, owners[at], names[at]) }
       invariant every done in 0..position {
         lists_names_of(members[done], dimension, names, owners)
       }
 
       invariant every name in seen { is_listed(member, name, names, owners) }
-      invariant every done in 0..count { seen.has(history[done].name) }
+      invariant every done in 0..count { seen.has(searchable(history[done].name)) }
 
-      if seen.has(version.name) { continue }
-      seen.add(version.name)
-      names.push(version.name)
+      searched = searchable(version.name)
+      if seen.has(searched) { continue }
+      seen.add(searched)
+      names.push(searched)
       owners.push(member)
     }
   }
@@ -101,20 +111,46 @@ pub fn Index.new(take dimension: Dimension, today: Date) -> Index {
 }
 
 // Case never matters, since people remember a name but not how the warehouse capitalizes it.
-pub fn query(typed: Str) -> fuzzy.Query {
-  fuzzy.query(unicode.lower_simple(with_plain_spaces(typed)))
+fn query(typed: Str) -> fuzzy.Query {
+  fuzzy.query(unicode.lower_simple(unicode.fold_full(with_plain_spaces(typed))))
 }
 
-pub spec fn matches(typed: Str, name: Str) -> Bool {
-  opaque
-  query(typed).score(name) is not none
+// The matcher ignores case a letter at a time, so it can't tell that ß is SS. A name with such a
+// letter is folded for it. Any other keeps its capitals, which the ranking can use.
+fn searchable(name: Str) -> Text {
+  if name.is_ascii() { return name }
+
+  folded = unicode.fold_full(name)
+  if folded == unicode.lower_simple(name) { name } else { folded }
 }
+
+// Returns where each character that matched starts in the name.
+pub fn match_offsets(typed: Str, name: Str) -> List<Size> {
+  searched = searchable(name)
+  offsets = query(typed).match_offsets(searched)
+  if searched == name { return offsets }
+
+  // For each byte of `searched`, the character that it came from.
+  var origins = List<Size>()
+  for (origin, char) in unicode.char_indices(name) {
+    origins.grow_by(unicode.fold_full("{char}").size, origin)
+  }
+
+  offsets.map(offset => origins[offset])
+}
+
+spec fn has_score(typed: Str, searched: Str) -> Bool {
+  opaque
+  query(typed).score(searched) is not none
+}
+
+pub spec fn matches(typed: Str, name: Str) -> Bool { has_score(typed, searchable(name)) }
 
 // What extra/fuzzy documents but doesn't claim: given room for every name, its ranking has just the
 // names that have a score.
 pub spec fn Index.is_ranked_in_full(self, typed: Str) -> Bool {
   ranking = query(typed).best_match_indexes(@names, @names.size)
-  every at in 0..@names.size { ranking.has(at) == matches(typed, @names[at]) }
+  every at in 0..@names.size { ranking.has(at) == has_score(typed, @names[at]) }
 }
 
 // Whether `hits` has each member that has ever had a matching name.
@@ -168,7 +204,7 @@ pub fn Index.search(self, typed: Str) -> List<Id<Member>> {
 // Returns the positions of the names that match, the best first.
 fn rank_names(names: [Text], typed: Str) -> List<Size> {
   // This is what `is_ranked_in_full` assumes.
-  tested claim every at in 0..names.size { result.has(at) == matches(typed, names[at]) }
+  tested claim every at in 0..names.size { result.has(at) == has_score(typed, names[at]) }
 
   query(typed).best_match_indexes(names, names.size)
 }
@@ -212,7 +248,8 @@ pub fn Index.hit(self, member: Id<Member>, typed: Str) -> Hit {
 
     // As in the ranking, a tie goes to the shorter name. After that it goes to the one that's
     // listed last, so a name that was valid comes ahead of one that never was.
-    rank = (wanted.score(stretch.name) else continue, -stretch.name.size)
+    searched = searchable(stretch.name)
+    rank = (wanted.score(searched) else continue, -searched.size)
     if best is some(best_rank) and rank < best_rank { continue }
     (best, other) = (rank, stretch)
   }

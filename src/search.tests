@@ -177,7 +177,7 @@ test "every kind of space that's typed counts as a plain one" {
 test "every character matches itself, whatever its case or accent" {
   for code in 0..0x2_0000 {
     char = Char.of(u32(code)) else continue
-    expect query("A{char}b").score("A{char}b") is not none
+    expect query("A{char}b").score(searchable("A{char}b")) is not none
   }
 }
 

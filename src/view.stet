@@ -267,6 +267,6 @@ fn history_row(version: Version, is_answer: Bool) {
 fn name_runs(name: Str, typed: Str) -> List<Run> {
   if name.is_empty() { return [Run { text: "(no name)", style: muted }] }
 
-  offsets = search.query(typed).match_offsets(name)
+  offsets = search.match_offsets(typed, name)
   tui.styled_runs(name, offsets.map(start => StyledRange { start, end: start + 1, style: matched }))
 }

@@ -77,6 +77,12 @@ test "the letters that matched are picked out" {
   expect runs.filter(run => run.style.color == :yellow).map(run => copy run.text) == ["Mül"]
 }
 
+test "they're picked out in a name with ß too" {
+  var screen = Screen.new(Dimension.of(versions([("1", "A", "GROẞE Straße 5", "2010-01-01", "")])))
+  runs = screen.press("asse 5").runs().flat_map(row => row)
+  expect runs.filter(run => run.style.color == :yellow).map(run => copy run.text) == ["aße", "5"]
+}
+
 test "it says so if nothing matches, and recovers" {
   expect rows_of(frame_after("zenq")).has("No member has had a name like that.")
   expect selection_after("zenq{down}{backspace}").contains("Zenith Group")
