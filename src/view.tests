@@ -142,6 +142,13 @@ test "Enter does nothing but complain if there's no key" {
   expect screen.press(left).text().contains("Esc quit")
 }
 
+test "that complaint goes once a click has selected a member with a key" {
+  var screen = Screen.new(customers())
+  expect rows_of(screen.press("{down}\r")).last() == "There's no key to return."
+  text = screen.press(Press.click_third_hit_row.keys).text()
+  expect text.contains("Key for C1") and not text.contains("no key")
+}
+
 test "Ctrl-Y copies the key that's shown, once, and the picker stays open" {
   var screen = Screen.new(customers())
   expect rows_of(screen.press("acme{ctrl_y}")).last() == "Copied 103."
