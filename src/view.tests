@@ -204,6 +204,7 @@ table Press           | keys: Str {
   previous_hit        | "\x1b[A"
   next_page           | "\x1b[6~"
   click_third_hit_row | "\x1b[<0;5;6M\x1b[<0;5;6m"
+  wheel_down          | "\x1b[<65;5;4M"
   later               | "\x1b[C"
   earlier             | "\x1b[D"
   tab                 | "\t"
@@ -225,7 +226,7 @@ fn Model.press(edit self, press: Press, member: Int?) {
     :later => @offset = @offset_after(1, member)
     :earlier => @offset = @offset_after(-1, member)
     :tab => @tabs += 1
-    :next_hit | :previous_hit | :next_page | :click_third_hit_row | :enter => {}
+    :next_hit | :previous_hit | :next_page | :click_third_hit_row | :wheel_down | :enter => {}
   }
 }
 
@@ -361,6 +362,15 @@ test "the same holds for a member with a long history" (
 ) {
   sketches = drawn.map(sketch => Sketch { ..sketch, member: 0 })
   check_presses(without_clashes(sketches), presses, tabs, has_table: true)
+}
+
+test "no key or use of the mouse leaves a message about another answer" {
+  var screen = Screen.new(customers())
+  before = rows_of(screen.press(each("", down, "a") + ctrl_y))
+  after = rows_of(screen.press(each(Press.all).keys))
+  if after[after.size - 2] != before[before.size - 2] {
+    expect after[after.size - 1].ends_with("Esc quit")
+  }
 }
 
 // The versions with no days start later than the one that covers the date.
