@@ -25,7 +25,7 @@ pub port Clipboard {
 
 pub data App {
   picker: Picker,
-  // What came of the last key. It takes the place of the help until the next one.
+  // What came of the last key. It takes the place of the help until the next key or selection.
   notice: Run? = none,
   // Whether the analyst left by accepting the key on the screen.
   is_accepted: Bool = false,
@@ -50,7 +50,11 @@ fn layout(edit app: App, rows: Size) {
     search_line(edit app.picker)
     date_line(app.picker)
     ui.separator()
+    was_selected = app.picker.selected
     hit_list(edit app.picker)
+
+    // The mouse moves the selection too, and doesn't go through `handle_key`.
+    if app.picker.selected != was_selected { app.notice = none }
     if rows >= min_rows_for_history { history_table(app.picker) }
     ui.separator()
     answer_line(app.picker)
