@@ -5,6 +5,11 @@
 - **Is `valid_to` a version's last day, or the day after?** Warehouses do both. It's the day after, unless `--inclusive-end` is given.
 - **Which name is current, if a member has ended or has a rename planned?** The one that's valid today. Failing that it's the latest to have started, or the first if none has. A version with no days only counts if the member has no other kind. The current name doesn't follow the chosen date.
 - **Do members that don't match stay below those that "rise to the top"?** No, they're hidden, so that Enter can't return the key of a member that doesn't match.
+- **Should a name that's typed exactly come first?** It needn't, since each word is matched by itself. Typing "store 12 1" selects Store 121 ahead of Store 12 1, and Enter returns that key. The matcher also marks down whatever comes before a slash, as in Acme A/S.
+- **Does `NULL` or `\N` mean blank in a key or a member?** No, only in `valid_to`. So all the rows with a `NULL` member are one member, and a `NULL` key is returned as that word. They could be refused, as blank ones are.
+- **Should a file that doesn't end in a line break be refused?** It loads, as CSV allows. So a file that was cut short inside its last cell can give a shortened key, or a version with no end.
+- **Should Enter return a key that doesn't fit on the screen?** It does. With five rows or fewer, or a long key on a very small screen, the answer line is hidden or cut short.
+- **Should the history be readable from standard input?** It isn't, and the program won't start unless that's the terminal. `old-names <(command)` works.
 
 ## Rules that must always hold
 1. I see a member at most once in the results, however many of its versions match.

@@ -26,7 +26,7 @@ Build it with `stet release -o out/old-names`. Then:
 
 | Key | What it does |
 |-|-|
-| Typing | Searches every name for those letters in order, ignoring case and accents |
+| Typing | Searches every name for each word's letters in order, ignoring case and accents |
 | ↑ ↓ | Selects a member |
 | ← → | Moves the date, which starts as today or `--date` |
 | Tab | Changes that step: a day, a month, a year, or to where a version starts or ends |
@@ -49,10 +49,10 @@ It's UTF-8 CSV with a header and a row for each version, in any order. Commas, s
 
 If your end dates are the last valid day, add `--inclusive-end`. The screen always shows the last valid day.
 
-If two versions of a member overlap, the file is refused and both rows are named. A million rows load in about two seconds and 500 MB, and a keystroke then takes up to about 0.15 s.
+If two versions of a member overlap, the file is refused and both rows are named. A million rows load in two or three seconds and about 600 MB. A keystroke then takes up to about 0.2 s, or 0.6 s if most names have letters outside ASCII.
 
 ## What's proved
-**Loading,** from the file's text and the options:
+**Loading,** from the file's text, the separator that was found for it and the options:
 - Each row below the header that isn't blank becomes one version, with that row's number, key, member and name. No row is dropped, and no key is there twice.
 - A version is valid on just the days that its row gives, with or without `--inclusive-end`.
 - Rows are refused as overlapping exactly when two of one member share a day, and the message has the numbers of two such rows.
@@ -70,14 +70,15 @@ If two versions of a member overlap, the file is refused and both rows are named
 - The key that's printed or copied is the key of such a version. With none, Enter doesn't exit and nothing is copied.
 - If the screen ends with a key accepted, that one line is printed and the exit code is 0. Otherwise no key is printed. Nothing else writes to standard output, apart from `--help` and the screen, which only draws while the terminal has taken its place.
 
-The proofs take the claims of Stet's libraries as given, including what CSV and a date's text mean. They don't rule out a panic. On the screen they stop at what's handed to the widgets.
+The proofs take the claims of Stet's libraries as given, including what CSV and a date's text mean. They don't rule out a panic. On the screen they stop at the text of the answer line, and at the version that a hit or a row of the table is drawn from.
 
 ## What's only tested
 - Finding the separator, removing the spaces around a cell, the line number for malformed CSV, and the wording of other messages.
-- Which names match what's typed, including that a name matches itself and that all match when nothing is typed.
+- That the screen opens once a file has loaded, and that you're shown the reason if it hasn't.
+- Which names match what's typed, including that a name matches itself in any case and that all match when nothing is typed.
 - The order of hits and of the table's rows, which old name is the best match, and the dates beneath a hit.
 - Which keystroke does what, how far a step moves the date, and what today's date is.
-- Drawing: the letters of a hit's names, the highlight, a row of the table, and what fits on a small screen. Random keystrokes compare the hits, the date, the table, the answer line, the clipboard and Enter with a model.
+- Drawing: a hit's name and the line beneath it, the highlight, a row of the table, the message on the last line, and what fits on a small screen. Random keystrokes compare the hits, the date, the table, the answer line, the clipboard and Enter with a model.
 - The clipboard, against stand-ins for the desktop's programs.
 
 The files and programs that it may use are checked at run time, against the limits in package.stet.
