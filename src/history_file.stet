@@ -88,6 +88,8 @@ pub fn parse(text: Str, layout: Layout) -> List<Version> fails Problem | csv.Par
     invariant versions.all_distinct(earlier => earlier.key)
 
     if sheet.reader.row.size != columns.count {
+      // This row is the one that keeps the file from being a table.
+      prove is_entry(sheet.row_number, rows) and rows[sheet.row_number - 1].size != header.size
       fail csv.ParseError { line: sheet.reader.line, kind: :wrong_cell_count }
     }
 

@@ -33,6 +33,7 @@ pub spec fn has_had(dimension: Dimension, member: Id<Member>, name: [u8]) -> Boo
   }
 }
 
+// Whether `searched` is the `searchable` form of a name that the member has had.
 spec fn may_list(dimension: Dimension, member: Id<Member>, searched: [u8]) -> Bool {
   any version in dimension.versions.values {
     dimension.is_version_of(version, member) and searchable(version.name) == searched
