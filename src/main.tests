@@ -4,6 +4,8 @@ import time
 import extra/tui
 import server/scenarios { HostProcess, becomes_true, run_command, start_command, write_file }
 
+const header = "surrogate_key,member_id,name,valid_from,valid_to\n"
+
 const history = """
   surrogate_key,member_id,name,valid_from,valid_to
   101,C1,Acme Tools,2010-01-01,2015-07-01
@@ -39,6 +41,16 @@ fn refusal(arguments: Str) -> Text {
   ended.stderr
 }
 
+// Types the keys, waits for the screen to show the text, and returns what Enter prints.
+fn printed_after(arguments: Str, keys: Str, expected: Str) -> Text {
+  app = start_command(arguments, has_piped_output: true, has_terminal: true)
+  press(app, "", "Esc quit")
+  press(app, keys, expected)
+  app.type_text("\r")
+  expect app.wait_for_exit(1s) == 0
+  app.stdout()
+}
+
 test "a member is found by its old name, and Esc leaves the screen" with scenarios {
   on_machine(() => {
     app = open("history.csv")
@@ -58,6 +70,38 @@ test "Enter prints the key that's shown, and nothing else goes to a pipe" with s
     // A key that's typed after Enter mustn't change the answer.
     app.type_text("\r\x1b[C")
     expect app.wait_for_exit(1s) == 0 and app.stdout() == "101\n"
+  })
+}
+
+test "a name that's typed in full gets its own key" with scenarios {
+  on_machine(() => {
+    write_file(
+      "tiles.csv",
+      header + """
+        1,P1,Tile 2 x 20,2010-01-01,
+        2,P2,Tile 20 x 20,2010-01-01,
+        3,P3,Tile 20 x 40,2010-01-01,
+        4,P4,Tile 40 x 20,2010-01-01,
+        """,
+    )
+    expect printed_after("tiles.csv", "Tile 20 x 20", "4 of 4 members") == "2\n"
+    expect printed_after("tiles.csv", " TILE  40 x 20 ", "2 of 4 members") == "4\n"
+  })
+}
+
+test "so does an old name, though another member's current name is like it" with scenarios {
+  on_machine(() => {
+    write_file(
+      "smiths.csv",
+      header + """
+        1,C1,Smith & Co,2010-01-01,
+        2,C2,Smith & Smith,2010-01-01,2015-01-01
+        3,C2,Zenith,2015-01-01,
+        """,
+    )
+    beneath = "was Smith & Smith, 2010-01-01 to 2014-12-31"
+    expect printed_after("smiths.csv --date 2012-06-01", "smith & smith", beneath) == "2\n"
+    expect printed_after("smiths.csv", "smith & smith\x1b[B", "Key for C1") == "1\n"
   })
 }
 

@@ -13,6 +13,10 @@ fn found(index: Index, typed: Str) -> List<Text> {
   })
 }
 
+fn members_found(index: Index, typed: Str) -> List<Text> {
+  index.search(typed).map(member => copy index.dimension.members.at(member).natural_key)
+}
+
 fn customers_found(typed: Str) -> List<Text> {
   found(Index.new(customers(), day("2024-06-01")), typed)
 }
@@ -84,6 +88,48 @@ test "an old name that matches is shown even if the current one matches too" {
     ("2", "A", "Acme", "2020-01-01", ""),
   ])
   expect found(index, "acme") == ["Acme < Acme Ltd"]
+}
+
+test "a name that's typed in full comes first, and the rest keep their order" {
+  index = index_of([
+    ("1", "P1", "Tile 2 x 20", "2010-01-01", ""),
+    ("2", "P2", "Tile 20 x 20", "2010-01-01", ""),
+    ("3", "P3", "Tile 20 x 40", "2010-01-01", ""),
+    ("4", "P4", "Tile 40 x 20", "2010-01-01", ""),
+  ])
+  expect members_found(index, "Tile 20 x 20") == ["P2", "P1", "P3", "P4"]
+  expect members_found(index, " TILE  40 x 20 ") == ["P4", "P3"]
+  expect members_found(index, "tile 20") == ["P1", "P2", "P3", "P4"]
+}
+
+test "the order of the words and the punctuation count toward an exact name" {
+  (name, lookalike) =
+    each(("John James", "James John"), ("Store 12 1", "Store 121"), ("Acme A/S", "Acme A/S/A"))
+  index = index_of([("1", "A", lookalike, "2010-01-01", ""), ("2", "B", name, "2010-01-01", "")])
+  expect found(index, name) == [name, lookalike]
+}
+
+test "the name beneath a hit is the exact one, if the member has had it" {
+  index = index_of([
+    ("1", "P1", "Tile 20 x 20", "2010-01-01", "2012-01-01"),
+    ("2", "P1", "Tile 2 x 20", "2012-01-01", "2014-01-01"),
+    ("3", "P1", "Slate", "2014-01-01", ""),
+  ])
+  expect found(index, "tile 20 x 20") == ["Slate < Tile 20 x 20"]
+  expect index.hit(member_of(index.dimension, "P1"), "tile 20 x 20").other?.used
+    == samples.between("2010-01-01", "2012-01-01")
+}
+
+test "among exact names, the typed accents come first, and then a current name" {
+  index = index_of([
+    ("1", "C1", "Muller", "2010-01-01", ""),
+    ("2", "C2", "Müller", "2010-01-01", "2015-01-01"),
+    ("3", "C2", "Zenith", "2015-01-01", ""),
+    ("4", "C3", "Muller", "2010-01-01", "2015-01-01"),
+    ("5", "C3", "Birch", "2015-01-01", ""),
+  ])
+  expect members_found(index, "müller") == ["C2", "C1", "C3"]
+  expect members_found(index, "muller") == ["C1", "C3", "C2"]
 }
 
 test "an old name is dated by all the versions in a row that had it" {
