@@ -312,3 +312,115 @@ test "an old name is dated by a whole stretch of days on which the member had it
     expect other.used.end == if last == 15 { none } else { nth_day(last + 1) }
   }
 }
+
+// A generated name. Two are exact for each other just if they have the same `words`, so the model
+// doesn't have to compare their text.
+data Spelled { words: Words, has_accents: Bool, is_upper: Bool, spacing: Spacing }
+type Words = List<Word> where 1 <= it.size <= 3
+
+table Word | plain: Str | accented: Str {
+  two      | "2"        | "2"
+  twenty   | "20"       | "20"
+  company  | "A/S"      | "Å/S"
+  as_word  | "As"       | "Ås"
+  city     | "Lodz"     | "Łódź"
+  white    | "Weiß"     | "We\u{301}iß"
+}
+
+table Spacing | between: Str | around: Str {
+  single      | " "          | ""
+  double      | "  "         | " "
+  no_break    | "\u{a0}"     | ""
+  wide        | "\u{3000}\t" | "\u{200b}"
+}
+
+fn Spelled.words_as_written(self) -> List<Str> {
+  @words.map(word => if @has_accents { word.accented } else { word.plain })
+}
+
+fn Spelled.text(self) -> Text {
+  joined = @spacing.around + @words_as_written().join(@spacing.between) + @spacing.around
+  if @is_upper { unicode.upper(joined) } else { joined }
+}
+
+// Where a name belongs among the hits, the lowest first, or none if it doesn't match.
+fn Spelled.place(self, typed: Spelled, is_current: Bool) -> (Int, Int, Int, Bool)? {
+  tier = if @words != typed.words {
+    4
+  } else {
+    2 * Int(@words_as_written() != typed.words_as_written()) + Int(not is_current)
+  }
+
+  searched = searchable(@text())
+  (tier, -(try query(typed.text()).score(searched)), searched.size, not is_current)
+}
+
+type Renames = List<(samples.Few, Spelled)> where it.size <= 12
+
+// Each row lasts until its member's next one, and they start a day apart.
+fn renamed(renames: Renames) -> List<Version> {
+  List.filled_by(renames.size, at => {
+    (member, name) = renames[at]
+    days = renames[at + 1..].find_where(next => next.0 == member)
+    end = days.map(count => nth_day(at + 1 + count))
+    valid = interval.Interval { start: nth_day(at), end }
+    Version { row: at + 2, key: "k{at}", member: "M{member}", name: name.text(), valid }
+  })
+}
+
+fn check_order(renames: Renames, typed: Spelled, today: Int) {
+  rows = renamed(renames)
+  index = Index.new(Dimension.of(rows), nth_day(today))
+  place_of = List.filled_by(rows.size, at => {
+    current = index.hit(member_of(index.dimension, rows[at].member), "").current
+    renames[at].1.place(typed, is_current: rows[at].name == current.name)
+  })
+
+  matching = List.filled_by(rows.size, at => at).filter(at => place_of[at] is not none)
+  hits = index.search(typed.text()).map(member => index.hit(member, typed.text()))
+  expect Set.of(hits.map(hit => copy hit.current.member))
+    == Set.of(matching.map(at => copy rows[at].member))
+
+  var places = List<((Int, Int, Int, Bool), Text)>()
+  for hit in hits {
+    own = matching.filter(at => rows[at].member == hit.current.member)
+    best = own.filter_map(at => place_of[at]).min() else panic("a hit has a matching name")
+    places.push((best, text_search.fold(hit.current.name)))
+
+    others = own.filter(at => rows[at].name != hit.current.name)
+    beneath = others.first_where(at => rows[at].name == hit.other?.name)
+    expect beneath.map(at => place_of[at] else panic("it matches"))
+      == others.filter_map(at => place_of[at]).min()
+  }
+
+  expect places.is_sorted()
+}
+
+// Half of the names are given the typed words, or those in reverse, since chance would seldom.
+test "whatever name is typed, the hits and the names beneath them are in the right order" (
+  drawn: Renames,
+  typed: Spelled,
+  today: samples.Offset,
+) {
+  renames = List.filled_by(drawn.size, at => {
+    (member, name) = drawn[at]
+    words = [typed.words, name.words, typed.words.reversed(), name.words][at % 4]
+    (member, Spelled { ..name, words })
+  })
+
+  check_order(renames, typed, today)
+  for (_, name) in renames { check_order(renames, name, today) }
+}
+
+test "each of 400 products that are named by their sizes is selected by its own name" {
+  rows = List.filled_by(400, at => Version {
+    row: at + 2,
+    key: "{at}",
+    member: "P{at}",
+    name: "Tile {at / 20 + 1} x {at % 20 + 1}",
+    valid: samples.between("2010-01-01", ""),
+  })
+
+  index = Index.new(Dimension.of(rows), nth_day(0))
+  expect rows.count(row => members_found(index, row.name).first() != row.member) == 0
+}
