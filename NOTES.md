@@ -5,7 +5,6 @@
 - **Is `valid_to` a version's last day, or the day after?** Warehouses do both. It's the day after, unless `--inclusive-end` is given.
 - **Which name is current, if a member has ended or has a rename planned?** The one that's valid today. Failing that it's the latest to have started, or the first if none has. A version with no days only counts if the member has no other kind. The current name doesn't follow the chosen date.
 - **Do members that don't match stay below those that "rise to the top"?** No, they're hidden, so that Enter can't return the key of a member that doesn't match.
-- **Should a name that's typed exactly come first?** It needn't, since each word is matched by itself. Typing "store 12 1" selects Store 121 ahead of Store 12 1, and Enter returns that key. The matcher also marks down whatever comes before a slash, as in Acme A/S.
 - **Does `NULL` or `\N` mean blank in a key or a member?** No, only in `valid_to`. So all the rows with a `NULL` member are one member, and a `NULL` key is returned as that word. They could be refused, as blank ones are.
 - **Should a file that doesn't end in a line break be refused?** It loads, as CSV allows. So a file that was cut short inside its last cell can give a shortened key, or a version with no end.
 - **Should Enter return a key that doesn't fit on the screen?** It does. With five rows or fewer, or a long key on a very small screen, the answer line is hidden or cut short.
@@ -17,6 +16,7 @@
 3. If no version covers the date, I'm told so, and I get no key. If one does, I get its key.
 4. A history in which two versions of a member share a day never loads, and I'm told both rows. One without such a pair is never refused as overlapping.
 5. I can find a member by any name that it has had, and the hit shows its current name.
+6. If I type a name that just one member has ever had exactly, that member is selected.
 
 ## Other rules
 - Rows are numbered as in a spreadsheet, so blank rows count, and a line break inside a cell doesn't. Malformed CSV is reported by line.
@@ -27,8 +27,9 @@
 - A version with no days, as when a row was replaced on the day it was made, loads. Its name can be found, but it overlaps nothing and its key is never returned.
 - Spaces of any kind around a cell are ignored, though a quoted cell has to have them inside its quotes. Blank rows are ignored, and so is the ASCII case of a heading. A heading that's repeated is refused.
 - All the typed words have to match within one name. Any kind of space separates them, and spaces alone count as nothing typed. With nothing typed, members are in alphabetical order.
-- A member ranks by its best name. A tie goes to the shorter name, and then to a current one.
-- A hit shows its best-matching other name even if the current name matches too. A name that starts after today is shown as "will be".
+- A name is exact if it differs from what's typed only in case, accents or spacing. Case and accents are just what the search ignores. Spacing is the spaces at either end, and the kind and number of those between two words. The order of the words and the punctuation count. With nothing typed, no name is exact.
+- A member ranks by its best name, whether current, past or planned. Exact names come before all others. Among those, one whose accents agree with what's typed comes first, and then a current one. After that, and among the rest, the better match comes first, then the shorter name, and then a current one.
+- A hit shows the best of its other matching names by those same rules, even if the current name matches too. A name that starts after today is shown as "will be".
 - That name is dated by the latest stretch of versions that had it, including any gaps between them. A version with no days only counts if the name was never valid.
 - Typing selects the best hit and leaves the date alone.
 - A step by month or year into a shorter month lands on its last day. A step with nowhere to go does nothing.

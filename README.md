@@ -26,7 +26,7 @@ Build it with `stet release -o out/old-names`. Then:
 
 | Key | What it does |
 |-|-|
-| Typing | Searches every name for each word's letters in order, ignoring case and accents |
+| Typing | Searches every name for each word's letters in order, ignoring case and accents. A name that's typed in full comes first |
 | ↑ ↓ | Selects a member |
 | ← → | Moves the date, which starts as today or `--date` |
 | Tab | Changes that step: a day, a month, a year, or to where a version starts or ends |

@@ -5,8 +5,9 @@ import time { Date }
 import unicode
 import extra/fuzzy
 import ./dimension { Dimension, Member }
+import ./exact { Exactness, FullName }
 import ./interval { Interval }
-import ./spaces { with_plain_spaces }
+import ./spaces { with_single_spaces }
 import ./version { Version }
 
 pub type Index {
@@ -113,7 +114,7 @@ pub fn Index.new(take dimension: Dimension, today: Date) -> Index {
 
 // Case never matters, since people remember a name but not how the warehouse capitalizes it.
 fn query(typed: Str) -> fuzzy.Query {
-  fuzzy.query(unicode.lower_simple(unicode.fold_full(with_plain_spaces(typed))))
+  fuzzy.query(unicode.lower_simple(unicode.fold_full(with_single_spaces(typed))))
 }
 
 // The matcher ignores case a letter at a time, so it can't tell that ß is SS. A name with such a
@@ -182,7 +183,8 @@ pub fn Index.search(self, typed: Str) -> List<Id<Member>> {
   claim if @is_ranked_in_full(typed) { @all_match(typed, result) }
 
   var members = List<Id<Member>>(), seen = Set<Id<Member>>()
-  ranking = rank_names(@names, typed)
+  matching = rank_names(@names, typed)
+  ranking = @exact_names(matching, typed) + matching
   for rank, position in ranking {
     invariant every member in seen { members.has(member) }
     invariant every done in 0..rank {
@@ -210,6 +212,25 @@ fn rank_names(names: [Text], typed: Str) -> List<Size> {
   query(typed).best_match_indexes(names, names.size)
 }
 
+// Returns those of the positions that have an exact name. The typed accents come first, and then
+// current names. Ties keep their order.
+fn Index.exact_names(self, positions: [Size], typed: Str) -> List<Size> {
+  full_name = FullName(typed)
+
+  // Any number of members may share a name, so each is only compared once.
+  var known = Map<Text, Exactness>(), found = List<(Exactness, Size)>()
+  for position in positions {
+    name = @names[position]
+    if full_name.rules_out(name) { continue }
+    exactness = known.get_or_insert_by(name, () => full_name.exactness(name))
+    if exactness is not :inexact { found.push((exactness, position)) }
+  }
+
+  current_count = @dimension.members.by_id.size()
+  found.sort_by_int(((exactness, position)) => 2 * Int(exactness) + Int(position >= current_count))
+  found.map(((_, position)) => position)
+}
+
 pub fn Index.hit(self, member: Id<Member>, typed: Str) -> Hit {
   from self
   require @dimension.members.has(member)
@@ -234,9 +255,9 @@ pub fn Index.hit(self, member: Id<Member>, typed: Str) -> Hit {
   current = current_version(@dimension, member, @today)
   if typed.is_blank() { return Hit { current, other: none } }
 
-  wanted = query(typed)
+  (wanted, full_name) = (query(typed), FullName(typed))
   stretches = name_stretches(@dimension.history(member))
-  var best: (Int, Int)? = none, other: OtherName? = none
+  var best: (Int, Int, Int)? = none, other: OtherName? = none
   for at, stretch in stretches {
     invariant (best is none) == (other is none)
     invariant if other is none {
@@ -247,10 +268,12 @@ pub fn Index.hit(self, member: Id<Member>, typed: Str) -> Hit {
 
     if stretch.name == current.name { continue }
 
-    // As in the ranking, a tie goes to the shorter name. After that it goes to the one that's
-    // listed last, so a name that was valid comes ahead of one that never was.
+    // As in the ranking, an exact name is best, and a tie goes to the shorter name. After that it
+    // goes to the one that's listed last, so a name that was valid comes ahead of one that never
+    // was.
     searched = searchable(stretch.name)
-    rank = (wanted.score(searched) else continue, -searched.size)
+    score = wanted.score(searched) else continue
+    rank = (-Int(full_name.exactness(searched)), score, -searched.size)
     if best is some(best_rank) and rank < best_rank { continue }
     (best, other) = (rank, stretch)
   }

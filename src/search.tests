@@ -212,6 +212,16 @@ test "typing any name in full finds the member that had it" (old_name: Name, new
   expect index.search(each(old_name, new_name)) == [member_of(index.dimension, "A")]
 }
 
+test "and it selects that member, ahead of one whose name has more" (name: Name, more: Name) {
+  longer = each("{name} x{more}", "x{more} {name}")
+  index = index_of([
+    ("1", "A", longer, "2010-01-01", ""),
+    ("2", "B", name, "2010-01-01", "2020-01-01"),
+    ("3", "B", longer, "2020-01-01", ""),
+  ])
+  if not name.is_blank() { expect found(index, name) == ["{longer} < {name}", longer] }
+}
+
 test "every kind of space that's typed counts as a plain one" {
   index = Index.new(customers(), day("2024-06-01"))
   typed = each(" ", "acme tools", "tools acme", " e ", "r  b", "acme zenith")
@@ -238,6 +248,28 @@ test "a name is found in any case, whichever case it's stored in" {
     forms = Set.of([written, upper, lower, unicode.nfd(written)]).keys()
     index = index_of(forms.map(name => (name[..], name[..], name[..], "2010-01-01", "")))
     for typed in forms { expect index.search(typed).size == forms.size }
+  }
+}
+
+// Two words have the same letters, as far as the search can tell, if each finds the other.
+test "an exact name may differ in just the case and accents that the search ignores" {
+  set_time_limit(120s)
+  for code in 0..0x2_0000 {
+    char = Char.of(u32(code)) else continue
+    if unicode.category(char) is :unassigned | :private_use or "{char}".is_blank() { continue }
+
+    parts = unicode.nfd("{char}")
+    folded = text_search.fold("{char}")
+    for form in Set.of(["", parts, parts.first_chars(1), folded, unicode.upper("{char}")]) {
+      (one, other) = ("x{char}", "x{form}")
+      if one == other { continue }
+
+      is_same = query(one).score(searchable(other)) is not none
+        and query(other).score(searchable(one)) is not none
+      for (typed, name) in [(one, other), (other, one)] {
+        expect (FullName(typed).exactness(searchable(name)) is not :inexact) == is_same
+      }
+    }
   }
 }
 

@@ -3,7 +3,7 @@
 import unicode
 
 // This counts the spaces that have no width too, as `Str.is_blank` does.
-fn is_space(char: Char) -> Bool {
+pub fn is_space(char: Char) -> Bool {
   claim result == is_blank_char(Int(char))
 
   char.is_space() or char is '\u{200b}'..='\u{200d}' | '\u{2060}' | '\u{feff}'
@@ -11,6 +11,7 @@ fn is_space(char: Char) -> Bool {
 
 pub fn trim_spaces(text: Str) -> Str { unicode.trim_where(text, char => is_space(char)) }
 
-pub fn with_plain_spaces(text: Str) -> Text {
-  unicode.split_where(text, char => is_space(char)).join(" ")
+// Returns the words, with one plain space between each two.
+pub fn with_single_spaces(text: Str) -> Text {
+  unicode.split_where(text, char => is_space(char)).filter(word => not word.is_empty()).join(" ")
 }
