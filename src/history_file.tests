@@ -81,6 +81,11 @@ test "a key or a member that's only a no-break space is blank" {
   expect refusal("1,\u{a0},Acme,2020-01-01,") == "row 2: member_id is blank"
 }
 
+test "a key or a member that's NULL is blank" {
+  expect refusal("NULL,C1,Acme,2010-01-01,") == "row 2: surrogate_key is blank"
+  expect refusal("1,C1,Acme,2010-01-01,\n2,\\N,Birch,2010-01-01,") == "row 3: member_id is blank"
+}
+
 test "rows are numbered as in a spreadsheet" {
   text = header + "1,C1,\"Two\nlines\",2020-01-01,\n\n,,,,\n2,C2,Zenith,2020-01-01,\n"
   expect parse(text, Layout {}).map(version => version.row) == [2, 5]

@@ -169,6 +169,16 @@ test "an overlap stops the load, and names both rows" with scenarios {
   })
 }
 
+test "NULL is never returned as a key, but may be a name or part of a member" with scenarios {
+  on_machine(() => {
+    write_file("key.csv", header + "NULL,C1,Acme,2010-01-01,\n")
+    expect refusal("key.csv") == "old-names: key.csv: row 2: surrogate_key is blank\n"
+
+    write_file("name.csv", header + "7,NULL-1,NULL,2010-01-01,\n")
+    expect printed_after("name.csv", "null", "Key for NULL-1") == "7\n"
+  })
+}
+
 test "it says why it can't start" with scenarios {
   on_machine(() => {
     write_file("short.csv", history + "\n301,C3\n")
