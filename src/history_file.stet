@@ -2,8 +2,8 @@
 import csv
 import time { Date }
 import ./history_meaning {
-  are_as_written, column_of, entry_at, entry_in, has_each_row, header_of, is_entry, is_missing,
-  is_real, is_table, means_no_end, repeats_a_heading,
+  are_as_written, column_of, entry_at, entry_in, has_each_row, has_value, header_of, is_entry,
+  is_missing, is_real, is_table, means_no_end, repeats_a_heading,
 }
 import ./interval { Interval }
 import ./sheet { Cells, Sheet, is_blank, is_csv, rows_in }
@@ -50,6 +50,11 @@ pub fn parse(text: Str, layout: Layout) -> List<Version> fails Problem | csv.Par
   claim if succeeds { result.all_distinct(version => version.row) }
   claim if succeeds { result.all_distinct(version => version.key) }
 
+  // Nothing that's blank or null is taken for a key, or joins rows into a member.
+  claim if succeeds {
+    every version in result { has_value(version.key) and has_value(version.member) }
+  }
+
   // A file is only refused for a fault that it has, so one with none always loads.
   claim if fails Problem(problem) { is_real(problem, rows, layout) }
   claim if fails csv.ParseError(_) { not (is_well_formed and is_table(rows)) }
@@ -84,6 +89,7 @@ pub fn parse(text: Str, layout: Layout) -> List<Version> fails Problem | csv.Par
         and entry_at(number, rows, layout).key == key
     }
 
+    invariant every earlier in versions { has_value(earlier.key) and has_value(earlier.member) }
     invariant versions.all_distinct(earlier => earlier.row)
     invariant versions.all_distinct(earlier => earlier.key)
 
@@ -180,7 +186,10 @@ fn has_repeat(header: [Text]) -> Bool {
 fn heading(cell: Str) -> Text { trim_spaces(cell).lower_ascii() }
 
 fn parse_row(row: Size, cells: [Text], columns: Columns, layout: Layout) -> Version {
-  claim if succeeds { result.row == row }
+  claim if succeeds {
+    result.row == row and has_value(result.key) and has_value(result.member)
+  }
+
   claim if fails Problem(problem) { problem is :bad_row(number, _) and number == row }
   claim every header: List<Text> {
     if columns.fit(header, layout) {

@@ -46,9 +46,11 @@ pub spec fn entry_in(row: Cells, header: Cells, layout: Layout) -> Entry {
   }
 }
 
-pub spec fn means_no_end(cell: [u8]) -> Bool {
-  cell == "" or cell == "NULL" or cell == "null" or cell == `\N` or cell == "9999-12-31"
-}
+spec fn is_null(cell: [u8]) -> Bool { cell == "NULL" or cell == "null" or cell == `\N` }
+
+pub spec fn has_value(cell: [u8]) -> Bool { not is_blank([cell]) and not is_null(cell) }
+
+pub spec fn means_no_end(cell: [u8]) -> Bool { cell == "" or is_null(cell) or cell == "9999-12-31" }
 
 pub spec fn Entry.covers(self, date: Date, has_inclusive_end: Bool) -> Bool {
   start = parsed_date(@from) else return false
@@ -78,8 +80,8 @@ spec fn is_printable(cell: Str) -> Bool {
 // Whether an entry has to load, as long as no other has its key.
 pub spec fn Entry.is_valid(self, has_inclusive_end: Bool) -> Bool {
   opaque
-  not is_blank([@key])
-    and not is_blank([@member])
+  has_value(@key)
+    and has_value(@member)
     and is_text(@key)
     and is_printable(@key)
     and parsed_date(@from) is some(start)
