@@ -5,7 +5,6 @@
 - **Is `valid_to` a version's last day, or the day after?** Warehouses do both. It's the day after, unless `--inclusive-end` is given.
 - **Which name is current, if a member has ended or has a rename planned?** The one that's valid today. Failing that it's the latest to have started, or the first if none has. A version with no days only counts if the member has no other kind. The current name doesn't follow the chosen date.
 - **Do members that don't match stay below those that "rise to the top"?** No, they're hidden, so that Enter can't return the key of a member that doesn't match.
-- **Does `NULL` or `\N` mean blank in a key or a member?** No, only in `valid_to`. So all the rows with a `NULL` member are one member, and a `NULL` key is returned as that word. They could be refused, as blank ones are.
 - **Should a file that doesn't end in a line break be refused?** It loads, as CSV allows. So a file that was cut short inside its last cell can give a shortened key, or a version with no end.
 - **Should Enter return a key that doesn't fit on the screen?** It does. With five rows or fewer, or a long key on a very small screen, the answer line is hidden or cut short.
 - **Should the history be readable from standard input?** It isn't, and the program won't start unless that's the terminal. `old-names <(command)` works.
@@ -17,6 +16,7 @@
 4. A history in which two versions of a member share a day never loads, and I'm told both rows. One without such a pair is never refused as overlapping.
 5. I can find a member by any name that it has had, and the hit shows its current name.
 6. If I type a name that just one member has ever had exactly, that member is selected.
+7. I'm never given a key that the file leaves blank or null, and any other comes back just as it's written, less the spaces around it.
 
 ## Other rules
 - Rows are numbered as in a spreadsheet, so blank rows count, and a line break inside a cell doesn't. Malformed CSV is reported by line.

@@ -45,7 +45,9 @@ It's UTF-8 CSV with a header and a row for each version, in any order. Commas, s
 | `member_id` | `--member` | The natural key that a member's versions share |
 | `name` | `--name` | The member's name in that version |
 | `valid_from` | `--from` | The first valid day, as in 2020-01-31 |
-| `valid_to` | `--to` | The day **after** the last valid one. Blank, `NULL`, `\N` or 9999-12-31 means no end |
+| `valid_to` | `--to` | The day **after** the last valid one. Blank or 9999-12-31 means no end |
+
+`NULL`, `null` and `\N` count as blank in a key, a member or an end date, but not in a name. A file with a blank key or member is refused.
 
 If your end dates are the last valid day, add `--inclusive-end`. The screen always shows the last valid day.
 
@@ -54,6 +56,7 @@ If two versions of a member overlap, the file is refused and both rows are named
 ## What's proved
 **Loading,** from the file's text, the separator that was found for it and the options:
 - Each row below the header that isn't blank becomes one version, with that row's number, key, member and name. No row is dropped, and no key is there twice.
+- No version has a key or a member that's blank, `NULL`, `null` or `\N`.
 - A version is valid on just the days that its row gives, with or without `--inclusive-end`.
 - Rows are refused as overlapping exactly when two of one member share a day, and the message has the numbers of two such rows.
 - Text with no fault is never refused. A row that's refused by its number really has a fault, and a column that's called missing really is.

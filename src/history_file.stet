@@ -36,8 +36,8 @@ pub Problem is Shown {
   }
 }
 
-// The ways that warehouses write "no end".
-const open_ends = ["", "NULL", "null", `\N`, "9999-12-31"]
+// The ways that warehouses write "no value".
+const nulls = ["", "NULL", "null", `\N`]
 
 // Returns a version for each row, in the file's order.
 pub fn parse(text: Str, layout: Layout) -> List<Version> fails Problem | csv.ParseError {
@@ -205,8 +205,10 @@ fn parse_row(row: Size, cells: [Text], columns: Columns, layout: Layout) -> Vers
 
   key = trim_spaces(cells[columns.key])
   member = trim_spaces(cells[columns.member])
-  if key.is_blank() { fail Problem.bad_row(row, "{layout.key} is blank") }
-  if member.is_blank() { fail Problem.bad_row(row, "{layout.member} is blank") }
+  if key.is_blank() or nulls.has(key) { fail Problem.bad_row(row, "{layout.key} is blank") }
+  if member.is_blank() or nulls.has(member) {
+    fail Problem.bad_row(row, "{layout.member} is blank")
+  }
 
   // A key is printed and pasted as it is, so it has to be just what the screen shows.
   if key.chars.any(char => char.is_unsafe_to_print()) {
@@ -237,7 +239,7 @@ fn parse_end(row: Size, start: Date, cell: Str, layout: Layout) -> Date? {
     }
   }
 
-  if open_ends.has(cell) { return none }
+  if nulls.has(cell) or cell == "9999-12-31" { return none }
 
   written = parse_date(row, layout.valid_to, cell)
   end = if layout.has_inclusive_end {

@@ -86,6 +86,20 @@ test "a key or a member that's NULL is blank" {
   expect refusal("1,C1,Acme,2010-01-01,\n2,\\N,Birch,2010-01-01,") == "row 3: member_id is blank"
 }
 
+test "every way to write null counts, even in quotes or with spaces, but not in a name" {
+  null = each("NULL", "null", `\N`)
+  cell = each(null, "\"{null}\"", " {null}\u{a0}")
+  expect refusal("{cell},C1,Acme,2010-01-01,") == "row 2: surrogate_key is blank"
+  expect refusal("1,{cell},Acme,2010-01-01,") == "row 2: member_id is blank"
+  expect parse("{header}1,C1,{cell},2010-01-01,", Layout {})[0].name == null
+}
+
+test "a key or a member that's only like a null is ordinary text" {
+  cell = each("Null", "NULL-1", `\n`, "N", "0", "9999-12-31")
+  expect parse("{header}{cell},{cell},Acme,2010-01-01,", Layout {})
+    == versions([(cell, cell, "Acme", "2010-01-01", "")])
+}
+
 test "rows are numbered as in a spreadsheet" {
   text = header + "1,C1,\"Two\nlines\",2020-01-01,\n\n,,,,\n2,C2,Zenith,2020-01-01,\n"
   expect parse(text, Layout {}).map(version => version.row) == [2, 5]
