@@ -55,7 +55,7 @@ If two versions of a member overlap, the file is refused and both rows are named
 
 ## What's proved
 **Loading,** from the file's text, the separator that was found for it and the options:
-- Each row below the header that isn't blank becomes one version, with that row's number, key, member and name. No row is dropped, and no key is there twice.
+- Each row below the header that isn't blank becomes one version, with that row's number, key, member and name. Those three are its cells as written, less only the spaces around them. No row is dropped, and no key is there twice.
 - No version has a key or a member that's blank, `NULL`, `null` or `\N`.
 - A version is valid on just the days that its row gives, with or without `--inclusive-end`.
 - Rows are refused as overlapping exactly when two of one member share a day, and the message has the numbers of two such rows.
@@ -76,7 +76,7 @@ If two versions of a member overlap, the file is refused and both rows are named
 The proofs take the claims of Stet's libraries as given, including what CSV and a date's text mean. They don't rule out a panic. On the screen they stop at the text of the answer line, and at the version that a hit or a row of the table is drawn from.
 
 ## What's only tested
-- Finding the separator, removing the spaces around a cell, the line number for malformed CSV, and the wording of other messages.
+- Finding the separator, the line number for malformed CSV, and the wording of other messages.
 - That the screen opens once a file has loaded, and that you're shown the reason if it hasn't.
 - Which names match what's typed, including that a name matches itself in any case and that all match when nothing is typed.
 - The order of hits and of the table's rows, which old name is the best match, and the dates beneath a hit.

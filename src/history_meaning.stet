@@ -1,9 +1,8 @@
 // What a history file says, for the claims about loading one. This follows README.md's "The file",
-// and is kept apart from the loader, so that one slip can't change both. They share `trim_spaces`.
+// and shares no code with the loader, so that one slip can't change both.
 import time { Date, epoch_day, parsed_date }
 import ./history_file { Layout, Problem }
 import ./sheet { Cells, is_blank }
-import ./spaces { trim_spaces }
 import ./version { Version }
 
 // The five cells that are read from a row, without the spaces around them.
@@ -15,8 +14,29 @@ pub spec data Entry {
   to: List<u8>,
 }
 
-spec fn trimmed(cell: [u8]) -> [u8] {
-  if is_text(cell) { trim_spaces(cell).bytes } else { cell }
+// A cell as it's written, less only the spaces around it.
+pub spec fn trimmed(cell: [u8]) -> [u8] {
+  opaque
+  without_last_spaces(without_first_spaces(cell))
+}
+
+pub spec fn without_first_spaces(cell: [u8]) -> [u8] {
+  decreases cell.size
+
+  if not is_space_at(cell, 0) { return cell }
+  without_first_spaces(cell[utf8_width(cell[0])..])
+}
+
+pub spec fn without_last_spaces(cell: [u8]) -> [u8] {
+  decreases cell.size
+
+  // Any other byte continues a character.
+  last = cell.find_last_where(byte => byte < 0x80 or byte >= 0xc0) else return cell
+  if is_space_at(cell, last) { without_last_spaces(cell[..last]) } else { cell }
+}
+
+spec fn is_space_at(cell: [u8], at: Int) -> Bool {
+  0 <= at < cell.size and utf8_whole(cell, at) and is_blank_char(utf8_point(cell, at))
 }
 
 spec fn heading_in(cell: [u8]) -> [u8] { trimmed(cell).lower_ascii() }

@@ -179,6 +179,13 @@ test "NULL is never returned as a key, but may be a name or part of a member" wi
   })
 }
 
+test "the unknown member's key keeps its sign" with scenarios {
+  on_machine(() => {
+    write_file("unknown.csv", header + "-1,-1,Unknown,1900-01-01,\n")
+    expect printed_after("unknown.csv", "", "Key for -1") == "-1\n"
+  })
+}
+
 test "it says why it can't start" with scenarios {
   on_machine(() => {
     write_file("short.csv", history + "\n301,C3\n")
