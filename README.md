@@ -65,7 +65,8 @@ If two versions of a member overlap, the file is refused and both rows are named
 - Every name that a member has had is in the index under that member, and no other name is.
 - The list of hits never has a member twice.
 - The hits are just the members that have had a name which matches what's typed. This holds if extra/fuzzy's ranking has just the names that it gives a score, and that is only tested.
-- A hit is given its member's current name. It's also given another of that member's names that matches, whenever something is typed and there's such a name.
+- On that same condition, the members that have had an exact name come before all the other hits, and typing selects the first. Telling whether a name is exact is only tested.
+- A hit is given its member's current name. It's also given another of that member's names that matches, whenever something is typed and there's such a name. That one is exact if any such name is.
 
 **The key:**
 - The answer line has the key of a version of the selected member whose interval contains the chosen date. It says "No version covers" exactly when that member has none.
@@ -79,7 +80,9 @@ The proofs take the claims of Stet's libraries as given, including what CSV and 
 - Finding the separator, the line number for malformed CSV, and the wording of other messages.
 - That the screen opens once a file has loaded, and that you're shown the reason if it hasn't.
 - Which names match what's typed, including that a name matches itself in any case and that all match when nothing is typed.
-- The order of hits and of the table's rows, which old name is the best match, and the dates beneath a hit.
+- Which names are exact, and that an exact name always matches.
+- The rest of the order of hits, including accents and current names among exact ones, and of the names that could go beneath a hit. Generated names compare both with a model.
+- The order of the table's rows, and the dates beneath a hit.
 - Which keystroke does what, how far a step moves the date, and what today's date is.
 - Drawing: a hit's name and the line beneath it, the highlight, a row of the table, the message on the last line, and what fits on a small screen. Random keystrokes compare the hits, the date, the table, the answer line, the clipboard and Enter with a model.
 - The clipboard, against stand-ins for the desktop's programs.

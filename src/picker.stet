@@ -23,6 +23,10 @@ pub type Picker {
   claim if @index.value.is_ranked_in_full(@typed) {
     @index.value.misses_nobody(@typed, @hits.value) and @index.value.all_match(@typed, @hits.value)
   }
+  // Those that have had just that name come first.
+  claim if @index.value.is_ranked_in_full(@typed) {
+    @index.value.has_exact_first(@typed, @hits.value)
+  }
   claim @selected < @hits.value.size or @hits.value.is_empty()
 
 pub fn Picker.new(take index: Index, date: Date) -> Picker {

@@ -175,16 +175,68 @@ pub spec fn Index.all_match(self, typed: Str, hits: [Id<Member>]) -> Bool {
   }
 }
 
+spec fn is_exact(typed: Str, searched: Str) -> Bool {
+  opaque
+  FullName(typed).exactness(searched) is not :inexact
+}
+
+spec fn matches_exactly(typed: Str, name: Str) -> Bool {
+  matches(typed, name) and is_exact(typed, searchable(name))
+}
+
+spec fn Index.has_had_exactly(self, member: Id<Member>, typed: Str) -> Bool {
+  any version in @dimension.versions.values {
+    @dimension.is_version_of(version, member) and matches_exactly(typed, version.name)
+  }
+}
+
+// Whether the members that have had an exact name come before all the other hits.
+pub spec fn Index.has_exact_first(self, typed: Str, hits: [Id<Member>]) -> Bool {
+  every j in 0..hits.size {
+    every i in 0..j {
+      if @has_had_exactly(hits[j], typed) { @has_had_exactly(hits[i], typed) }
+    }
+  }
+}
+
 // Returns the members that have a matching name, each ranked by its best.
 pub fn Index.search(self, typed: Str) -> List<Id<Member>> {
   claim every member in result { @dimension.members.has(member) }
   claim result.all_distinct(member => @dimension.members.at(member).natural_key)
   claim if @is_ranked_in_full(typed) { @misses_nobody(typed, result) }
   claim if @is_ranked_in_full(typed) { @all_match(typed, result) }
+  claim if @is_ranked_in_full(typed) { @has_exact_first(typed, result) }
+
+  matching = rank_names(@names, typed)
+  exact = @exact_names(matching, typed)
+  prove if @is_ranked_in_full(typed) {
+    every member: Id<Member> { @has_had_exactly(member, typed) == @owns_any(member, exact) }
+  }
+
+  @owners_of(exact, matching)
+}
+
+spec fn Index.owns_any(self, member: Id<Member>, positions: [Size]) -> Bool {
+  any at in 0..@owners.size { positions.has(at) and @owners[at] == member }
+}
+
+// Returns the members that own the names at `first` and then at `rest`, in that order but only
+// once.
+fn Index.owners_of(self, first: [Size], rest: [Size]) -> List<Id<Member>> {
+  claim every member in result { @dimension.members.has(member) }
+  claim result.all_distinct(member => @dimension.members.at(member).natural_key)
+  claim every member: Id<Member> {
+    result.has(member) == (@owns_any(member, first) or @owns_any(member, rest))
+  }
+
+  claim every j in 0..result.size {
+    every i in 0..j {
+      if @owns_any(result[j], first) { @owns_any(result[i], first) }
+    }
+  }
 
   var members = List<Id<Member>>(), seen = Set<Id<Member>>()
-  matching = rank_names(@names, typed)
-  ranking = @exact_names(matching, typed) + matching
+  ranking = first + rest
   for rank, position in ranking {
     invariant every member in seen { members.has(member) }
     invariant every done in 0..rank {
@@ -192,7 +244,13 @@ pub fn Index.search(self, typed: Str) -> List<Id<Member>> {
     }
 
     invariant every member in members {
-      any at in 0..@owners.size { ranking.has(at) and @owners[at] == member }
+      @owns_any(member, first) or (rank > first.size and @owns_any(member, rest))
+    }
+
+    invariant every j in 0..members.size {
+      every i in 0..j {
+        if @owns_any(members[j], first) { @owns_any(members[i], first) }
+      }
     }
 
     member = @owners[position]
@@ -215,11 +273,21 @@ fn rank_names(names: [Text], typed: Str) -> List<Size> {
 // Returns those of the positions that have an exact name. The typed accents come first, and then
 // current names. Ties keep their order.
 fn Index.exact_names(self, positions: [Size], typed: Str) -> List<Size> {
+  claim every at in 0..@names.size {
+    result.has(at) == (positions.has(at) and is_exact(typed, @names[at]))
+  }
+
   full_name = FullName(typed)
 
   // Any number of members may share a name, so each is only compared once.
   var known = Map<Text, Exactness>(), found = List<(Exactness, Size)>()
-  for position in positions {
+  for count, position in positions {
+    invariant every name, exactness in known { exactness == full_name.exactness(name) }
+    invariant every at in 0..@names.size {
+      found.any(entry => entry.1 == at)
+        == (positions[..count].has(at) and is_exact(typed, @names[at]))
+    }
+
     name = @names[position]
     if full_name.rules_out(name) { continue }
     exactness = known.get_or_insert_by(name, () => full_name.exactness(name))
@@ -252,6 +320,15 @@ pub fn Index.hit(self, member: Id<Member>, typed: Str) -> Hit {
     }
   }
 
+  // It's exact if any such name is.
+  claim if result.other is some(other) and not is_exact(typed, searchable(other.name)) {
+    every version in @dimension.versions.values {
+      if @dimension.is_version_of(version, member) and version.name != result.current.name {
+        not matches_exactly(typed, version.name)
+      }
+    }
+  }
+
   current = current_version(@dimension, member, @today)
   if typed.is_blank() { return Hit { current, other: none } }
 
@@ -263,6 +340,16 @@ pub fn Index.hit(self, member: Id<Member>, typed: Str) -> Hit {
     invariant if other is none {
       every done in 0..at {
         stretches[done].name == current.name or not matches(typed, stretches[done].name)
+      }
+    }
+
+    invariant if best is some(best_rank) and other is some(chosen) {
+      best_rank.0 == -Int(full_name.exactness(searchable(chosen.name)))
+    }
+
+    invariant if other is some(chosen) and not is_exact(typed, searchable(chosen.name)) {
+      every done in 0..at {
+        stretches[done].name == current.name or not matches_exactly(typed, stretches[done].name)
       }
     }
 
