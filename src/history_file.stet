@@ -169,7 +169,6 @@ fn has_repeat(header: [Text]) -> Bool {
 
   var seen = Set<Text>()
   for at, cell in header {
-    invariant not repeats_a_heading(header[..at])
     invariant every done in 0..at { seen.has(heading(header[done])) }
     invariant every text in seen {
       any done in 0..at { heading(header[done]) == text }

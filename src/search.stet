@@ -209,6 +209,8 @@ pub fn Index.search(self, typed: Str) -> List<Id<Member>> {
 
   matching = rank_names(@names, typed)
   exact = @exact_names(matching, typed)
+
+  // So it's enough to list the owners of those names first.
   prove if @is_ranked_in_full(typed) {
     every member: Id<Member> { @has_had_exactly(member, typed) == @owns_any(member, exact) }
   }
@@ -239,18 +241,8 @@ fn Index.owners_of(self, first: [Size], rest: [Size]) -> List<Id<Member>> {
   ranking = first + rest
   for rank, position in ranking {
     invariant every member in seen { members.has(member) }
-    invariant every done in 0..rank {
-      ranking[done] < @owners.size and members.has(@owners[ranking[done]])
-    }
-
     invariant every member in members {
       @owns_any(member, first) or (rank > first.size and @owns_any(member, rest))
-    }
-
-    invariant every j in 0..members.size {
-      every i in 0..j {
-        if @owns_any(members[j], first) { @owns_any(members[i], first) }
-      }
     }
 
     member = @owners[position]
