@@ -1,13 +1,7 @@
 # Notes
 
 ## Open questions about the spec
-- **Does an overlap refuse just that member, or the whole file?** The whole file: the picker doesn't open. With the member merely left out, an analyst could take a lookalike's key without knowing that the right one was missing.
-- **Is `valid_to` a version's last day, or the day after?** Warehouses do both. It's the day after, unless `--inclusive-end` is given.
-- **Which name is current, if a member has ended or has a rename planned?** The one that's valid today. Failing that it's the latest to have started, or the first if none has. A version with no days only counts if the member has no other kind. The current name doesn't follow the chosen date.
-- **Do members that don't match stay below those that "rise to the top"?** No, they're hidden, so that Enter can't return the key of a member that doesn't match.
-- **Should a file that doesn't end in a line break be refused?** It loads, as CSV allows. So a file that was cut short inside its last cell can give a shortened key, or a version with no end.
-- **Should Enter return a key that doesn't fit on the screen?** It does. With five rows or fewer, or a long key on a very small screen, the answer line is hidden or cut short.
-- **Should the history be readable from standard input?** It isn't, and the program won't start unless that's the terminal. `old-names <(command)` works.
+None.
 
 ## Rules that must always hold
 1. I see a member at most once in the results, however many of its versions match.
@@ -21,11 +15,14 @@
 ## Other rules
 - Rows are numbered as in a spreadsheet, so blank rows count, and a line break inside a cell doesn't. Malformed CSV is reported by line.
 - Loading stops at the first problem. Of several overlaps, that's the one that begins earliest.
-- A surrogate key is text, and is returned as written. One that's blank, repeated or has a control character is refused.
-- A blank member or start date is refused, and so is an interval that runs backward. A blank name is allowed.
+- A surrogate key is text. One that's repeated or has a control character is refused.
+- A blank start date is refused, and so is an interval that runs backward. A blank name is allowed.
 - A date with a time of day is refused, since one day could then have two keys.
 - A version with no days, as when a row was replaced on the day it was made, loads. Its name can be found, but it overlaps nothing and its key is never returned.
 - Spaces of any kind around a cell are ignored, though a quoted cell has to have them inside its quotes. Blank rows are ignored, and so is the ASCII case of a heading. A heading that's repeated is refused.
+- The history can't come from standard input, and the program won't start unless that's the terminal. `old-names <(command)` works.
+- A member's current name is the one that's valid today. Failing that it's the latest to have started, or the first if none has. A version with no days only counts if the member has no other kind. The current name doesn't follow the chosen date.
+- Members that don't match are hidden, so that Enter can't return the key of one.
 - All the typed words have to match within one name. Any kind of space separates them, and spaces alone count as nothing typed. With nothing typed, members are in alphabetical order.
 - A name is exact if it differs from what's typed only in case, accents or spacing. Case and accents are just what the search ignores. Spacing is the spaces at either end, and the kind and number of those between two words. The order of the words and the punctuation count. With nothing typed, no name is exact.
 - A member ranks by its best name, whether current, past or planned. Exact names come before all others. Among those, one whose accents agree with what's typed comes first, and then a current one. After that, and among the rest, the better match comes first, then the shorter name, and then a current one.
@@ -35,3 +32,4 @@
 - A step by month or year into a shorter month lands on its last day. A step with nowhere to go does nothing.
 - "Today" is the date in the user's time zone when the program starts.
 - The table of versions is left out on a screen of fewer than 18 rows.
+- With five rows or fewer, or a long key on a very small screen, the answer line is hidden or cut short. Enter still returns the key.

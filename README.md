@@ -26,7 +26,7 @@ Build it with `stet release -o out/old-names`. Then:
 
 | Key | What it does |
 |-|-|
-| Typing | Searches every name for each word's letters in order, ignoring case and accents. A name that's typed in full comes first |
+| Typing | Searches every name for each word's letters in order, ignoring case and accents. An exact name, which differs only in those or in spacing, comes first |
 | ↑ ↓ | Selects a member |
 | ← → | Moves the date, which starts as today or `--date` |
 | Tab | Changes that step: a day, a month, a year, or to where a version starts or ends |
@@ -50,6 +50,8 @@ It's UTF-8 CSV with a header and a row for each version, in any order. Commas, s
 `NULL`, `null` and `\N` count as blank in a key, a member or an end date, but not in a name. A file with a blank key or member is refused.
 
 If your end dates are the last valid day, add `--inclusive-end`. The screen always shows the last valid day.
+
+**A file that was cut short inside its last cell can't be told from a whole one,** since CSV needn't end in a line break. It loads, and can give a shortened key or a version with no end. So check that an export finished before you use it.
 
 If two versions of a member overlap, the file is refused and both rows are named. A million rows load in two or three seconds and about 600 MB. A keystroke then takes up to about 0.2 s, or 0.6 s if most names have letters outside ASCII.
 
