@@ -53,7 +53,7 @@ If your end dates are the last valid day, add `--inclusive-end`. The screen alwa
 
 **A file that was cut short inside its last cell can't be told from a whole one,** since CSV needn't end in a line break. It loads, and can give a shortened key or a version with no end. So check that an export finished before you use it.
 
-If two versions of a member overlap, the file is refused and both rows are named. A million rows load in two or three seconds and about 600 MB. A keystroke then takes up to about 0.2 s, or 0.6 s if most names have letters outside ASCII.
+If two versions of a member overlap, the file is refused and both rows are named. A million rows load in two or three seconds and about 600 MB. A keystroke then takes up to about 0.2 s, or 0.7 s if most names have letters outside ASCII.
 
 ## What's proved
 **Loading,** from the file's text, the separator that was found for it and the options:
