@@ -1,6 +1,6 @@
 // A dimension's members, each linked to its versions.
 import idmap { Groups, Id, IdMap, NamedIdMap }
-import time { Date }
+import ./instant { Instant }
 import ./version { Overlap, Version, both_apply, first_overlap, has_no_overlap }
 
 pub data Member { natural_key: Text }
@@ -77,17 +77,17 @@ pub fn Dimension.history(self, member: Id<Member>) -> List<read Version> {
   @histories.members_of(member).map(id => @versions.at(id))
 }
 
-// Returns the member's version that's valid on the date, and never a neighbor.
-pub fn Dimension.version_on(self, member: Id<Member>, date: Date) -> read Version? {
+// Returns the member's version that's valid at the moment, and never a neighbor.
+pub fn Dimension.version_at(self, member: Id<Member>, moment: Instant) -> read Version? {
   require @members.has(member)
   spec natural_key = @members.at(member).natural_key
   claim if result is some(found) {
-    @versions.values.has(found) and found.member == natural_key and found.valid.contains(date)
+    @versions.values.has(found) and found.member == natural_key and found.valid.contains(moment)
   }
 
   claim if result is none {
     every version in @versions.values {
-      not (version.member == natural_key and version.valid.contains(date))
+      not (version.member == natural_key and version.valid.contains(moment))
     }
   }
 
@@ -97,7 +97,7 @@ pub fn Dimension.version_on(self, member: Id<Member>, date: Date) -> read Versio
   }
 
   for id in @histories.members_of(member) {
-    if @versions.at(id).valid.contains(date) { return @versions.at(id) }
+    if @versions.at(id).valid.contains(moment) { return @versions.at(id) }
   }
 
   none

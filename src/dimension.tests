@@ -1,7 +1,7 @@
 import ./samples { Sketch, customers, day, member_of, nth_day, sketched, versions, without_clashes }
 
-fn key_on(dimension: Dimension, natural_key: Str, date: Date) -> Text? {
-  dimension.version_on(member_of(dimension, natural_key), date)?.key
+fn key_on(dimension: Dimension, natural_key: Str, moment: Instant) -> Text? {
+  dimension.version_at(member_of(dimension, natural_key), moment)?.key
 }
 
 // Returns the reason that these intervals of one member are refused, if they are.

@@ -5,6 +5,7 @@ import ./history_meaning {
   are_as_written, column_of, entry_at, entry_in, has_each_row, has_value, header_of, is_entry,
   is_missing, is_real, is_table, means_no_end, repeats_a_heading,
 }
+import ./instant { Instant }
 import ./interval { Interval }
 import ./sheet { Cells, Sheet, is_blank, is_csv, rows_in }
 import ./spaces { trim_spaces }
@@ -221,7 +222,7 @@ fn parse_row(row: Size, cells: [Text], columns: Columns, layout: Layout) -> Vers
     key,
     member,
     name: trim_spaces(cells[columns.name]),
-    valid: Interval { start, end },
+    valid: Interval { start: Instant(start), end: end.map(date => Instant(date)) },
   }
 }
 

@@ -144,8 +144,8 @@ test "a row with too few cells or too many is refused" {
 }
 
 fn cells_of(version: Version) -> List<Text> {
-  end = version.valid.end.map(date => "{date}") else ""
-  [version.key, version.member, version.name, "{version.valid.start}", end]
+  end = version.valid.end.map(moment => "{moment.date()}") else ""
+  [version.key, version.member, version.name, "{version.valid.start.date()}", end]
 }
 
 test "versions that are written out read back the same" (sketches: List<Sketch>) {

@@ -2,6 +2,7 @@
 // and shares no code with the loader, so that one slip can't change both.
 import time { Date, epoch_day, parsed_date }
 import ./history_file { Layout, Problem }
+import ./instant { Instant }
 import ./sheet { Cells, is_blank }
 import ./version { Version }
 
@@ -85,9 +86,9 @@ pub spec fn Entry.describes(self, version: Version, has_inclusive_end: Bool) -> 
   version.key == @key
     and version.member == @member
     and version.name == @name
-    and parsed_date(@from) == version.valid.start
-    and every date: Date {
-      version.valid.contains(date) == @covers(date, has_inclusive_end)
+    and parsed_date(@from) == version.valid.start.date()
+    and every moment: Instant {
+      version.valid.contains(moment) == @covers(moment.date(), has_inclusive_end)
     }
 }
 

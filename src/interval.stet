@@ -1,19 +1,19 @@
-// The days on which a version is valid.
-import time { Date }
+// The moments at which a version is valid.
+import ./instant { Instant }
 
-// `end` is the first day that's no longer valid, or none if there's no end. If it equals `start`
-// there are no days at all, as when a row was replaced on the day that it was made.
-pub data Interval { start: Date, end: Date? } where end is not some(day) or start <= day
+// `end` is the first moment that's no longer valid, or none if there's no end. If it equals `start`
+// there are no moments at all, as when a row was replaced as soon as it was made.
+pub data Interval { start: Instant, end: Instant? } where end is not some(moment) or start <= moment
 
-pub fn Interval.contains(self, date: Date) -> Bool {
-  claim if date < @start { not result }
-  claim if @end is some(end) and end <= date { not result }
-  claim if @start <= date and (@end is not some(end) or date < end) { result }
+pub fn Interval.contains(self, moment: Instant) -> Bool {
+  claim if moment < @start { not result }
+  claim if @end is some(end) and end <= moment { not result }
+  claim if @start <= moment and (@end is not some(end) or moment < end) { result }
 
-  @start <= date and not @has_ended_by(date)
+  @start <= moment and not @has_ended_by(moment)
 }
 
-pub fn Interval.has_ended_by(self, date: Date) -> Bool { @end is some(end) and end <= date }
+pub fn Interval.has_ended_by(self, moment: Instant) -> Bool { @end is some(end) and end <= moment }
 
 pub fn Interval.is_empty(self) -> Bool {
   claim result == not @contains(@start)
@@ -21,9 +21,10 @@ pub fn Interval.is_empty(self) -> Bool {
   @has_ended_by(@start)
 }
 
-spec fn Interval.is_last_day(self, last: Date) -> Bool {
-  @contains(last) and every date: Date {
-    if date > last { not @contains(date) }
+// Whether the last valid moment is on the same day as `last`.
+spec fn Interval.is_last_day(self, last: Instant) -> Bool {
+  @contains(last) and every moment: Instant {
+    if moment.day > last.day { not @contains(moment) }
   }
 }
 
@@ -31,12 +32,14 @@ spec fn Interval.is_last_day(self, last: Date) -> Bool {
 pub Interval is Shown {
   fn text(self) -> Text {
     claim if @end is not none and not @is_empty() {
-      any last: Date { @is_last_day(last) and result == "{@start} to {last}" }
+      any last: Instant {
+        @is_last_day(last) and result == "{@start.date()} to {last.date()}"
+      }
     }
 
-    end = @end else return "from {@start}"
-    if @is_empty() { return "replaced at once on {@start}" }
-    last_day = end.plus_days(-1) else panic("an end comes after its start")
-    "{@start} to {last_day}"
+    end = @end else return "from {@start.date()}"
+    if @is_empty() { return "replaced at once on {@start.date()}" }
+    last = end.plus_nanos(-1) else panic("an end comes after its start")
+    "{@start.date()} to {last.date()}"
   }
 }

@@ -13,6 +13,7 @@ import zone
 import extra/term_ui as ui
 import ./dimension { Dimension }
 import ./history_file { Layout }
+import ./instant { Instant }
 import ./picker { Picker }
 import ./search { Index }
 import ./view { App, Clipboard }
@@ -150,12 +151,14 @@ fn run(options: Options) -> u8 {
   claim before run_on_screen(app) {
     (any load(_) returned dimension { identical(app.picker.index.dimension, dimension) })
       and any local_date returned today {
-        app.picker.index.today == today and app.picker.date == (options.date else today)
+        app.picker.index.now == Instant(today)
+          and app.picker.moment == Instant(options.date else today)
       }
   }
 
   today = local_date()
-  var app = App { picker: Picker.new(Index.new(load(options), today), options.date else today) }
+  index = Index.new(load(options), Instant(today))
+  var app = App { picker: Picker.new(index, Instant(options.date else today)) }
   match run_on_screen(edit app) {
     :quit if app.is_accepted => {
       print_key(app.picker)

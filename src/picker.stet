@@ -1,6 +1,6 @@
 // What the analyst has chosen so far. This module knows nothing about the screen.
 import idmap { Id }
-import time { Date }
+import ./instant { Instant }
 import ./dimension { Member }
 import ./search { Index }
 import ./steps { Direction, Step }
@@ -13,7 +13,7 @@ pub type Picker {
   pub readonly hits: Frozen<List<Id<Member>>>,
   // A position in `hits`.
   pub readonly selected: Size = 0,
-  pub readonly date: Date,
+  pub readonly moment: Instant,
   pub step: Step = :day,
 }
   claim every member in @hits.value { @index.dimension.members.has(member) }
@@ -29,16 +29,16 @@ pub type Picker {
   }
   claim @selected < @hits.value.size or @hits.value.is_empty()
 
-pub fn Picker.new(take index: Index, date: Date) -> Picker {
-  claim identical(result.index.value, old index) and result.date == date
+pub fn Picker.new(take index: Index, moment: Instant) -> Picker {
+  claim identical(result.index.value, old index) and result.moment == moment
 
   hits = Frozen.of(index.search(""))
-  Picker { index: Frozen.of(index), hits, date }
+  Picker { index: Frozen.of(index), hits, moment }
 }
 
 // Searches again, and selects the best hit.
 pub fn Picker.search_for(edit self, typed: Str) {
-  claim @typed == typed and @selected == 0 and @date == old @date
+  claim @typed == typed and @selected == 0 and @moment == old @moment
 
   @hits = Frozen.of(@index.value.search(typed))
   @typed = typed
@@ -64,19 +64,19 @@ pub fn Picker.history(self) -> List<read Version> {
   @index.dimension.history(member)
 }
 
-pub fn Picker.move_date(edit self, direction: Direction) {
-  claim identical(self, Picker { ..old self, date: @date })
+pub fn Picker.move_moment(edit self, direction: Direction) {
+  claim identical(self, Picker { ..old self, moment: @moment })
 
   intervals = @history().map(version => version.valid)
-  if @step.from(@date, direction, intervals) is some(date) { @date = date }
+  if @step.from(@moment, direction, intervals) is some(moment) { @moment = moment }
 }
 
-// Whether a version belongs to the selected member, and is valid on the chosen date.
+// Whether a version belongs to the selected member, and is valid at the chosen moment.
 pub spec fn Picker.asks_for(self, version: Version) -> Bool {
   @selected < @hits.value.size
     and @index.dimension.members.get(@hits.value[@selected]) is some(member)
     and version.member == member.natural_key
-    and version.valid.contains(@date)
+    and version.valid.contains(@moment)
 }
 
 pub spec fn Picker.is_right_key(self, key: [u8]) -> Bool {
@@ -91,5 +91,5 @@ pub fn Picker.answer(self) -> read Version? {
     every version in loaded { not @asks_for(version) }
   }
 
-  @index.dimension.version_on(try @member(), @date)
+  @index.dimension.version_at(try @member(), @moment)
 }

@@ -2,10 +2,12 @@
 import idmap { Id }
 import time { Date }
 import ./dimension { Dimension, Member }
+import ./instant { Instant }
 import ./interval { Interval }
 import ./version { Version }
 
-pub fn day(text: Str) -> Date { Date.parse(text) else panic("{text} isn't a date") }
+// Returns the midnight that begins a day.
+pub fn day(text: Str) -> Instant { Instant(Date.parse(text) else panic("{text} isn't a date")) }
 
 // An empty `end` means that there's none.
 pub fn between(start: Str, end: Str) -> Interval {
@@ -51,8 +53,8 @@ pub const spaces: List<Char> = List
   .filter_map(code => Char.of(u32(code)))
   .filter(char => "{char}".is_blank())
 
-pub fn nth_day(offset: Int) -> Date {
-  day("2020-02-24").plus_days(offset) else panic("an offset is small")
+pub fn nth_day(offset: Int) -> Instant {
+  Instant(day("2020-02-24").date().plus_days(offset) else panic("an offset is small"))
 }
 
 pub fn sketched(sketches: [Sketch]) -> List<Version> {

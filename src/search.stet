@@ -1,9 +1,9 @@
 // Finds members by their current and other names.
 import idmap { Id }
 import text_search
-import time { Date }
 import unicode
 import extra/fuzzy
+import ./instant { Instant }
 import ./dimension { Dimension, Member }
 import ./exact { Exactness, FullName }
 import ./interval { Interval }
@@ -12,8 +12,8 @@ import ./version { Version }
 
 pub type Index {
   pub readonly dimension: Dimension,
-  // The date that decides which names are current.
-  pub readonly today: Date,
+  // The moment that decides which names are current.
+  pub readonly now: Instant,
   // Every member's current name in alphabetical order, and then all their other names. The matcher
   // breaks its last ties by position, so a current name comes ahead of the same name in the past.
   // Each is in its `searchable` form.
@@ -68,13 +68,13 @@ pub data Hit {
 // A name often lasts for several versions, and `used` covers all of those.
 pub data OtherName { name: Text, used: Interval }
 
-pub fn Index.new(take dimension: Dimension, today: Date) -> Index {
-  claim identical(result.dimension, old dimension) and result.today == today
+pub fn Index.new(take dimension: Dimension, now: Instant) -> Index {
+  claim identical(result.dimension, old dimension) and result.now == now
 
   var owners = dimension.members.by_id.ids()
-  owners.sort_by(member => text_search.fold(current_version(dimension, member, today).name))
+  owners.sort_by(member => text_search.fold(current_version(dimension, member, now).name))
 
-  var names = owners.map(member => searchable(current_version(dimension, member, today).name))
+  var names = owners.map(member => searchable(current_version(dimension, member, now).name))
 
   // The lists only grow, so a name stays listed once its member is done.
   spec members = owners
@@ -109,7 +109,7 @@ pub fn Index.new(take dimension: Dimension, today: Date) -> Index {
     }
   }
 
-  Index { dimension, today, names, owners }
+  Index { dimension, now, names, owners }
 }
 
 // Case never matters, since people remember a name but not how the warehouse capitalizes it.
@@ -294,7 +294,7 @@ fn Index.exact_names(self, positions: [Size], typed: Str) -> List<Size> {
 pub fn Index.hit(self, member: Id<Member>, typed: Str) -> Hit {
   from self
   require @dimension.members.has(member)
-  claim is_current(result.current, @dimension, member, @today)
+  claim is_current(result.current, @dimension, member, @now)
 
   // The name beneath is another that this member has had, and it matches.
   claim if result.other is some(other) {
@@ -321,7 +321,7 @@ pub fn Index.hit(self, member: Id<Member>, typed: Str) -> Hit {
     }
   }
 
-  current = current_version(@dimension, member, @today)
+  current = current_version(@dimension, member, @now)
   if typed.is_blank() { return Hit { current, other: none } }
 
   (wanted, full_name) = (query(typed), FullName(typed))
@@ -360,8 +360,8 @@ pub fn Index.hit(self, member: Id<Member>, typed: Str) -> Hit {
   Hit { current, other }
 }
 
-// Returns each stretch of time for which the member had one name, the earliest first. Versions with
-// no days have no part in those, and are listed by themselves ahead of them.
+// Returns each stretch of time for which the member had one name, the earliest first. Versions that
+// are never valid have no part in those, and are listed by themselves ahead of them.
 fn name_stretches(history: [read Version]) -> List<OtherName> {
   claim every stretch in result {
     any version in history { version.name == stretch.name }
@@ -397,34 +397,34 @@ fn span(run: [read Version]) -> Interval {
   Interval { start: run[0].valid.start, end: run[run.size - 1].valid.end }
 }
 
-// Whether `version` has as good a right as `other` to be current, if neither is valid today. One
-// with days comes ahead of one with none, then the latest to have started, and then the next to
-// start.
-spec fn is_as_current(version: Version, other: Version, today: Date) -> Bool {
+// Whether `version` has as good a right as `other` to be current, if neither is valid now. One
+// that's ever valid comes ahead of one that isn't, then the latest to have started, and then the
+// next to start.
+spec fn is_as_current(version: Version, other: Version, now: Instant) -> Bool {
   (start, other_start) = (version.valid.start, other.valid.start)
   if version.valid.is_empty() != other.valid.is_empty() { return other.valid.is_empty() }
-  if other_start <= today { other_start <= start <= today } else { start <= other_start }
+  if other_start <= now { other_start <= start <= now } else { start <= other_start }
 }
 
-// Whether a member goes by this version's name today.
+// Whether a member goes by this version's name now.
 pub spec fn is_current(
   version: Version,
   dimension: Dimension,
   member: Id<Member>,
-  today: Date,
+  now: Instant,
 ) -> Bool {
   dimension.is_version_of(version, member)
-    and (version.valid.contains(today) or every other in dimension.versions.values {
+    and (version.valid.contains(now) or every other in dimension.versions.values {
       if dimension.is_version_of(other, member) {
-        not other.valid.contains(today) and is_as_current(version, other, today)
+        not other.valid.contains(now) and is_as_current(version, other, now)
       }
     })
 }
 
 // A member that has ended goes by its last name, and one that hasn't begun by its first.
-fn current_version(dimension: Dimension, member: Id<Member>, today: Date) -> read Version {
+fn current_version(dimension: Dimension, member: Id<Member>, now: Instant) -> read Version {
   require dimension.members.has(member)
-  claim is_current(result, dimension, member, today)
+  claim is_current(result, dimension, member, now)
 
   // Nobody is listed under a name that was never valid, unless they had no other.
   claim every version in dimension.versions.values {
@@ -433,12 +433,12 @@ fn current_version(dimension: Dimension, member: Id<Member>, today: Date) -> rea
     }
   }
 
-  if dimension.version_on(member, today) is some(version) { return version }
+  if dimension.version_at(member, now) is some(version) { return version }
 
   history = dimension.history(member)
-  has_days = history.any(version => not version.valid.is_empty())
-  candidates = history.filter(version => not (has_days and version.valid.is_empty()))
-  started = candidates.filter(version => version.valid.start <= today)
+  was_ever_valid = history.any(version => not version.valid.is_empty())
+  candidates = history.filter(version => not (was_ever_valid and version.valid.is_empty()))
+  started = candidates.filter(version => version.valid.start <= now)
   started.max_by(version => version.valid.start)
     else candidates.min_by(version => version.valid.start)
     else panic("a member has at least one version")

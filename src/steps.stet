@@ -1,5 +1,5 @@
-// How far Left and Right move the date.
-import time { Date }
+// How far Left and Right move the moment.
+import ./instant { Instant }
 import ./interval { Interval }
 
 pub table Step | next: Step {
@@ -14,23 +14,26 @@ pub table Direction | sign: Int {
   later             | 1
 }
 
-// Returns the date that's one step away, or none if there's nowhere to go. A step by version goes
-// to the nearest day on which one of `intervals` starts or has ended, so it stops in gaps too.
-pub fn Step.from(self, date: Date, direction: Direction, intervals: [Interval]) -> Date? {
-  match self {
-    :day => date.plus_days(direction.sign)
-    :month => date.plus_months(direction.sign)
-    :year => date.plus_months(12 * direction.sign)
-    :version => nearest_change(date, direction, intervals)
+// Returns the moment that's one step away, or none if there's nowhere to go. A step by version goes
+// to the nearest at which one of `intervals` starts or ends, so it stops in gaps too. Any other
+// keeps the time of day.
+pub fn Step.from(self, moment: Instant, direction: Direction, intervals: [Interval]) -> Instant? {
+  date = match self {
+    :day => moment.date().plus_days(direction.sign)
+    :month => moment.date().plus_months(direction.sign)
+    :year => moment.date().plus_months(12 * direction.sign)
+    :version => return nearest_change(moment, direction, intervals)
   }
+
+  Instant(try date, moment.nanos)
 }
 
-fn nearest_change(date: Date, direction: Direction, intervals: [Interval]) -> Date? {
-  with_days = intervals.filter(interval => not interval.is_empty())
+fn nearest_change(moment: Instant, direction: Direction, intervals: [Interval]) -> Instant? {
+  ever_valid = intervals.filter(interval => not interval.is_empty())
   changes =
-    with_days.map(interval => interval.start) + with_days.filter_map(interval => interval.end)
+    ever_valid.map(interval => interval.start) + ever_valid.filter_map(interval => interval.end)
   match direction {
-    :earlier => changes.filter(change => change < date).max()
-    :later => changes.filter(change => change > date).min()
+    :earlier => changes.filter(change => change < moment).max()
+    :later => changes.filter(change => change > moment).min()
   }
 }

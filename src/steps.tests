@@ -11,6 +11,13 @@ test "a step into a shorter month lands on its last day" {
   expect Step.year.from(day("2020-02-29"), :later, []) == day("2021-02-28")
 }
 
+test "a step by day, month or year keeps the time" (nanos: instant.Nanos) {
+  (step, landed) =
+    each((Step.day, "2020-02-01"), (Step.month, "2020-02-29"), (Step.year, "2021-01-31"))
+  expect step.from(Instant(day("2020-01-31").date(), nanos), :later, [])
+    == Instant(day(landed).date(), nanos)
+}
+
 test "there's no step off either end of the calendar" {
   step = each(Step.all)
   expect step.from(day("9999-12-31"), :later, []) is none

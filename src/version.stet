@@ -1,5 +1,5 @@
 // One row of a dimension's history, and the rule that a member's rows don't overlap.
-import time { Date }
+import ./instant { Instant }
 import ./interval { Interval }
 
 pub data Version {
@@ -13,28 +13,28 @@ pub data Version {
   valid: Interval,
 }
 
-// Two versions of one member that are both valid on the day that `later` starts.
+// Two versions of one member that are both valid at the moment that `later` starts.
 pub data Overlap { earlier: Version, later: Version }
 
 pub Overlap is Shown {
   fn text(self) -> Text {
     claim result.contains("row {@earlier.row} (") and result.contains("row {@later.row} (")
 
-    "member {@later.member} has versions that overlap on {@later.valid.start}: "
+    "member {@later.member} has versions that overlap on {@later.valid.start.date()}: "
       + "{describe(@earlier)} and {describe(@later)}"
   }
 }
 
 fn describe(version: Version) -> Text { "row {version.row} (key {version.key}, {version.valid})" }
 
-pub spec fn both_apply(a: Version, b: Version, date: Date) -> Bool {
-  a.member == b.member and a.valid.contains(date) and b.valid.contains(date)
+pub spec fn both_apply(a: Version, b: Version, moment: Instant) -> Bool {
+  a.member == b.member and a.valid.contains(moment) and b.valid.contains(moment)
 }
 
 pub spec fn has_no_overlap(versions: [Version]) -> Bool {
   every j in 0..versions.size {
     every i in 0..j {
-      every date: Date { not both_apply(versions[i], versions[j], date) }
+      every moment: Instant { not both_apply(versions[i], versions[j], moment) }
     }
   }
 }
@@ -55,7 +55,7 @@ pub fn first_overlap(versions: [Version]) -> Overlap? {
     }
   }
 
-  // For each member, the position of its latest version so far that has any days.
+  // For each member, the position of its latest version so far that's ever valid.
   var latest = Map<Text, Size>()
   for at, version in versions {
     // Nothing overlaps so far, and each earlier version had ended by the time that its member's

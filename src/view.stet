@@ -68,8 +68,8 @@ fn handle_key(edit app: App, event: tui.Event) -> Bool {
 
   app.notice = none
   match event {
-    :key(:left, :plain) => app.picker.move_date(:earlier)
-    :key(:right, :plain) => app.picker.move_date(:later)
+    :key(:left, :plain) => app.picker.move_moment(:earlier)
+    :key(:right, :plain) => app.picker.move_moment(:later)
     :key(:tab, :plain) => app.picker.step = app.picker.step.next
     :key(:char('y'), :ctrl) => app.notice = copy_key(app.picker)
     :key(:enter, :plain) => accept(edit app)
@@ -127,7 +127,7 @@ fn search_line(edit picker: Picker) {
 fn date_line(picker: Picker) {
   ui.row(gap: 2, () => {
     ui.label("Date", style: muted)
-    ui.label("← {picker.date} →", style: chosen)
+    ui.label("← {picker.moment.date()} →", style: chosen)
     ui.label("by", style: muted)
     for step in Step.all {
       if step == picker.step {
@@ -141,17 +141,17 @@ fn date_line(picker: Picker) {
 
 spec fn text_of(runs: [Run]) -> [u8] { runs.flat_map(run => run.text.bytes) }
 
-// Whether a line has the key for the selected member and the chosen date, or says truly why not.
+// Whether a line has the key for the selected member and the chosen moment, or says truly why not.
 spec fn is_right_answer(line: [u8], picker: Picker) -> Bool {
   dimension = picker.index.dimension
   id = picker.hits.value.get(picker.selected) else return line == "No member is selected."
   member = dimension.members.at(id).natural_key
   if every version in dimension.versions.values { not picker.asks_for(version) } {
-    return line == "No version of {member} covers {picker.date}."
+    return line == "No version of {member} covers {picker.moment.date()}."
   }
 
   any version in dimension.versions.values {
-    picker.asks_for(version) and line == "Key for {member} on {picker.date}: {version.key}"
+    picker.asks_for(version) and line == "Key for {member} on {picker.moment.date()}: {version.key}"
   }
 }
 
@@ -168,11 +168,13 @@ fn answer_runs(picker: Picker) -> List<Run> {
   member = picker.member() else return [Run { text: "No member is selected.", style: muted }]
   version = picker.answer() else {
     natural_key = picker.index.dimension.members.at(member).natural_key
-    return [Run { text: "No version of {natural_key} covers {picker.date}.", style: warning }]
+    return [
+      Run { text: "No version of {natural_key} covers {picker.moment.date()}.", style: warning },
+    ]
   }
 
   [
-    Run { text: "Key for {version.member} on {picker.date}: " },
+    Run { text: "Key for {version.member} on {picker.moment.date()}: " },
     Run { text: version.key, style: found },
   ]
 }
@@ -203,14 +205,14 @@ fn show_hit(picker: Picker, position: Size) {
   spec index = picker.index.value
   claim heading.calls.size == 1
   claim before heading(version, _) {
-    search.is_current(version, index.dimension, picker.hits.value[position], index.today)
+    search.is_current(version, index.dimension, picker.hits.value[position], index.now)
   }
 
   hit = picker.index.value.hit(picker.hits.value[position], picker.typed)
   heading(hit.current, picker.typed)
 
   other = hit.other else return
-  verb = if other.used.start > picker.index.today { "will be" } else { "was" }
+  verb = if other.used.start > picker.index.now { "will be" } else { "was" }
   ui.styled_text(
     [Run { text: "  {verb} ", style: muted }]
       + name_runs(other.name, picker.typed)
@@ -226,7 +228,7 @@ fn heading(current: Version, typed: Str) {
   })
 }
 
-// Shows the selected member's versions around the chosen date, and marks the one that covers it.
+// Shows the selected member's versions around the chosen moment, and marks the one that covers it.
 // Its height is fixed, so that the list above doesn't jump as the selection moves.
 fn history_table(picker: Picker) {
   claim before history_row(version, is_answer) {
@@ -239,9 +241,9 @@ fn history_table(picker: Picker) {
 
   history = picker.history()
 
-  // The covering version needn't be the last to have started, since those may have no days.
-  middle = history.find_where(version => version.valid.contains(picker.date))
-    else (history.count(version => version.valid.start <= picker.date) - 1)
+  // The covering version needn't be the last to have started, since those may never be valid.
+  middle = history.find_where(version => version.valid.contains(picker.moment))
+    else (history.count(version => version.valid.start <= picker.moment) - 1)
   first = max(0, min(middle - history_rows / 2, history.size - history_rows))
   shown = history[first..].first_items(history_rows)
 
@@ -254,7 +256,7 @@ fn history_table(picker: Picker) {
     }
 
     for version in shown {
-      history_row(version, is_answer: version.valid.contains(picker.date))
+      history_row(version, is_answer: version.valid.contains(picker.moment))
     }
   })
 }

@@ -181,7 +181,8 @@ test "a long history scrolls with the date" {
   var screen = Screen.new(Dimension.of(sketched(sketches)))
   expect rows_of(screen.press("\t\t\t{left}")).has("Versions 8 to 12 of 12")
   for at in reverse 0..12 {
-    expect rows_of(screen.press(left)).has("▶ {nth_day(at)} to {nth_day(at)} Acme k{at}")
+    expect rows_of(screen.press(left))
+      .has("▶ {nth_day(at).date()} to {nth_day(at).date()} Acme k{at}")
   }
 
   expect rows_of(screen.press(left)).has("Versions 1 to 5 of 12")
@@ -246,10 +247,10 @@ fn Model.offset_after(self, sign: Int, member: Int?) -> Int {
 }
 
 fn offset_after_months(offset: Int, months: Int) -> Int {
-  date = nth_day(offset)
+  date = nth_day(offset).date()
   count = date.year * 12 + date.month - 1 + months
   landed = [0, 1, 2, 3].filter_map(back => Date.of(count / 12, count % 12 + 1, date.day - back))[0]
-  landed.day_number() - nth_day(0).day_number()
+  landed.day_number() - nth_day(0).day
 }
 
 // Returns the position of the member's row that covers a day, which is also the number in its key.
@@ -290,7 +291,7 @@ fn member_in(text: Str) -> Int? {
 // Checks all of a frame against the model, and returns the member that's highlighted.
 fn check_frame(frame: tui.Frame, model: Model, has_table: Bool) -> Int? {
   rows = rows_of(frame)
-  date = nth_day(model.offset)
+  date = nth_day(model.offset).date()
   expect rows[1].starts_with("Date ← {date} →") and rows[1].contains("[{model.step()}]")
 
   listed = rows[2..rows.size - 2].filter_map(row => member_in(row))
