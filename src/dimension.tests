@@ -1,13 +1,16 @@
-import ./samples { Sketch, customers, day, member_of, nth_day, sketched, versions, without_clashes }
+import ./timing { Timing }
+import ./samples {
+  dates, Sketch, customers, day, member_of, nth_day, sketched, versions, without_clashes,
+}
 
 fn key_on(dimension: Dimension, natural_key: Str, moment: Instant) -> Text? {
   dimension.version_at(member_of(dimension, natural_key), moment)?.key
 }
 
 // Returns the reason that these intervals of one member are refused, if they are.
-fn refusal(intervals: [(Str, Str)]) -> Text? {
+fn refusal(intervals: [(Str, Str)], timing: Timing = dates) -> Text? {
   rows = versions(intervals.map(((start, end)) => ("k", "C1", "Acme", start, end)))
-  _ = Dimension.of(rows) catch overlap { return "{overlap}" }
+  _ = Dimension.of(rows) catch overlap { return overlap.text(timing) }
   none
 }
 
@@ -31,6 +34,16 @@ test "an overlap names both rows" {
   expect refusal([("2020-06-30", ""), ("2010-01-01", "2011-01-01"), ("2020-01-01", "2020-07-01")])
     == "member C1 has versions that overlap on 2020-06-30: "
       + "row 4 (key k, 2020-01-01 to 2020-06-30) and row 2 (key k, from 2020-06-30)"
+}
+
+test "versions may share a day, but not a moment" {
+  timing = Timing { grain: :billionth, has_zones: true }
+  morning = ("2020-01-01 08:00", "2020-01-01 12:00:00.000000002")
+  expect refusal([morning, ("2020-01-01 12:00:00.000000002", "")], timing) is none
+  expect refusal([morning, ("2020-01-01 12:00:00.000000001", "")], timing)
+    == "member C1 has versions that overlap on 2020-01-01 12:00:00.000000001 UTC: "
+      + "row 2 (key k, 2020-01-01 08:00:00 until 2020-01-01 12:00:00) "
+      + "and row 3 (key k, from 2020-01-01 12:00:00)"
 }
 
 test "two open ends overlap, and so do equal intervals and nested ones" {

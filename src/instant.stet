@@ -24,3 +24,10 @@ pub fn Instant.plus_nanos(self, count: Int) -> Instant? {
   day = try DayNumber.of(@day + total.floor_div(nanos_per_day))
   Instant { day, nanos: total.floor_mod(nanos_per_day) }
 }
+
+// As in 2016-03-01 14:30:00. Any fraction is dropped, and not rounded.
+pub fn Instant.to_seconds_text(self) -> Text {
+  seconds = @nanos / nanos_per_second
+  (hour, minute, second) = (seconds / 3600, seconds / 60 % 60, seconds % 60)
+  "{@date()} {hour.zero_pad(2)}:{minute.zero_pad(2)}:{second.zero_pad(2)}"
+}

@@ -1,5 +1,6 @@
 // The moments at which a version is valid.
 import ./instant { Instant }
+import ./timing { Timing }
 
 // `end` is the first moment that's no longer valid, or none if there's no end. If it equals `start`
 // there are no moments at all, as when a row was replaced as soon as it was made.
@@ -28,18 +29,28 @@ spec fn Interval.is_last_day(self, last: Instant) -> Bool {
   }
 }
 
-// This names the last valid day, and not `end`, so that a reader needn't know the convention.
-pub Interval is Shown {
-  fn text(self) -> Text {
-    claim if @end is not none and not @is_empty() {
-      any last: Instant {
-        @is_last_day(last) and result == "{@start.date()} to {last.date()}"
-      }
-    }
+pub fn Interval.text(self, timing: Timing) -> Text {
+  claim result == if timing.grain is :day { @days_text() } else { @times_text() }
 
-    end = @end else return "from {@start.date()}"
-    if @is_empty() { return "replaced at once on {@start.date()}" }
-    last = end.plus_nanos(-1) else panic("an end comes after its start")
-    "{@start.date()} to {last.date()}"
+  if timing.is_timed() { @times_text() } else { @days_text() }
+}
+
+// This names the last valid day, and not `end`, so that a reader needn't know the convention.
+fn Interval.days_text(self) -> Text {
+  claim if @end is not none and not @is_empty() {
+    any last: Instant {
+      @is_last_day(last) and result == "{@start.date()} to {last.date()}"
+    }
   }
+
+  end = @end else return "from {@start.date()}"
+  if @is_empty() { return "replaced at once on {@start.date()}" }
+  last = end.plus_nanos(-1) else panic("an end comes after its start")
+  "{@start.date()} to {last.date()}"
+}
+
+fn Interval.times_text(self) -> Text {
+  start = @start.to_seconds_text()
+  end = @end else return "from {start}"
+  if @is_empty() { "replaced at once at {start}" } else { "{start} until {end.to_seconds_text()}" }
 }

@@ -1,4 +1,4 @@
-import ./samples { between, day }
+import ./samples { at, between, dates, day, times }
 
 test "an interval has its start, but not its end" {
   leap_month = between("2020-02-01", "2020-03-01")
@@ -18,7 +18,22 @@ test "an interval that ends where it starts has no days" {
 }
 
 test "an interval is shown with its last valid day" {
-  expect "{between("2020-02-01", "2020-03-01")}" == "2020-02-01 to 2020-02-29"
-  expect "{between("2020-02-01", "")}" == "from 2020-02-01"
-  expect "{between("2020-02-01", "2020-02-01")}" == "replaced at once on 2020-02-01"
+  expect between("2020-02-01", "2020-03-01").text(dates) == "2020-02-01 to 2020-02-29"
+  expect between("2020-02-01", "").text(dates) == "from 2020-02-01"
+  expect between("2020-02-01", "2020-02-01").text(dates) == "replaced at once on 2020-02-01"
+}
+
+test "an interval with times has its start but not its end, to the last decimal" {
+  shift = between("2020-02-01 09:00", "2020-02-01 14:30:00.25")
+  expect shift.contains(at(each("2020-02-01 09:00", "2020-02-01 14:30:00.249999999")))
+  expect not shift.contains(at(each("2020-02-01 08:59:59.999999999", "2020-02-01 14:30:00.25")))
+}
+
+test "in a timed file it's shown with its first moment that isn't valid, less any fraction or zone" {
+  timing = Timing { ..times, has_zones: each(false, true) }
+  start = "2020-02-01 09:00:00.999"
+  expect between(start, "2020-03-01").text(timing)
+    == "2020-02-01 09:00:00 until 2020-03-01 00:00:00"
+  expect between(start, "").text(timing) == "from 2020-02-01 09:00:00"
+  expect between(start, start).text(timing) == "replaced at once at 2020-02-01 09:00:00"
 }

@@ -16,6 +16,7 @@ import ./history_file { Layout }
 import ./instant { Instant }
 import ./picker { Picker }
 import ./search { Index }
+import ./timing { Timing }
 import ./view { App, Clipboard }
 
 // Standard output is for the key, and for --help. The screen writes to it too, but only while the
@@ -90,8 +91,12 @@ fn load(options: Options) -> Dimension {
     has_inclusive_end: options.inclusive_end,
   }
 
-  Dimension.of(history_file.parse(text, layout)) catch e {
+  versions = history_file.parse(text, layout) catch e {
     fail Failure { message: "{options.file.text()}: {e}" }
+  }
+
+  Dimension.of(versions) catch overlap {
+    fail Failure { message: "{options.file.text()}: {overlap.text(Timing {})}" }
   }
 }
 
@@ -158,7 +163,7 @@ fn run(options: Options) -> u8 {
 
   today = local_date()
   index = Index.new(load(options), Instant(today))
-  var app = App { picker: Picker.new(index, Instant(options.date else today)) }
+  var app = App { picker: Picker.new(index, Timing {}, Instant(options.date else today)) }
   match run_on_screen(edit app) {
     :quit if app.is_accepted => {
       print_key(app.picker)

@@ -4,11 +4,13 @@ import ./instant { Instant }
 import ./dimension { Member }
 import ./search { Index }
 import ./steps { Direction, Step }
+import ./timing { Timing }
 import ./version { Version }
 
 // The screen copies its state for every key, so the large parts are shared.
 pub type Picker {
   pub readonly index: Frozen<Index>,
+  pub readonly timing: Timing,
   pub readonly typed: Text = "",
   pub readonly hits: Frozen<List<Id<Member>>>,
   // A position in `hits`.
@@ -29,11 +31,13 @@ pub type Picker {
   }
   claim @selected < @hits.value.size or @hits.value.is_empty()
 
-pub fn Picker.new(take index: Index, moment: Instant) -> Picker {
-  claim identical(result.index.value, old index) and result.moment == moment
+pub fn Picker.new(take index: Index, timing: Timing, moment: Instant) -> Picker {
+  claim identical(result.index.value, old index)
+    and result.timing == timing
+    and result.moment == moment
 
   hits = Frozen.of(index.search(""))
-  Picker { index: Frozen.of(index), hits, moment }
+  Picker { index: Frozen.of(index), timing, hits, moment }
 }
 
 // Searches again, and selects the best hit.

@@ -4,21 +4,28 @@ import time { Date }
 import ./dimension { Dimension, Member }
 import ./instant { Instant }
 import ./interval { Interval }
+import ./stamp { Stamp }
+import ./timing { Timing }
 import ./version { Version }
 
 // Returns the midnight that begins a day.
 pub fn day(text: Str) -> Instant { Instant(Date.parse(text) else panic("{text} isn't a date")) }
 
+pub fn at(text: Str) -> Instant { Stamp.parse(text)?.moment else panic("{text} isn't a time") }
+
+pub const dates = Timing {}
+pub const times = Timing { grain: :second }
+
 // An empty `end` means that there's none.
 pub fn between(start: Str, end: Str) -> Interval {
-  Interval { start: day(start), end: if end.is_empty() { none } else { day(end) } }
+  Interval { start: at(start), end: if end.is_empty() { none } else { at(end) } }
 }
 
 // Each row has a key, a member, a name, a start and an end. The first is row 2, as in a file.
 pub fn versions(rows: [(Str, Str, Str, Str, Str)]) -> List<Version> {
-  List.filled_by(rows.size, at => {
-    (key, member, name, start, end) = rows[at]
-    Version { row: at + 2, key, member, name, valid: between(start, end) }
+  List.filled_by(rows.size, position => {
+    (key, member, name, start, end) = rows[position]
+    Version { row: position + 2, key, member, name, valid: between(start, end) }
   })
 }
 
@@ -32,7 +39,7 @@ pub fn customers() -> Dimension {
     ("202", "C2", "Blue Harbor", "2018-01-01", ""),
     ("301", "C3", "Café Müller", "2016-01-01", "2021-01-01"),
   ])) catch e {
-    panic("{e}")
+    panic("{e.text(dates)}")
   }
 }
 

@@ -1,6 +1,7 @@
 // One row of a dimension's history, and the rule that a member's rows don't overlap.
 import ./instant { Instant }
 import ./interval { Interval }
+import ./timing { Timing }
 
 pub data Version {
   // Where it is in the file, as a spreadsheet numbers its rows.
@@ -16,16 +17,16 @@ pub data Version {
 // Two versions of one member that are both valid at the moment that `later` starts.
 pub data Overlap { earlier: Version, later: Version }
 
-pub Overlap is Shown {
-  fn text(self) -> Text {
-    claim result.contains("row {@earlier.row} (") and result.contains("row {@later.row} (")
+pub fn Overlap.text(self, timing: Timing) -> Text {
+  claim result.contains("row {@earlier.row} (") and result.contains("row {@later.row} (")
 
-    "member {@later.member} has versions that overlap on {@later.valid.start.date()}: "
-      + "{describe(@earlier)} and {describe(@later)}"
-  }
+  "member {@later.member} has versions that overlap on {timing.text_of(@later.valid.start)}: "
+    + "{describe(@earlier, timing)} and {describe(@later, timing)}"
 }
 
-fn describe(version: Version) -> Text { "row {version.row} (key {version.key}, {version.valid})" }
+fn describe(version: Version, timing: Timing) -> Text {
+  "row {version.row} (key {version.key}, {version.valid.text(timing)})"
+}
 
 pub spec fn both_apply(a: Version, b: Version, moment: Instant) -> Bool {
   a.member == b.member and a.valid.contains(moment) and b.valid.contains(moment)

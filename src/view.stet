@@ -2,13 +2,18 @@
 import extra/term_ui as ui
 import extra/tui { Run, Style, StyledRange }
 import ./picker { Picker }
-import ./search
+import ./search { OtherName }
 import ./steps { Step }
+import ./timing { Timing }
 import ./version { Version }
 
 const help = "↑↓ member  ←→ date  Tab step  Ctrl-Y copy  Enter return key  Esc quit"
 
 const history_rows = 5
+
+// The table's first column has room for the mark and the longest interval.
+const days_width = 32
+const times_width = 47
 
 // On a shorter screen, the hits need the room.
 const min_rows_for_history = 18
@@ -35,6 +40,7 @@ pub data App {
 pub fn show(edit app: App) {
   claim never uses Clipboard except [copy_key]
   claim identical(app.picker.index, old app.picker.index)
+    and app.picker.timing == old app.picker.timing
 
   ui.intercept_keys(event => handle_key(edit app, event))
   ui.with_size((_, rows) => layout(edit app, rows))
@@ -127,7 +133,7 @@ fn search_line(edit picker: Picker) {
 fn date_line(picker: Picker) {
   ui.row(gap: 2, () => {
     ui.label("Date", style: muted)
-    ui.label("← {picker.moment.date()} →", style: chosen)
+    ui.label("← {picker.timing.text_of(picker.moment)} →", style: chosen)
     ui.label("by", style: muted)
     for step in Step.all {
       if step == picker.step {
@@ -146,12 +152,13 @@ spec fn is_right_answer(line: [u8], picker: Picker) -> Bool {
   dimension = picker.index.dimension
   id = picker.hits.value.get(picker.selected) else return line == "No member is selected."
   member = dimension.members.at(id).natural_key
+  moment = picker.timing.text_of(picker.moment)
   if every version in dimension.versions.values { not picker.asks_for(version) } {
-    return line == "No version of {member} covers {picker.moment.date()}."
+    return line == "No version of {member} covers {moment}."
   }
 
   any version in dimension.versions.values {
-    picker.asks_for(version) and line == "Key for {member} on {picker.moment.date()}: {version.key}"
+    picker.asks_for(version) and line == "Key for {member} on {moment}: {version.key}"
   }
 }
 
@@ -166,17 +173,13 @@ fn answer_line(picker: Picker) {
 
 fn answer_runs(picker: Picker) -> List<Run> {
   member = picker.member() else return [Run { text: "No member is selected.", style: muted }]
+  moment = picker.timing.text_of(picker.moment)
   version = picker.answer() else {
     natural_key = picker.index.dimension.members.at(member).natural_key
-    return [
-      Run { text: "No version of {natural_key} covers {picker.moment.date()}.", style: warning },
-    ]
+    return [Run { text: "No version of {natural_key} covers {moment}.", style: warning }]
   }
 
-  [
-    Run { text: "Key for {version.member} on {picker.moment.date()}: " },
-    Run { text: version.key, style: found },
-  ]
+  [Run { text: "Key for {version.member} on {moment}: " }, Run { text: version.key, style: found }]
 }
 
 fn hit_list(edit picker: Picker) {
@@ -211,14 +214,22 @@ fn show_hit(picker: Picker, position: Size) {
   hit = picker.index.value.hit(picker.hits.value[position], picker.typed)
   heading(hit.current, picker.typed)
 
-  other = hit.other else return
+  if hit.other is some(other) { other_name_line(other, picker) }
+}
+
+fn other_name_line(other: OtherName, picker: Picker) {
   verb = if other.used.start > picker.index.now { "will be" } else { "was" }
-  ui.styled_text(
-    [Run { text: "  {verb} ", style: muted }]
-      + name_runs(other.name, picker.typed)
-      + [Run { text: ", {other.used}", style: muted }],
-    wraps: false,
-  )
+  named = [Run { text: "  {verb} ", style: muted }] + name_runs(other.name, picker.typed)
+  used = ", {other.used.text(picker.timing)}"
+  if not picker.timing.is_timed() {
+    return ui.styled_text(named + [Run { text: used, style: muted }], wraps: false)
+  }
+
+  // Times take most of the line, so it's the name that's cut short.
+  ui.row(() => {
+    ui.styled_text(named, wraps: false)
+    ui.label(used, style: muted, width: :fixed(used.size))
+  })
 }
 
 fn heading(current: Version, typed: Str) {
@@ -231,7 +242,7 @@ fn heading(current: Version, typed: Str) {
 // Shows the selected member's versions around the chosen moment, and marks the one that covers it.
 // Its height is fixed, so that the list above doesn't jump as the selection moves.
 fn history_table(picker: Picker) {
-  claim before history_row(version, is_answer) {
+  claim before history_row(version, _, is_answer) {
     picker.member() is some(member)
       and picker.index.dimension.is_version_of(version, member)
       and is_answer == picker.asks_for(version)
@@ -256,14 +267,16 @@ fn history_table(picker: Picker) {
     }
 
     for version in shown {
-      history_row(version, is_answer: version.valid.contains(picker.moment))
+      history_row(version, picker.timing, is_answer: version.valid.contains(picker.moment))
     }
   })
 }
 
-fn history_row(version: Version, is_answer: Bool) {
+fn history_row(version: Version, timing: Timing, is_answer: Bool) {
+  mark = if is_answer { "▶" } else { " " }
+  width = if timing.is_timed() { times_width } else { days_width }
   ui.row(gap: 2, style: if is_answer { found } else { Style {} }, () => {
-    ui.label("{if is_answer { "▶" } else { " " }} {version.valid}", width: :fixed(32))
+    ui.label("{mark} {version.valid.text(timing)}", width: :fixed(width))
     ui.label(version.name, width: :fill)
     ui.label(version.key, width: :at_most(16))
   })

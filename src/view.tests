@@ -1,7 +1,9 @@
 // A Session runs the view with no terminal.
 import time { Date }
 import ./dimension { Dimension }
-import ./samples { Sketch, customers, day, nth_day, sketched, versions, without_clashes }
+import ./samples {
+  Sketch, customers, dates, day, times, nth_day, sketched, versions, without_clashes,
+}
 import ./search { Index }
 
 const up = "\x1b[A"
@@ -27,7 +29,7 @@ type Screen { app: App, session: ui.Session }
 fn Screen.new(take dimension: Dimension, size: (Int, Int) = (80, 24)) -> Screen {
   today = day("2024-06-01")
   Screen {
-    app: App { picker: Picker.new(Index.new(dimension, today), today) },
+    app: App { picker: Picker.new(Index.new(dimension, today), dates, today) },
     session: ui.Session.new(size),
   }
 }
@@ -196,6 +198,69 @@ test "a small screen keeps the hit and the key, and a tiny one does no harm" {
   _ = tiny.press("tools{down}{left}")
 }
 
+fn timed_screen(
+  rows: [(Str, Str, Str, Str, Str)],
+  moment: Str,
+  timing: Timing = times,
+  size: (Int, Int) = (80, 24),
+) -> Screen {
+  index = Index.new(Dimension.of(versions(rows)), samples.at("2024-06-01 12:00"))
+  Screen {
+    app: App { picker: Picker.new(index, timing, samples.at(moment)) },
+    session: ui.Session.new(size),
+  }
+}
+
+test "a timed file's screen has its times, and they fit in 80 columns" {
+  var screen = timed_screen(
+    [
+      ("1", "C1", "Acme", "2010-01-01 08:00:00.5", "2016-03-01 09:00"),
+      ("2", "C1", "Brich", "2016-03-01 09:00", "2016-03-01 09:00"),
+      ("3", "C1", "Birch", "2016-03-01 09:00", ""),
+    ],
+    "2012-03-01 14:30:00.123456789",
+    Timing { grain: :tenth, has_zones: true },
+  )
+  expect rows_of(screen.press("acme"))[1..9] == [
+    "Date ← 2012-03-01 14:30:00.123456789 UTC → by [day] month year version",
+    "Birch C1",
+    "was Acme, 2010-01-01 08:00:00 until 2016-03-01 09:00:00",
+    "Versions",
+    "▶ 2010-01-01 08:00:00 until 2016-03-01 09:00:00 Acme 1",
+    "replaced at once at 2016-03-01 09:00:00 Brich 2",
+    "from 2016-03-01 09:00:00 Birch 3",
+    "Key for C1 on 2012-03-01 14:30:00.123456789 UTC: 1",
+  ]
+}
+
+test "a long name or key doesn't push the times off the screen" {
+  name = each("Acme International Holdings ", "山田商店").repeat(9)
+  var screen = timed_screen(
+    [
+      ("0123456789abcdef".repeat(2), "C1", name, "2010-01-01 08:00", "2016-03-01 09:00"),
+      ("2", "C1", "Birch", "2016-03-01 09:00", ""),
+    ],
+    "2012-03-01",
+  )
+  used = "2010-01-01 08:00:00 until 2016-03-01 09:00:00"
+  rows = rows_of(screen.press(name.first_chars(2)))
+  expect rows[3].starts_with("was {name.first_chars(9)}") and rows[3].ends_with(", {used}")
+  expect rows[5].starts_with("▶ {used} {name.first_chars(4)}")
+}
+
+test "a name that starts later today isn't current yet" {
+  var screen = timed_screen(
+    [
+      ("1", "C1", "Acme", "2010-01-01", "2024-06-01 12:00"),
+      ("2", "C1", "Birch", "2024-06-01 12:00", "2024-06-01 12:00:00.1"),
+      ("3", "C1", "Cedar", "2024-06-01 12:00:00.1", ""),
+    ],
+    "2012-03-01",
+  )
+  expect rows_of(screen.press("cedar"))[2..4]
+    == ["Birch C1", "will be Cedar, from 2024-06-01 12:00:00"]
+}
+
 table Press           | keys: Str {
   letter_a            | "a"
   letter_p            | "p"
@@ -278,7 +343,7 @@ fn Model.table_rows(self, member: Int?) -> List<Text> {
   for at, version in sketched(@sketches) {
     if @sketches[at].member != member { continue }
     mark = if @covering(member, @offset) == at { "▶ " } else { "" }
-    rows.push("{mark}{version.valid} {version.name} k{at}")
+    rows.push("{mark}{version.valid.text(dates)} {version.name} k{at}")
   }
 
   rows
@@ -322,7 +387,7 @@ fn check_presses(sketches: [Sketch], presses: [Press], tabs: Int, has_table: Boo
   index = Index.new(Dimension.of(sketched(sketches)), nth_day(6))
   var model = Model { sketches, tabs }, copied = List<Text>()
   var screen = Screen {
-    app: App { picker: Picker.new(index, nth_day(model.offset)) },
+    app: App { picker: Picker.new(index, dates, nth_day(model.offset)) },
     session: ui.Session.new((72, if has_table { 24 } else { 16 })),
   }
 
