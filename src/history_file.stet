@@ -1,14 +1,16 @@
 // Reads a dimension's history from CSV.
 import csv
-import time { Date }
 import ./history_meaning {
-  are_as_written, column_of, entry_at, entry_in, has_each_row, has_value, header_of, is_entry,
-  is_missing, is_real, is_table, means_no_end, repeats_a_heading,
+  Period, follows, shows, sums_up, all_fall_on, are_as_written, column_of, entry_at, entry_in,
+  has_each_row, has_timing, has_value, inclusion, header_of, is_entry, is_missing, is_real,
+  is_table, means_no_end, repeats_a_heading,
 }
-import ./instant { Instant }
+import ./instant { Instant, nanos_per_day }
 import ./interval { Interval }
 import ./sheet { Cells, Sheet, is_blank, is_csv, rows_in }
 import ./spaces { trim_spaces }
+import ./stamp { Stamp, is_on_last_date }
+import ./timing { Grain, Survey, Timing }
 import ./version { Version }
 
 // What a file calls its columns, and what its end dates mean.
@@ -21,9 +23,12 @@ pub data Layout {
   has_inclusive_end: Bool = false,
 }
 
+pub data History { versions: List<Version>, timing: Timing }
+
 pub type Problem =
   | missing_column(heading: Text)
   | bad_row(row: Size, reason: Text)
+  | mixed_zones(with_zone: Size, without_zone: Size)
   | repeated_key(key: Text, first_row: Size, second_row: Size)
 
 pub Problem is Shown {
@@ -32,6 +37,8 @@ pub Problem is Shown {
       :missing_column(heading) =>
         "there's no column named {heading} (--help shows how to name another)"
       :bad_row(row, reason) => "row {row}: {reason}"
+      :mixed_zones(with_zone, without_zone) => "row {with_zone} has a time with a zone, "
+        + "but row {without_zone} has a start or an end without one"
       :repeated_key(key, first, second) => "row {first} and row {second} both have the key {key}"
     }
   }
@@ -41,22 +48,58 @@ pub Problem is Shown {
 const nulls = ["", "NULL", "null", `\N`]
 
 // Returns a version for each row, in the file's order.
-pub fn parse(text: Str, layout: Layout) -> List<Version> fails Problem | csv.ParseError {
+pub fn parse(text: Str, layout: Layout) -> History fails Problem | csv.ParseError {
   spec rows = rows_in(text, separator_in(text, layout))
   spec is_well_formed = is_csv(text, separator_in(text, layout))
-  claim if succeeds { are_as_written(result, rows, layout) }
+  claim if succeeds {
+    are_as_written(result.versions, rows, layout, result.timing.grain)
+  }
+
+  claim if succeeds { has_timing(result.timing, rows, layout) }
 
   // No row is dropped, and none is read twice.
-  claim if succeeds { has_each_row(result, rows, rows.size) }
-  claim if succeeds { result.all_distinct(version => version.row) }
-  claim if succeeds { result.all_distinct(version => version.key) }
+  claim if succeeds { has_each_row(result.versions, rows, rows.size) }
+  claim if succeeds { result.versions.all_distinct(version => version.row) }
+  claim if succeeds { result.versions.all_distinct(version => version.key) }
 
   // Nothing that's blank or null is taken for a key, or joins rows into a member.
   claim if succeeds {
-    every version in result { has_value(version.key) and has_value(version.member) }
+    every version in result.versions { has_value(version.key) and has_value(version.member) }
   }
 
   // A file is only refused for a fault that it has, so one with none always loads.
+  claim if fails Problem(problem) { is_real(problem, rows, layout) }
+  claim if fails csv.ParseError(_) { not (is_well_formed and is_table(rows)) }
+
+  history = parse_from_grain(text, layout, :day)
+  if not (layout.has_inclusive_end and history.timing.is_timed()) { return history }
+
+  // An inclusive end depends on the grain, which wasn't known until the last row.
+  parse_from_grain(text, layout, history.timing.grain)
+}
+
+// Takes the grain to be `coarsest`, until a row shows that it's finer.
+fn parse_from_grain(text: Str, layout: Layout, coarsest: Grain) -> History
+    fails Problem | csv.ParseError {
+  spec rows = rows_in(text, separator_in(text, layout))
+  spec is_well_formed = is_csv(text, separator_in(text, layout))
+  proved require every unit: Grain {
+    if all_fall_on(unit, rows, layout, rows.size) { unit.nanos <= coarsest.nanos }
+  }
+
+  claim if succeeds and inclusion(layout, result.timing.grain) == inclusion(layout, coarsest) {
+    are_as_written(result.versions, rows, layout, coarsest)
+  }
+
+  // The rest are as for `parse`.
+  claim if succeeds { has_timing(result.timing, rows, layout) }
+  claim if succeeds { has_each_row(result.versions, rows, rows.size) }
+  claim if succeeds { result.versions.all_distinct(version => version.row) }
+  claim if succeeds { result.versions.all_distinct(version => version.key) }
+  claim if succeeds {
+    every version in result.versions { has_value(version.key) and has_value(version.member) }
+  }
+
   claim if fails Problem(problem) { is_real(problem, rows, layout) }
   claim if fails csv.ParseError(_) { not (is_well_formed and is_table(rows)) }
 
@@ -75,10 +118,16 @@ pub fn parse(text: Str, layout: Layout) -> List<Version> fails Problem | csv.Par
   prove header == header_of(rows)
 
   var versions = List<Version>(), row_of_key = Map<Text, Size>()
+  var survey = Survey { grain: coarsest }
   while sheet.next() {
     invariant sheet.is_well_formed == is_well_formed
     invariant sheet.rows == rows and header_number <= sheet.row_number
-    invariant are_as_written(versions, rows, layout)
+    invariant if inclusion(layout, survey.grain) == inclusion(layout, coarsest) {
+      are_as_written(versions, rows, layout, coarsest)
+    }
+
+    invariant sums_up(survey, rows, layout, sheet.row_number, coarsest)
+    invariant survey.first_with_zone is none or survey.first_without_zone is none
     invariant has_each_row(versions, rows, sheet.row_number)
     invariant every earlier in versions {
       earlier.row <= sheet.row_number and row_of_key.has(earlier.key)
@@ -100,7 +149,7 @@ pub fn parse(text: Str, layout: Layout) -> List<Version> fails Problem | csv.Par
       fail csv.ParseError { line: sheet.reader.line, kind: :wrong_cell_count }
     }
 
-    version = parse_row(sheet.row_number, sheet.reader.row, columns, layout)
+    version = parse_row(sheet.row_number, sheet.reader.row, columns, layout, edit survey)
     if row_of_key.get(version.key) is some(first_row) {
       fail Problem.repeated_key(version.key, first_row, version.row)
     }
@@ -109,7 +158,7 @@ pub fn parse(text: Str, layout: Layout) -> List<Version> fails Problem | csv.Par
     versions.push(version)
   }
 
-  versions
+  History { versions, timing: survey.timing() }
 }
 
 // Returns the separator that finds the most of the layout's columns in the header. csv's guess goes
@@ -185,21 +234,46 @@ fn has_repeat(header: [Text]) -> Bool {
 
 fn heading(cell: Str) -> Text { trim_spaces(cell).lower_ascii() }
 
-fn parse_row(row: Size, cells: [Text], columns: Columns, layout: Layout) -> Version {
+fn parse_row(
+  row: Size,
+  cells: [Text],
+  columns: Columns,
+  layout: Layout,
+  edit survey: Survey,
+) -> Version {
   claim if succeeds {
     result.row == row and has_value(result.key) and has_value(result.member)
   }
 
-  claim if fails Problem(problem) { problem is :bad_row(number, _) and number == row }
-  claim every header: List<Text> {
-    if columns.fit(header, layout) {
-      succeeds == entry_in(cells, header, layout).is_valid(layout.has_inclusive_end)
-    }
+  claim if succeeds {
+    survey.first_with_zone is none or survey.first_without_zone is none
+  }
+
+  claim if fails Problem(problem) {
+    shows(survey, problem) or (problem is :bad_row(number, _) and number == row)
   }
 
   claim every header: List<Text> {
     if succeeds and columns.fit(header, layout) {
-      entry_in(cells, header, layout).describes(result, layout.has_inclusive_end)
+      entry_in(cells, header, layout).is_valid(inclusion(layout, survey.grain))
+        and entry_in(cells, header, layout).describes(result, inclusion(layout, survey.grain))
+    }
+  }
+
+  claim every header: List<Text> {
+    if columns.fit(header, layout) and not (fails Problem(:bad_row(_, _))) {
+      follows(survey, old survey, row, entry_in(cells, header, layout).period)
+    }
+  }
+
+  claim every header: List<Text> {
+    if columns.fit(header, layout) and fails Problem(:bad_row(_, _)) {
+      every unit: Grain {
+        if unit.nanos <= old survey.grain.nanos
+            and entry_in(cells, header, layout).period.falls_on(unit) {
+          not entry_in(cells, header, layout).is_valid(inclusion(layout, unit))
+        }
+      }
     }
   }
 
@@ -215,47 +289,75 @@ fn parse_row(row: Size, cells: [Text], columns: Columns, layout: Layout) -> Vers
     fail Problem.bad_row(row, "{layout.key} has a control character")
   }
 
-  start = parse_date(row, layout.valid_from, trim_spaces(cells[columns.valid_from]))
-  end = parse_end(row, start, trim_spaces(cells[columns.valid_to]), layout)
-  Version {
-    row,
-    key,
-    member,
-    name: trim_spaces(cells[columns.name]),
-    valid: Interval { start: Instant(start), end: end.map(date => Instant(date)) },
-  }
+  (from, to) = (trim_spaces(cells[columns.valid_from]), trim_spaces(cells[columns.valid_to]))
+  valid = parse_interval(row, from, to, layout, edit survey)
+  Version { row, key, member, name: trim_spaces(cells[columns.name]), valid }
 }
 
-// Returns the first day on which the row is no longer valid, if there is one.
-fn parse_end(row: Size, start: Date, cell: Str, layout: Layout) -> Date? {
-  claim succeeds
-    == (means_no_end(cell)
-      or (time.parsed_date(cell) is some(written)
-        and time.epoch_day(start) <= time.epoch_day(written) + Int(layout.has_inclusive_end)))
-  claim if succeeds { (result is none) == means_no_end(cell) }
-  claim if succeeds and result is some(end) {
-    time.parsed_date(cell) is some(written) and every date: Date {
-      (date < end) == if layout.has_inclusive_end { date <= written } else { date < written }
+// Adds a start and an end to the survey, and reads them by the grain that it then has.
+fn parse_interval(row: Size, from: Str, to: Str, layout: Layout, edit survey: Survey) -> Interval {
+  spec period = Period { from, to }
+  claim if succeeds {
+    period.is_valid(inclusion(layout, survey.grain))
+      and period.describes(result, inclusion(layout, survey.grain))
+  }
+
+  claim if succeeds {
+    survey.first_with_zone is none or survey.first_without_zone is none
+  }
+
+  claim if fails Problem(problem) {
+    shows(survey, problem) or (problem is :bad_row(number, _) and number == row)
+  }
+
+  claim if not (fails Problem(:bad_row(_, _))) { follows(survey, old survey, row, period) }
+  claim if fails Problem(:bad_row(_, _)) {
+    every unit: Grain {
+      if unit.nanos <= old survey.grain.nanos and period.falls_on(unit) {
+        not period.is_valid(inclusion(layout, unit))
+      }
     }
   }
 
-  if nulls.has(cell) or cell == "9999-12-31" { return none }
-
-  written = parse_date(row, layout.valid_to, cell)
-  end = if layout.has_inclusive_end {
-    written.plus_days(1) else panic("the last date is an open end")
-  } else {
-    written
+  start = parse_stamp(row, layout.valid_from, from)
+  written_end = parse_end(row, to, layout)
+  survey.add(row, start)
+  if written_end is some(stamp) { survey.add(row, stamp) }
+  if survey.first_with_zone is some(with_zone) and survey.first_without_zone is some(without_zone) {
+    fail Problem.mixed_zones(with_zone, without_zone)
   }
 
-  if end < start {
-    fail Problem.bad_row(row, "{layout.valid_to} {written} is before {layout.valid_from} {start}")
+  end = first_invalid_moment(written_end, layout, survey.grain)
+  if end is some(moment) and moment < start.moment {
+    fail Problem.bad_row(row, "{layout.valid_to} {to} is before {layout.valid_from} {from}")
   }
 
-  end
+  Interval { start: start.moment, end }
 }
 
-fn parse_date(row: Size, column: Str, cell: Str) -> Date {
-  Date.parse(cell)
-    else fail Problem.bad_row(row, "{column} isn't a date such as 2020-01-31: \"{cell}\"")
+// Returns none if there's no end, or if the version lasts to the very end of the calendar.
+fn first_invalid_moment(written_end: Stamp?, layout: Layout, grain: Grain) -> Instant? {
+  end = try written_end
+  if not layout.has_inclusive_end { return end.moment }
+  end.moment.plus_nanos(if end.form is :bare_date { nanos_per_day } else { grain.nanos })
+}
+
+// Returns none if the cell means that there's no end.
+fn parse_end(row: Size, cell: Str, layout: Layout) -> Stamp? {
+  claim (succeeds and result is none) == means_no_end(cell)
+
+  if nulls.has(cell) or is_on_last_date(cell) { return none }
+  parse_stamp(row, layout.valid_to, cell)
+}
+
+fn parse_stamp(row: Size, column: Str, cell: Str) -> Stamp {
+  if Stamp.parse(cell) is some(stamp) { return stamp }
+
+  wanted = if cell.has(':') {
+    "a time such as 2020-01-31 14:30:00"
+  } else {
+    "a date such as 2020-01-31"
+  }
+
+  fail Problem.bad_row(row, "{column} isn't {wanted}: \"{cell}\"")
 }

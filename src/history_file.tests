@@ -4,18 +4,20 @@ const headings: List<Text> = ["surrogate_key", "member_id", "name", "valid_from"
 const header: Text = headings.join(",") + "\n"
 const inclusive = Layout { has_inclusive_end: true }
 
+fn versions_in(text: Str, layout: Layout) -> List<Version> { parse(text, layout).versions }
+
 fn refusal(rows: Str, layout: Layout = Layout {}) -> Text? {
   _ = parse(header + rows, layout) catch problem { return "{problem}" }
   none
 }
 
 fn interval_of(dates: Str, layout: Layout) -> Interval {
-  parse("{header}1,C1,Acme,{dates}\n", layout)[0].valid
+  versions_in("{header}1,C1,Acme,{dates}\n", layout)[0].valid
 }
 
 test "rows become versions, and keys keep their leading zeros" {
   text = header + "007,C1,\"Acme, Inc.\",2010-01-01,2015-07-01\r\n 8 , C1 ,,2015-07-01,\r\n"
-  expect parse(text, Layout {}) == versions([
+  expect versions_in(text, Layout {}) == versions([
     ("007", "C1", "Acme, Inc.", "2010-01-01", "2015-07-01"),
     ("8", "C1", "", "2015-07-01", ""),
   ])
@@ -24,7 +26,7 @@ test "rows become versions, and keys keep their leading zeros" {
 test "columns are found by heading, in any order and case, with any usual separator" {
   text = "\u{feff}TO,Region,Store,FROM,ID, SK \n,West,Acme,2010-01-01,C1,1\n"
   layout = Layout { key: "sk", member: "id", name: "STORE", valid_from: "from", valid_to: "to" }
-  expect parse(text.replace(",", each(",", ";", "\t", "|")), layout)
+  expect versions_in(text.replace(",", each(",", ";", "\t", "|")), layout)
     == versions([("1", "C1", "Acme", "2010-01-01", "")])
 }
 
@@ -32,7 +34,7 @@ test "a missing column is named, even if there are no rows" {
   expect refusal("", Layout { name: "title" })
     == "there's no column named title (--help shows how to name another)"
   expect parse("", Layout {}) fails Problem.missing_column("surrogate_key")
-  expect parse(header, Layout {}).is_empty()
+  expect versions_in(header, Layout {}).is_empty()
 }
 
 test "an end is the day after, unless it's said to be the last day" {
@@ -54,12 +56,94 @@ test "an interval may have no days, but may not run backward" {
     == "row 2: valid_to 2020-01-01 is before valid_from 2020-01-03"
 }
 
-test "a date that's missing, impossible or has a time is refused" {
-  cell = each("", "2021-02-29", "1/2/2020", "2020-01-01 09:30:00")
+test "a date that's missing or impossible is refused" {
+  cell = each("", "2021-02-29", "1/2/2020")
   expect refusal("1,C1,Acme,{cell},")
     == "row 2: valid_from isn't a date such as 2020-01-31: \"{cell}\""
   expect refusal("1,C1,Acme,2020-01-01,soon")
     == "row 2: valid_to isn't a date such as 2020-01-31: \"soon\""
+}
+
+test "so is a time that's impossible, even on 9999-12-31" {
+  cell =
+    each("2010-01-01 24:00:00", "2010-01-01 23:59:60", "9999-12-31 24:00", "9999-12-31 10:00 CET")
+  reason = "isn't a time such as 2020-01-31 14:30:00: \"{cell}\""
+  expect refusal("1,C1,Acme,{cell},") == "row 2: valid_from {reason}"
+  expect refusal("1,C1,Acme,2010-01-01,{cell}") == "row 2: valid_to {reason}"
+}
+
+// Each period is a row's start and end.
+fn rows_with(periods: [Str]) -> Text {
+  List.filled_by(periods.size, at => "{at},C{at},Acme,{periods[at]}\n").join("")
+}
+
+fn timing_of(periods: [Str]) -> Timing { parse(header + rows_with(periods), Layout {}).timing }
+
+test "an end on 9999-12-31 is no end, and has no say in the grain or the zones" {
+  end = "9999-12-31{each("", " 00:00+14", "T23:59:59.999", " 23:59:59.999999999 -23:59")}"
+  zone = each("", "Z")
+  period = "2020-01-01 00:00{zone},{end}"
+  expect interval_of(period, each(Layout {}, inclusive)) == between("2020-01-01", "")
+  expect timing_of([period]) == Timing { grain: :day, has_zones: zone == "Z" }
+}
+
+test "an end that only reaches 9999-12-31 by its zone is a real one" {
+  period = "2020-01-01 00:00Z,9999-12-30 22:00-02"
+  expect interval_of(period, Layout {}) == between("2020-01-01", "9999-12-31")
+  expect interval_of(period, inclusive).contains(samples.at("9999-12-31 23:59:59.999999999"))
+}
+
+test "the grain is the largest unit that every start and end falls on" {
+  (clock, grain) = each(
+    ("00:00:00.000", Grain.day),
+    ("12:00", Grain.second),
+    ("00:00:01.000", Grain.second),
+    ("00:00:00.50", Grain.tenth),
+    ("00:00:00.120", Grain.hundredth),
+    ("00:00:00.000001", Grain.millionth),
+    ("00:00:00.100000001", Grain.billionth),
+  )
+  period = each("2020-01-01 {clock},", "2010-01-01,2020-01-01 {clock}")
+  expect timing_of(["2010-01-01,", period, "2010-01-01,"]) == Timing { grain }
+}
+
+test "the grain is found after times are converted to UTC" {
+  expect timing_of(["2020-01-01 02:00+02,"]) == Timing { grain: :day, has_zones: true }
+  expect timing_of(["2020-01-01 00:00+02,"]) == Timing { grain: :second, has_zones: true }
+}
+
+test "zones can't be mixed with none, and the first row of each kind is named" {
+  (zoned, plain) = ("2020-01-01 10:00Z", each("2020-01-01", "2020-01-01 09:00"))
+  for (periods, with_zone, without_zone) in [
+    (["{zoned},", "{zoned},", "{plain},", "{plain},"], 2, 4),
+    (["{plain},", "{plain},{zoned}", "{zoned},", "{plain},"], 3, 2),
+    (["{zoned},{plain}", "{zoned},", "{zoned},", "{zoned},"], 2, 2),
+  ] {
+    expect refusal(rows_with(periods.map(period => period[..])))
+      == "row {with_zone} has a time with a zone, but row {without_zone} has a start or an end without one"
+  }
+}
+
+test "an inclusive end lasts one grain longer, even if a later row sets that, or a day if it's a date" {
+  periods = ["2010-01-01,2020-01-01 00:00", "2010-01-01,2020-01-01", "2010-01-01 00:00:00.25,"]
+  expect versions_in(header + rows_with(periods), inclusive).map(version => version.valid.end)
+    == [samples.at("2020-01-01 00:00:00.01"), samples.at("2020-01-02"), none]
+}
+
+test "whether a time runs backward depends on its zone, and on the grain if the end is inclusive" {
+  expect interval_of("2020-01-01 10:00+02,2020-01-01 08:00Z", Layout {}).is_empty()
+
+  period = "2010-01-01 10:00:01,2010-01-01 10:00:00"
+  backward = "row 2: valid_to 2010-01-01 10:00:00 is before valid_from 2010-01-01 10:00:01"
+  expect refusal(rows_with([period])) == backward
+  expect interval_of(period, inclusive).is_empty()
+  expect refusal(rows_with([period, "2010-01-01 10:00:00.5,"]), inclusive) == backward
+}
+
+test "a row that runs backward is reported ahead of a later problem" {
+  period = each("2010-01-03,2010-01-01", "2010-01-01 10:00:02,2010-01-01 10:00:00")
+  expect refusal(rows_with([period, "soon,"]), each(Layout {}, inclusive)) is some(reason)
+    and reason.starts_with("row 2: ")
 }
 
 test "a key has to be there, printable and unique, and a member has to be there" {
@@ -72,7 +156,7 @@ test "a key has to be there, printable and unique, and a member has to be there"
 }
 
 test "a no-break space doesn't make another member or another key" {
-  expect parse(header + "1\u{a0},C1\u{a0},Acme,2020-01-01,", Layout {})
+  expect versions_in(header + "1\u{a0},C1\u{a0},Acme,2020-01-01,", Layout {})
     == versions([("1", "C1", "Acme", "2020-01-01", "")])
 }
 
@@ -91,31 +175,32 @@ test "every way to write null counts, even in quotes or with spaces, but not in 
   cell = each(null, "\"{null}\"", " {null}\u{a0}")
   expect refusal("{cell},C1,Acme,2010-01-01,") == "row 2: surrogate_key is blank"
   expect refusal("1,{cell},Acme,2010-01-01,") == "row 2: member_id is blank"
-  expect parse("{header}1,C1,{cell},2010-01-01,", Layout {})[0].name == null
+  expect versions_in("{header}1,C1,{cell},2010-01-01,", Layout {})[0].name == null
 }
 
 test "a key or a member that's only like a null is ordinary text" {
   cell = each("Null", "NULL-1", `\n`, "N", "0", "9999-12-31")
-  expect parse("{header}{cell},{cell},Acme,2010-01-01,", Layout {})
+  expect versions_in("{header}{cell},{cell},Acme,2010-01-01,", Layout {})
     == versions([(cell, cell, "Acme", "2010-01-01", "")])
 }
 
 test "rows are numbered as in a spreadsheet" {
   text = header + "1,C1,\"Two\nlines\",2020-01-01,\n\n,,,,\n2,C2,Zenith,2020-01-01,\n"
-  expect parse(text, Layout {}).map(version => version.row) == [2, 5]
+  expect versions_in(text, Layout {}).map(version => version.row) == [2, 5]
 }
 
 test "a blank row is ignored and counted, even above the header or if it's only spaces" {
   blank = each("", "  ", ",,,,", " , ", "\u{a0}")
   text = "{blank}\n{header}{blank}\r\n1,C1,Acme,2020-01-01,\n{blank}"
-  expect parse(text, Layout {}).map(version => version.row) == [4]
+  expect versions_in(text, Layout {}).map(version => version.row) == [4]
 }
 
 test "a line of spaces doesn't hide the bars between the cells" {
   bars = header.replace(",", "|")
   text =
     each(" \n{bars}", "{bars} \n") + "1|C1|Acme, Inc.|2020-01-01|\n2|C2|Birch, Ltd|2020-01-01|\n"
-  expect parse(text, Layout {}).map(version => copy version.name) == ["Acme, Inc.", "Birch, Ltd"]
+  expect versions_in(text, Layout {}).map(version => copy version.name)
+    == ["Acme, Inc.", "Birch, Ltd"]
 }
 
 test "the column that's called missing is the one that is, whatever the separator" {
@@ -124,7 +209,7 @@ test "the column that's called missing is the one that is, whatever the separato
 }
 
 test "a heading may be blank, but may not be repeated" {
-  expect parse("\u{feff}\"\",," + header, Layout {}).is_empty()
+  expect versions_in("\u{feff}\"\",," + header, Layout {}).is_empty()
   expect parse(
     "\n{each("name", " NAME ", "note,Note")}," + header,
     Layout {},
@@ -151,7 +236,7 @@ fn cells_of(version: Version) -> List<Text> {
 test "versions that are written out read back the same" (sketches: List<Sketch>) {
   written = sketched(sketches)
   rows = written.map(version => cells_of(version).join(",") + "\n")
-  expect parse(header + rows.join(""), Layout {}) == written
+  expect versions_in(header + rows.join(""), Layout {}) == written
 }
 
 table Mark  | text: Str {
@@ -184,7 +269,7 @@ test "a file reads the same with any separator, whatever its cells and blank row
     text.add("{blank_rows[gaps.get(at) else 0]}{quoted.join(separator.text)}\n")
   }
 
-  expect parse(text, Layout {}).map(version => cells_of(version))
+  expect versions_in(text, Layout {}).map(version => cells_of(version))
     == written.map(version => cells_of(version))
 }
 
@@ -204,7 +289,7 @@ test "no spaces around a heading or a cell change what a file says" (
     row.map(cell => "\"{spaces_in(before)}{cell}{spaces_in(after)}\"").join(",")
   })
 
-  expect parse(rows.join("\n"), Layout {}) == [version]
+  expect versions_in(rows.join("\n"), Layout {}) == [version]
 }
 
 test "no cells cause a panic" (cells: [Text; 5], has_inclusive_end: Bool) {

@@ -1,19 +1,17 @@
 // What a history file says, for the claims about loading one. This follows README.md's "The file",
 // and shares no code with the loader, so that one slip can't change both.
-import time { Date, epoch_day, parsed_date }
 import ./history_file { Layout, Problem }
 import ./instant { Instant }
+import ./interval { Interval }
 import ./sheet { Cells, is_blank }
+import ./stamp_meaning { since_1970, time_in, whole_day, written_in }
+import ./timing { Grain, Survey, Timing }
 import ./version { Version }
 
 // The five cells that are read from a row, without the spaces around them.
-pub spec data Entry {
-  key: List<u8>,
-  member: List<u8>,
-  name: List<u8>,
-  from: List<u8>,
-  to: List<u8>,
-}
+pub spec data Entry { key: List<u8>, member: List<u8>, name: List<u8>, period: Period }
+
+pub spec data Period { from: List<u8>, to: List<u8> }
 
 // A cell as it's written, less only the spaces around it.
 pub spec fn trimmed(cell: [u8]) -> [u8] {
@@ -62,8 +60,10 @@ pub spec fn entry_in(row: Cells, header: Cells, layout: Layout) -> Entry {
     key: cell_under(layout.key, header, row),
     member: cell_under(layout.member, header, row),
     name: cell_under(layout.name, header, row),
-    from: cell_under(layout.valid_from, header, row),
-    to: cell_under(layout.valid_to, header, row),
+    period: Period {
+      from: cell_under(layout.valid_from, header, row),
+      to: cell_under(layout.valid_to, header, row),
+    },
   }
 }
 
@@ -71,25 +71,74 @@ spec fn is_null(cell: [u8]) -> Bool { cell == "NULL" or cell == "null" or cell =
 
 pub spec fn has_value(cell: [u8]) -> Bool { not is_blank([cell]) and not is_null(cell) }
 
-pub spec fn means_no_end(cell: [u8]) -> Bool { cell == "" or is_null(cell) or cell == "9999-12-31" }
-
-pub spec fn Entry.covers(self, date: Date, has_inclusive_end: Bool) -> Bool {
-  start = parsed_date(@from) else return false
-  if means_no_end(@to) { return start <= date }
-  end = parsed_date(@to) else return false
-  if has_inclusive_end { start <= date <= end } else { start <= date < end }
+pub spec fn means_no_end(cell: [u8]) -> Bool {
+  cell == ""
+    or is_null(cell)
+    or (cell.first_items(10) == "9999-12-31" and time_in(cell[10..]) is not none)
 }
 
-// Whether a version has this entry's cells, and is valid on just the days that it covers.
-pub spec fn Entry.describes(self, version: Version, has_inclusive_end: Bool) -> Bool {
+spec fn falls_on(cell: [u8], unit: Grain) -> Bool {
+  written_in(cell) is not some(written) or written.at.floor_mod(whole_day) % unit.nanos == 0
+}
+
+pub spec fn Period.falls_on(self, unit: Grain) -> Bool {
+  opaque
+  falls_on(@from, unit) and (means_no_end(@to) or falls_on(@to, unit))
+}
+
+spec fn is_of_kind(cell: [u8], has_zone: Bool) -> Bool {
+  written_in(cell) is some(written) and (written.form is :with_zone) == has_zone
+}
+
+// Whether it has a start or an end that has a zone, or else one that has none.
+pub spec fn Period.has_kind(self, has_zone: Bool) -> Bool {
+  opaque
+  is_of_kind(@from, has_zone) or (not means_no_end(@to) and is_of_kind(@to, has_zone))
+}
+
+// How much longer a version lasts than an end with a time says, if at all.
+pub spec fn inclusion(layout: Layout, grain: Grain) -> Grain? {
+  if layout.has_inclusive_end { grain } else { none }
+}
+
+// The first moment that's no longer valid, if the end can be read.
+spec fn Period.until(self, included: Grain?) -> Int? {
+  end = try written_in(@to)
+  grain = included else return end.at
+  end.at + if end.form is :bare_date { whole_day } else { grain.nanos }
+}
+
+// Whether an interval has this start, and just the moments from then until this end.
+pub spec fn Period.describes(self, valid: Interval, included: Grain?) -> Bool {
+  opaque
+  written_in(@from) is some(start)
+    and start.at == since_1970(valid.start)
+    and every moment: Instant {
+      valid.contains(moment)
+        == (start.at <= since_1970(moment)
+          and (means_no_end(@to) or (@until(included) is some(end) and since_1970(moment) < end)))
+    }
+}
+
+// Whether both cells can be read, and it doesn't run backward.
+pub spec fn Period.is_valid(self, included: Grain?) -> Bool {
+  opaque
+  written_in(@from) is some(start)
+    and start.is_in_calendar()
+    and (means_no_end(@to)
+      or (written_in(@to) is some(end)
+        and end.is_in_calendar()
+        and @until(included) is some(until)
+        and start.at <= until))
+}
+
+// Whether a version has this entry's cells, and is valid at just the moments that it covers.
+pub spec fn Entry.describes(self, version: Version, included: Grain?) -> Bool {
   opaque
   version.key == @key
     and version.member == @member
     and version.name == @name
-    and parsed_date(@from) == version.valid.start.date()
-    and every moment: Instant {
-      version.valid.contains(moment) == @covers(moment.date(), has_inclusive_end)
-    }
+    and @period.describes(version.valid, included)
 }
 
 spec fn is_text(cell: [u8]) -> Bool { is_utf8(cell) and cell.size <= Size.max_items() }
@@ -98,17 +147,14 @@ spec fn is_printable(cell: Str) -> Bool {
   every char in cell.chars { not char.is_unsafe_to_print() }
 }
 
-// Whether an entry has to load, as long as no other has its key.
-pub spec fn Entry.is_valid(self, has_inclusive_end: Bool) -> Bool {
+// Whether an entry has to load, as long as no other has its key and zones aren't mixed.
+pub spec fn Entry.is_valid(self, included: Grain?) -> Bool {
   opaque
   has_value(@key)
     and has_value(@member)
     and is_text(@key)
     and is_printable(@key)
-    and parsed_date(@from) is some(start)
-    and (means_no_end(@to)
-      or (parsed_date(@to) is some(end)
-        and epoch_day(start) <= epoch_day(end) + Int(has_inclusive_end)))
+    and @period.is_valid(included)
 }
 
 // The header is the first row that isn't blank.
@@ -126,10 +172,15 @@ pub spec fn entry_at(number: Int, rows: [Cells], layout: Layout) -> Entry {
 }
 
 // Whether each version is what the row with its number says.
-pub spec fn are_as_written(versions: [Version], rows: [Cells], layout: Layout) -> Bool {
+pub spec fn are_as_written(
+  versions: [Version],
+  rows: [Cells],
+  layout: Layout,
+  grain: Grain,
+) -> Bool {
   every version in versions {
     is_entry(version.row, rows)
-      and entry_at(version.row, rows, layout).describes(version, layout.has_inclusive_end)
+      and entry_at(version.row, rows, layout).describes(version, inclusion(layout, grain))
   }
 }
 
@@ -142,12 +193,83 @@ pub spec fn has_each_row(versions: [Version], rows: [Cells], last: Int) -> Bool 
   }
 }
 
+// Whether the starts and ends in the rows up to the one numbered `last` all fall on a unit.
+pub spec fn all_fall_on(unit: Grain, rows: [Cells], layout: Layout, last: Int) -> Bool {
+  every number in 1..=last {
+    if is_entry(number, rows) { entry_at(number, rows, layout).period.falls_on(unit) }
+  }
+}
+
+spec fn has_kind(number: Int, has_zone: Bool, rows: [Cells], layout: Layout) -> Bool {
+  is_entry(number, rows) and entry_at(number, rows, layout).period.has_kind(has_zone)
+}
+
+// Whether `first` is the first row of a kind, up to the one numbered `last`. None says there's
+// none.
+spec fn is_first(first: Size?, has_zone: Bool, rows: [Cells], layout: Layout, last: Int) -> Bool {
+  (first is not some(found) or (found <= last and has_kind(found, has_zone, rows, layout)))
+    and every number in 1..=last {
+      if has_kind(number, has_zone, rows, layout) { first is some(found) and found <= number }
+    }
+}
+
+// Whether the grain is the largest unit that all the starts and ends fall on, and either each of
+// those has a zone or none has, as `has_zones` says.
+pub spec fn has_timing(timing: Timing, rows: [Cells], layout: Layout) -> Bool {
+  (every unit: Grain {
+    all_fall_on(unit, rows, layout, rows.size) == (unit.nanos <= timing.grain.nanos)
+  })
+    and is_first(none, not timing.has_zones, rows, layout, rows.size)
+    and timing.has_zones == not is_first(none, true, rows, layout, rows.size)
+}
+
+// Whether a survey that began at `coarsest` is right for the rows up to the one numbered `last`.
+pub spec fn sums_up(
+  survey: Survey,
+  rows: [Cells],
+  layout: Layout,
+  last: Int,
+  coarsest: Grain,
+) -> Bool {
+  is_first(survey.first_with_zone, true, rows, layout, last)
+    and is_first(survey.first_without_zone, false, rows, layout, last)
+    and every unit: Grain {
+      (unit.nanos <= survey.grain.nanos)
+        == (unit.nanos <= coarsest.nanos and all_fall_on(unit, rows, layout, last))
+    }
+}
+
+// Whether a survey is the one `before`, with one more row.
+pub spec fn follows(survey: Survey, before: Survey, row: Size, period: Period) -> Bool {
+  survey.first_with_zone
+      == (before.first_with_zone else if period.has_kind(true) { row } else { none })
+    and survey.first_without_zone
+      == (before.first_without_zone else if period.has_kind(false) { row } else { none })
+    and every unit: Grain {
+      (unit.nanos <= survey.grain.nanos)
+        == (unit.nanos <= before.grain.nanos and period.falls_on(unit))
+    }
+}
+
+// Whether the problem is that zones are mixed, in the rows that the survey found.
+pub spec fn shows(survey: Survey, problem: Problem) -> Bool {
+  problem is :mixed_zones(with_zone, without_zone)
+    and survey.first_with_zone == with_zone
+    and survey.first_without_zone == without_zone
+}
+
 // Whether the file really has this problem, in the rows that it names.
 pub spec fn is_real(problem: Problem, rows: [Cells], layout: Layout) -> Bool {
   match problem {
     :missing_column(heading) => is_missing(heading, header_of(rows), layout)
-    :bad_row(number, _) => is_entry(number, rows)
-      and not entry_at(number, rows, layout).is_valid(layout.has_inclusive_end)
+    :bad_row(number, _) => is_entry(number, rows) and every unit: Grain {
+      // The file's grain is one of these.
+      if all_fall_on(unit, rows, layout, rows.size) {
+        not entry_at(number, rows, layout).is_valid(inclusion(layout, unit))
+      }
+    }
+    :mixed_zones(with_zone, without_zone) => is_first(with_zone, true, rows, layout, with_zone)
+      and is_first(without_zone, false, rows, layout, without_zone)
     :repeated_key(key, first, second) => first < second
       and is_entry(first, rows)
       and entry_at(first, rows, layout).key == key

@@ -12,7 +12,7 @@ import user
 import zone
 import extra/term_ui as ui
 import ./dimension { Dimension }
-import ./history_file { Layout }
+import ./history_file { History, Layout }
 import ./instant { Instant }
 import ./picker { Picker }
 import ./search { Index }
@@ -64,7 +64,7 @@ DesktopClipboard is Clipboard {
   }
 }
 
-fn load(options: Options) -> Dimension {
+fn load(options: Options) -> (Dimension, Timing) {
   // The versions are the rows of the file that was named, read as the options say.
   claim before history_file.parse(text, layout) {
     (any io.read_text(path) returned contents { path == options.file.path() and contents == text })
@@ -74,11 +74,12 @@ fn load(options: Options) -> Dimension {
   }
 
   claim before Dimension.of(rows) {
-    any history_file.parse(_, _) returned parsed { parsed == rows }
+    any history_file.parse(_, _) returned parsed { parsed.versions == rows }
   }
 
   claim if succeeds {
-    any Dimension.of(_) returned dimension { identical(result, dimension) }
+    (any Dimension.of(_) returned dimension { identical(result.0, dimension) })
+      and any history_file.parse(_, _) returned parsed { result.1 == parsed.timing }
   }
 
   text = io.read_text(options.file.path()) catch e { fail Failure { message: e.unquoted() } }
@@ -91,13 +92,15 @@ fn load(options: Options) -> Dimension {
     has_inclusive_end: options.inclusive_end,
   }
 
-  versions = history_file.parse(text, layout) catch e {
+  History { versions, timing } = history_file.parse(text, layout) catch e {
     fail Failure { message: "{options.file.text()}: {e}" }
   }
 
-  Dimension.of(versions) catch overlap {
-    fail Failure { message: "{options.file.text()}: {overlap.text(Timing {})}" }
+  dimension = Dimension.of(versions) catch overlap {
+    fail Failure { message: "{options.file.text()}: {overlap.text(timing)}" }
   }
+
+  (dimension, timing)
 }
 
 fn local_date() -> Date {
@@ -154,7 +157,9 @@ fn run(options: Options) -> u8 {
   // The screen opens on the history that was loaded, as of today and at the date that was asked
   // for.
   claim before run_on_screen(app) {
-    (any load(_) returned dimension { identical(app.picker.index.dimension, dimension) })
+    (any load(_) returned (dimension, timing) {
+      identical(app.picker.index.dimension, dimension) and app.picker.timing == timing
+    })
       and any local_date returned today {
         app.picker.index.now == Instant(today)
           and app.picker.moment == Instant(options.date else today)
@@ -162,8 +167,9 @@ fn run(options: Options) -> u8 {
   }
 
   today = local_date()
-  index = Index.new(load(options), Instant(today))
-  var app = App { picker: Picker.new(index, Timing {}, Instant(options.date else today)) }
+  (dimension, timing) = load(options)
+  index = Index.new(dimension, Instant(today))
+  var app = App { picker: Picker.new(index, timing, Instant(options.date else today)) }
   match run_on_screen(edit app) {
     :quit if app.is_accepted => {
       print_key(app.picker)

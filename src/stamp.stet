@@ -22,6 +22,13 @@ pub fn Stamp.parse(text: [u8]) -> Stamp? {
   Stamp { moment: try Instant(date).plus_nanos(nanos), form }
 }
 
+// Whether it's written on 9999-12-31, whatever day its zone makes of that.
+pub fn is_on_last_date(text: [u8]) -> Bool {
+  claim result == (text.first_items(10) == "9999-12-31" and time_in(text[10..]) is not none)
+
+  text.strip_prefix("9999-12-31") is some(rest) and parse_time(rest) is not none
+}
+
 // Reads all that follows the date, as the nanoseconds after its midnight. A zone can move those to
 // another day.
 fn parse_time(text: [u8]) -> (Int, Form)? {
