@@ -18,6 +18,8 @@ pub fn Instant.new(date: Date, nanos: Nanos = 0) -> Instant {
 
 pub fn Instant.date(self) -> Date { Date.from_day_number(@day) }
 
+pub fn Instant.start_of_day(self) -> Instant { Instant { day: @day, nanos: 0 } }
+
 // Returns none if that's outside the years 0 to 9999.
 pub fn Instant.plus_nanos(self, count: Int) -> Instant? {
   total = @nanos + count
@@ -30,4 +32,11 @@ pub fn Instant.to_seconds_text(self) -> Text {
   seconds = @nanos / nanos_per_second
   (hour, minute, second) = (seconds / 3600, seconds / 60 % 60, seconds % 60)
   "{@date()} {hour.zero_pad(2)}:{minute.zero_pad(2)}:{second.zero_pad(2)}"
+}
+
+// The same with any fraction, less its trailing zeros.
+pub fn Instant.to_exact_text(self) -> Text {
+  decimals = (@nanos % nanos_per_second).zero_pad(9)
+  fraction = decimals.trim_end_chars("0")
+  if fraction.is_empty() { @to_seconds_text() } else { "{@to_seconds_text()}.{fraction}" }
 }

@@ -1,22 +1,23 @@
 // old-names FILE
 //
 // Finds a dimension's members by their current or past names, and prints the surrogate key that was
-// valid on a chosen date.
+// valid at a chosen moment.
 import cli
 import io
 import screen_io { ScreenIo }
 import system
 import terminal
-import time { Date }
+import time
 import user
 import zone
 import extra/term_ui as ui
 import ./dimension { Dimension }
 import ./history_file { History, Layout }
-import ./instant { Instant }
+import ./instant { Instant, nanos_per_second }
 import ./picker { Picker }
 import ./search { Index }
-import ./timing { Timing }
+import ./stamp { Stamp }
+import ./timing { StartTime, Timing }
 import ./view { App, Clipboard }
 
 // Standard output is for the key, and for --help. The screen writes to it too, but only while the
@@ -30,18 +31,18 @@ claim never uses user.any_copy except [Clipboard.put]
 // CSV with a row for each version.
 data Options {
   file: cli.File,
-  date: Date?,                              // the date to start on, if not today
+  date: Stamp?,                             // the date or time to start at, if not now
   key: Text = Layout {}.key,                // the column of surrogate keys
   member: Text = Layout {}.member,          // the column that says which member a row belongs to
   name: Text = Layout {}.name,              // the column of names
-  valid_from: Text = Layout {}.valid_from,  // the column of first valid days
-  valid_to: Text = Layout {}.valid_to,      // the column of end dates
-  inclusive_end: Bool,                      // an end date is the last valid day, not the day after
+  valid_from: Text = Layout {}.valid_from,  // the column of starts
+  valid_to: Text = Layout {}.valid_to,      // the column of ends
+  inclusive_end: Bool,                      // a version is still valid at its end
 }
 
 Options is cli.Cli {
   file as "FILE",
-  date as "--date YYYY-MM-DD",
+  date as "--date YYYY-MM-DD[THH:MM]",
   key as "--key COLUMN",
   member as "--member COLUMN",
   name as "--name COLUMN",
@@ -103,12 +104,21 @@ fn load(options: Options) -> (Dimension, Timing) {
   (dimension, timing)
 }
 
-fn local_date() -> Date {
+fn start_time() -> StartTime {
   local = zone.local(system.time_zone()) catch e {
     fail Failure { message: "can't tell today's date: {e}" }
   }
 
-  local.to_local(Clock.now()).date
+  now = Clock.now()
+  wall = local.to_local(now)
+  StartTime {
+    utc: whole_second(time.date(now), time.time_of_day(now)),
+    local: whole_second(wall.date, wall.time),
+  }
+}
+
+fn whole_second(date: time.Date, clock: time.TimeOfDay) -> Instant {
+  Instant(date, clock.ms_since_midnight() / 1000 * nanos_per_second)
 }
 
 // Takes over the terminal, runs the view until it ends, and then puts the terminal back. Standard
@@ -154,22 +164,34 @@ fn run(options: Options) -> u8 {
     any run_on_screen(app) returned :quit { app.is_accepted and identical(app.picker, picker) }
   }
 
-  // The screen opens on the history that was loaded, as of today and at the date that was asked
+  // The screen opens on the history that was loaded, as of now and at the moment that was asked
   // for.
   claim before run_on_screen(app) {
     (any load(_) returned (dimension, timing) {
       identical(app.picker.index.dimension, dimension) and app.picker.timing == timing
     })
-      and any local_date returned today {
-        app.picker.index.now == Instant(today)
-          and app.picker.moment == Instant(options.date else today)
+      and any start_time returned started {
+        app.picker.index.now == app.picker.timing.now(started)
+          and app.picker.moment
+            == if options.date is some(asked) {
+              app.picker.timing.moment_for(asked)
+            } else {
+              app.picker.index.now
+            }
       }
   }
 
-  today = local_date()
+  started = start_time()
   (dimension, timing) = load(options)
-  index = Index.new(dimension, Instant(today))
-  var app = App { picker: Picker.new(index, timing, Instant(options.date else today)) }
+  now = timing.now(started)
+  moment = if options.date is some(asked) {
+    timing.moment_for(asked)
+      else fail Failure { message: "--date has a zone, but {options.file.text()} has none" }
+  } else {
+    now
+  }
+
+  var app = App { picker: Picker.new(Index.new(dimension, now), timing, moment) }
   match run_on_screen(edit app) {
     :quit if app.is_accepted => {
       print_key(app.picker)

@@ -1,6 +1,6 @@
 // These tests run the real main on a simulated machine.
 import exec { Script }
-import time
+import tasks
 import extra/tui
 import server/scenarios { HostProcess, becomes_true, run_command, start_command, write_file }
 
@@ -194,5 +194,176 @@ test "it says why it can't start" with scenarios {
     expect refusal("history.csv --key sk").contains("no column named sk")
     expect refusal("history.csv").contains("can't use the terminal")
     expect refusal("TZ=Nowhere/Land history.csv").contains("can't tell today's date")
+  })
+}
+
+const renamed_twice_in_a_day = header + """
+  1,C1,Acme,2010-01-01 08:00:00,2016-03-01 09:00:00
+  2,C1,Birch,2016-03-01 09:00,2016-03-01T14:30:00.250
+  3,C1,Cedar,2016-03-01 14:30:00.25,9999-12-31 23:59:59.999
+  """
+
+const zoned = header + """
+  1,C1,Acme,2010-01-01T00:00:00Z,2016-03-02 01:30:00+02
+  2,C1,Birch,2016-03-01 15:30:00 -0800,9999-12-31
+  """
+
+test "a bare --date is midnight, and an old name is shown with its times" with scenarios {
+  on_machine(() => {
+    write_file("t.csv", renamed_twice_in_a_day)
+    app = open("t.csv --date 2016-03-01")
+    press(app, "", "Key for C1 on 2016-03-01 00:00:00: 1")
+    beneath = "was Birch, 2016-03-01 09:00:00 until 2016-03-01 14:30:00"
+    press(app, "birch", beneath)
+
+    // Cedar is there once as the hit, and once in the table.
+    expect screen(app).contains("1 of 1 member") and screen(app).count("Cedar") == 2
+    expect printed_after("t.csv --date 2016-03-01", "birch", beneath) == "1\n"
+  })
+}
+
+test "a step by version lands on the exact moment, and a step by day keeps its time"
+    with scenarios {
+  on_machine(() => {
+    write_file("t.csv", renamed_twice_in_a_day)
+    app = open("t.csv --date 2016-03-01")
+    press(app, "\t\t\t\x1b[C", "Key for C1 on 2016-03-01 09:00:00: 2")
+    press(app, "\x1b[C", "Key for C1 on 2016-03-01 14:30:00.25: 3")
+    press(app, "\x1b[C\t", "← 2016-03-01 14:30:00.25 →  by  [day]")
+    press(app, "\x1b[C", "Key for C1 on 2016-03-02 14:30:00.25: 3")
+  })
+}
+
+test "--date counts to the last decimal" with scenarios {
+  on_machine(() => {
+    write_file("t.csv", renamed_twice_in_a_day)
+    expect printed_after(`t.csv --date "2016-03-01 14:30:00.249999999"`, "", "Key for") == "2\n"
+    expect printed_after("t.csv --date 2010-01-01T08:00", "", "Key for") == "1\n"
+
+    app = open("t.csv --date 2010-01-01")
+    press(app, "", "No version of C1 covers 2010-01-01 00:00:00.")
+    press(app, "\r", "There's no key to return.")
+  })
+}
+
+test "--date may have a zone only if the file has them" with scenarios {
+  on_machine(() => {
+    write_file("t.csv", renamed_twice_in_a_day)
+    file = each("t.csv", "history.csv")
+    expect refusal("{file} --date 2010-01-01T08:00Z")
+      == "old-names: --date has a zone, but {file} has none\n"
+    expect refusal("{file} --date 2010-01-01T24:00").contains("--date must be a date such as")
+  })
+}
+
+test "a file with zones goes by UTC, whatever the user's time zone" with scenarios {
+  on_machine(() => {
+    write_file("z.csv", zoned)
+    (date, answer) = each(
+      (`"2016-03-01 23:29:59"`, "Key for C1 on 2016-03-01 23:29:59 UTC: 1"),
+      ("2016-03-02T05:00+05:30", "Key for C1 on 2016-03-01 23:30:00 UTC: 2"),
+    )
+    press(open("TZ=EAST-14 z.csv --date {date}"), "", answer)
+
+    write_file("mixed.csv", zoned + "\n3,C2,Cedar,2012-01-01,")
+    expect refusal("mixed.csv")
+      == "old-names: mixed.csv: row 2 has a time with a zone, but row 4 has a start or an end without one\n"
+  })
+}
+
+test "an inclusive end closes a gap of one grain, or makes an overlap of it" with scenarios {
+  on_machine(() => {
+    first = header + "1,C1,Acme,2010-01-01 00:00:00,2016-03-01 10:15:22.12\n"
+    write_file("gap.csv", first + "2,C1,Birch,2016-03-01 10:15:22.121,")
+    in_gap = `gap.csv --date "2016-03-01 10:15:22.1205"`
+    expect printed_after("{in_gap} --inclusive-end", "", "Key for") == "1\n"
+    press(open(in_gap), "", "No version of C1 covers 2016-03-01 10:15:22.1205.")
+
+    write_file("t.csv", first + "2,C1,Birch,2016-03-01 10:15:22.12,")
+    _ = open("t.csv")
+    expect refusal("t.csv --inclusive-end")
+      == "old-names: t.csv: member C1 has versions that overlap on 2016-03-01 10:15:22.12: "
+        + "row 2 (key 1, 2010-01-01 00:00:00 until 2016-03-01 10:15:22) "
+        + "and row 3 (key 2, from 2016-03-01 10:15:22)\n"
+  })
+}
+
+test "an inclusive end at 23:59:59 lasts until midnight" with scenarios {
+  on_machine(() => {
+    write_file(
+      "t.csv",
+      header
+        + "1,C1,Acme,2010-01-01,2014-06-30 23:59:59\n2,C1,Birch,2014-07-01,9999-12-31 23:59:59.999",
+    )
+    (date, key) = each((`"2014-06-30 23:59:59.9"`, "1\n"), ("2014-07-01", "2\n"))
+    arguments = "t.csv --inclusive-end --date {date}"
+    expect printed_after(arguments, "", "Key for") == key
+
+    shown = screen(open(arguments))
+    expect shown.contains("2010-01-01 00:00:00 until 2014-07-01 00:00:00")
+    expect shown.contains("from 2014-07-01 00:00:00")
+  })
+}
+
+test "if every time is midnight, only the day counts, after any conversion" with scenarios {
+  on_machine(() => {
+    write_file(
+      "t.csv",
+      header
+        + "1,C1,Acme,2010-01-01 00:00:00,2014-06-30 00:00:00.000\n2,C1,Birch,2014-07-01T00:00,",
+    )
+    app = open(`t.csv --inclusive-end --date "2014-06-30 18:00"`)
+    press(app, "", "Key for C1 on 2014-06-30: 1")
+    expect screen(app).contains("2010-01-01 to 2014-06-30")
+
+    // If 18:00 had been kept, this would only go back to the start of the same day.
+    press(app, "\x1b[C\t\t\t\x1b[D", "Key for C1 on 2010-01-01: 1")
+
+    write_file("z.csv", header + "1,C1,Acme,2014-07-01 00:00Z,")
+    press(open("z.csv --date 2014-06-30T18:00-08"), "", "Key for C1 on 2014-07-01: 1")
+  })
+}
+
+test "a time that's impossible or runs backward is refused, but one that's replaced at once loads"
+    with scenarios {
+  on_machine(() => {
+    write_file("t.csv", header + "1,C1,Acme,2010-01-01 24:00:00,")
+    expect refusal("t.csv").contains("row 2: valid_from isn't a time")
+    write_file("t.csv", header + "1,C1,Acme,2010-01-01 10:00:01,2010-01-01 10:00:00")
+    expect refusal("t.csv").contains("row 2: valid_to 2010-01-01 10:00:00 is before valid_from")
+
+    write_file("t.csv", header + "1,C1,Acme,2010-01-01 10:00,2010-01-01 10:00")
+    shown = screen(open(`t.csv --date "2010-01-01 10:00"`))
+    expect shown.contains("replaced at once at 2010-01-01 10:00:00")
+    expect shown.contains("No version of C1 covers 2010-01-01 10:00:00.")
+  })
+}
+
+test "now is the whole second, in UTC if a timed file has zones and otherwise in the user's"
+    with scenarios {
+  on_machine(() => {
+    (setting, offset) = each(("TZ=EAST-14", 14h), ("TZ=WEST+12", -12h))
+    _ = tasks.sleep(1700ms)
+    (start, shown) = each(
+      ("10:00", zone.format("%F %T", Clock.now() + offset)),
+      ("10:00Z", zone.format("%F %T UTC", Clock.now())),
+      ("00:00Z", zone.format("%F", Clock.now() + offset)),
+    )
+    write_file("t.csv", header + "1,C1,Acme,1900-01-01 {start},")
+    press(open("{setting} t.csv"), "", "Key for C1 on {shown}: 1")
+  })
+}
+
+test "now decides the current name, whatever --date says" with scenarios {
+  on_machine(() => {
+    [before, after] =
+      [-1m, 1m].map(gap => zone.format("%F %T", Clock.now() + gap)) else panic("there are two")
+    write_file(
+      "t.csv",
+      header + "1,C1,Acme,1900-01-01,{before}\n2,C1,Birch,{before},{after}\n3,C1,Cedar,{after},",
+    )
+    app = open("TZ=UTC0 t.csv --date 1950-01-01")
+    press(app, "c", "will be Cedar, from {after}")
+    expect screen(app).lines()[3].contains("Birch")
   })
 }

@@ -8,6 +8,19 @@ pub type Form = bare_date | without_zone | with_zone
 // If it was written with a zone, `moment` is in UTC.
 pub data Stamp { moment: Instant, form: Form }
 
+pub Stamp is Shown {
+  fn text(self) -> Text {
+    if @form is :bare_date { return "{@moment.date()}" }
+    "{@moment.to_exact_text()}{if @form is :with_zone { " UTC" } else { "" }}"
+  }
+}
+
+pub Stamp is FromText {
+  misfit = "must be a date such as 2020-01-31, or a time such as 2020-01-31T14:30:00"
+
+  fn read(text: Str) -> Stamp? { Stamp.parse(text) }
+}
+
 const date_size = 10
 const max_decimals = 9
 const zone_starts = ascii_set(" ZU+-")

@@ -27,11 +27,28 @@ pub fn Timing.text_of(self, moment: Instant) -> Text {
   claim if @grain is :day { result == "{moment.date()}" }
 
   if not @is_timed() { return "{moment.date()}" }
+  "{moment.to_exact_text()}{if @has_zones { " UTC" } else { "" }}"
+}
 
-  decimals = (moment.nanos % nanos_per_second).zero_pad(9)
-  fraction = decimals.trim_end_chars("0")
-  point = if fraction.is_empty() { "" } else { "." }
-  "{moment.to_seconds_text()}{point}{fraction}{if @has_zones { " UTC" } else { "" }}"
+// The whole second at which the program started, in UTC and in the user's time zone.
+pub data StartTime { utc: Instant, local: Instant }
+
+// Returns the moment that decides which names are current.
+pub fn Timing.now(self, started: StartTime) -> Instant {
+  if not @is_timed() { return started.local.start_of_day() }
+  if @has_zones { started.utc } else { started.local }
+}
+
+// Returns the moment that --date chooses, or none if it has a zone and the file doesn't.
+pub fn Timing.moment_for(self, asked: Stamp) -> Instant? {
+  claim (result is none) == (asked.form is :with_zone and not @has_zones)
+  claim if result is some(moment) {
+    moment.day == asked.moment.day
+      and moment.nanos == if @grain is :day { 0 } else { asked.moment.nanos }
+  }
+
+  if asked.form is :with_zone and not @has_zones { return none }
+  if @is_timed() { asked.moment } else { asked.moment.start_of_day() }
 }
 
 // What the starts and ends of a file have had in common so far.
