@@ -1,4 +1,5 @@
 // The moments at which a version is valid.
+import time { DayNumber }
 import ./instant { Instant }
 import ./timing { Timing }
 
@@ -20,6 +21,13 @@ pub fn Interval.is_empty(self) -> Bool {
   claim result == not @contains(@start)
 
   @has_ended_by(@start)
+}
+
+pub fn Interval.has_time_on(self, day: DayNumber) -> Bool {
+  claim result == any moment: Instant { moment.day == day and @contains(moment) }
+
+  first_chance = max(@start, Instant { day, nanos: 0 })
+  first_chance.day == day and @contains(first_chance)
 }
 
 // Whether the last valid moment is on the same day as `last`.

@@ -35,6 +35,13 @@ fn open(arguments: Str) -> HostProcess {
   app
 }
 
+fn line_under(app: HostProcess, text: Str) -> Text {
+  shown = screen(app)
+  lines = shown.lines()
+  at = lines.find_where(line => line.contains(text)) else panic("{text} isn't shown")
+  lines[at + 1].trim()
+}
+
 fn refusal(arguments: Str) -> Text {
   ended = run_command(arguments)
   expect ended.exit_code == 2 and ended.stdout == ""
@@ -213,6 +220,8 @@ test "a bare --date is midnight, and an old name is shown with its times" with s
     write_file("t.csv", renamed_twice_in_a_day)
     app = open("t.csv --date 2016-03-01")
     press(app, "", "Key for C1 on 2016-03-01 00:00:00: 1")
+    expect line_under(app, "Key for") == "C1 has 2 keys at other times on this day."
+
     beneath = "was Birch, 2016-03-01 09:00:00 until 2016-03-01 14:30:00"
     press(app, "birch", beneath)
 
@@ -231,6 +240,7 @@ test "a step by version lands on the exact moment, and a step by day keeps its t
     press(app, "\x1b[C", "Key for C1 on 2016-03-01 14:30:00.25: 3")
     press(app, "\x1b[C\t", "← 2016-03-01 14:30:00.25 →  by  [day]")
     press(app, "\x1b[C", "Key for C1 on 2016-03-02 14:30:00.25: 3")
+    expect line_under(app, "Key for") == ""
   })
 }
 
@@ -242,6 +252,7 @@ test "--date counts to the last decimal" with scenarios {
 
     app = open("t.csv --date 2010-01-01")
     press(app, "", "No version of C1 covers 2010-01-01 00:00:00.")
+    expect line_under(app, "No version") == "C1 has 1 key at another time on this day."
     press(app, "\r", "There's no key to return.")
   })
 }
@@ -263,7 +274,8 @@ test "a file with zones goes by UTC, whatever the user's time zone" with scenari
       (`"2016-03-01 23:29:59"`, "Key for C1 on 2016-03-01 23:29:59 UTC: 1"),
       ("2016-03-02T05:00+05:30", "Key for C1 on 2016-03-01 23:30:00 UTC: 2"),
     )
-    press(open("TZ=EAST-14 z.csv --date {date}"), "", answer)
+    expect line_under(open("TZ=EAST-14 z.csv --date {date}"), answer)
+      == "C1 has 1 key at another time on this day."
 
     write_file("mixed.csv", zoned + "\n3,C2,Cedar,2012-01-01,")
     expect refusal("mixed.csv")
@@ -301,7 +313,7 @@ test "an inclusive end at 23:59:59 lasts until midnight" with scenarios {
 
     shown = screen(open(arguments))
     expect shown.contains("2010-01-01 00:00:00 until 2014-07-01 00:00:00")
-    expect shown.contains("from 2014-07-01 00:00:00")
+    expect shown.contains("from 2014-07-01 00:00:00") and not shown.contains("this day")
   })
 }
 
@@ -315,6 +327,7 @@ test "if every time is midnight, only the day counts, after any conversion" with
     app = open(`t.csv --inclusive-end --date "2014-06-30 18:00"`)
     press(app, "", "Key for C1 on 2014-06-30: 1")
     expect screen(app).contains("2010-01-01 to 2014-06-30")
+    expect line_under(app, "Key for").ends_with("Esc quit")
 
     // If 18:00 had been kept, this would only go back to the start of the same day.
     press(app, "\x1b[C\t\t\t\x1b[D", "Key for C1 on 2010-01-01: 1")
@@ -336,6 +349,7 @@ test "a time that's impossible or runs backward is refused, but one that's repla
     shown = screen(open(`t.csv --date "2010-01-01 10:00"`))
     expect shown.contains("replaced at once at 2010-01-01 10:00:00")
     expect shown.contains("No version of C1 covers 2010-01-01 10:00:00.")
+    expect not shown.contains("this day")
   })
 }
 

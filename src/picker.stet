@@ -97,3 +97,22 @@ pub fn Picker.answer(self) -> read Version? {
 
   @index.dimension.version_at(try @member(), @moment)
 }
+
+// Whether a version belongs to the selected member, and is valid at some time on the day shown, but
+// not at the chosen moment.
+pub spec fn Picker.has_as_other(self, version: Version) -> Bool {
+  @selected < @hits.value.size
+    and @index.dimension.members.get(@hits.value[@selected]) is some(member)
+    and version.member == member.natural_key
+    and not version.valid.contains(@moment)
+    and any other: Instant { other.day == @moment.day and version.valid.contains(other) }
+}
+
+// Counts the keys that the analyst would get at other times on the day shown.
+pub fn Picker.other_key_count(self) -> Size {
+  claim (result > 0) == any version in @index.dimension.versions.values { @has_as_other(version) }
+
+  @history().count(version => {
+    version.valid.has_time_on(@moment.day) and not version.valid.contains(@moment)
+  })
+}

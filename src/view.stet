@@ -18,10 +18,14 @@ const times_width = 47
 // On a shorter screen, the hits need the room.
 const min_rows_for_history = 18
 
+// On a shorter screen, the line about other keys needs the row above the answer.
+const min_rows_for_timed_separator = 10
+
 const muted = Style { dim: true }
 const matched = Style { color: :yellow, bold: true }
 const found = Style { color: :green, bold: true }
 const warning = Style { color: :red, bold: true }
+const caution = Style { color: :yellow }
 const chosen = Style { color: :cyan, bold: true }
 
 pub port Clipboard {
@@ -50,6 +54,8 @@ fn layout(edit app: App, rows: Size) {
   // There's always an answer, and it isn't left over from before a search or a selection.
   claim answer_line.calls.size == 1
   claim every answer_line(drawn) returned _ { identical(drawn, app.picker) }
+  claim other_keys_line.calls.size == 1
+  claim every other_keys_line(drawn) returned _ { identical(drawn, app.picker) }
   claim every history_table(drawn) returned _ { identical(drawn, app.picker) }
 
   ui.column(height: :fill, padding: (1, 0), () => {
@@ -62,8 +68,9 @@ fn layout(edit app: App, rows: Size) {
     // The mouse moves the selection too, and doesn't go through `handle_key`.
     if app.picker.selected != was_selected { app.notice = none }
     if rows >= min_rows_for_history { history_table(app.picker) }
-    ui.separator()
+    if rows >= min_rows_for_timed_separator or not app.picker.timing.is_timed() { ui.separator() }
     answer_line(app.picker)
+    other_keys_line(app.picker)
     ui.styled_text([app.notice else Run { text: help, style: muted }], wraps: false)
   })
 }
@@ -180,6 +187,32 @@ fn answer_runs(picker: Picker) -> List<Run> {
   }
 
   [Run { text: "Key for {version.member} on {moment}: " }, Run { text: version.key, style: found }]
+}
+
+// A timed file keeps a row for this, so that the lines above it don't jump as the moment moves.
+fn other_keys_line(picker: Picker) {
+  spec dimension = picker.index.dimension
+  spec has_others = any version in dimension.versions.values { picker.has_as_other(version) }
+  claim ui.text.calls.size == Int(has_others)
+  claim before ui.text(line) {
+    picker.member() is some(member)
+      and line
+        == other_keys_text(dimension.members.at(member).natural_key, picker.other_key_count())
+  }
+
+  count = picker.other_key_count()
+  if count > 0 and picker.member() is some(member) {
+    ui.text(
+      other_keys_text(picker.index.dimension.members.at(member).natural_key, count),
+      style: caution,
+    )
+  } else if picker.timing.is_timed() {
+    ui.label("")
+  }
+}
+
+fn other_keys_text(member: Str, count: Size) -> Text {
+  "{member} has {count.with_noun("key at another time", "keys at other times")} on this day."
 }
 
 fn hit_list(edit picker: Picker) {

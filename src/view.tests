@@ -261,6 +261,64 @@ test "a name that starts later today isn't current yet" {
     == ["Birch C1", "will be Cedar, from 2024-06-01 12:00:00"]
 }
 
+// Returns the answer line and any under it, without the help.
+fn answer_rows(frame: tui.Frame) -> List<Text> {
+  rows = rows_of(frame)
+  first = rows.find_where(row => row.starts_with("Key for") or row.starts_with("No "))
+    else panic("there's always an answer")
+  copy rows[first..rows.size - 1]
+}
+
+const busy_day = [
+  ("1", "C1", "Acme", "2010-01-01 08:00", "2016-03-01 09:00"),
+  ("2", "C1", "Brich", "2016-03-01 09:00", "2016-03-01 09:00"),
+  ("3", "C1", "Birch", "2016-03-01 09:00", "2016-03-01 14:30"),
+  ("4", "C1", "Birch", "2016-03-01 23:59:59.999999999", "2016-03-03"),
+  ("5", "C1", "Birch", "2016-03-03", ""),
+  ("6", "C2", "Zenith", "2010-01-01", ""),
+]
+
+test "other keys on the day are counted, even if no version covers the moment" {
+  (moment, rows) = each(
+    (
+      "2016-03-01",
+      ["Key for C1 on 2016-03-01 00:00:00: 1", "C1 has 2 keys at other times on this day."],
+    ),
+    (
+      "2016-03-01 15:00",
+      ["No version of C1 covers 2016-03-01 15:00:00.", "C1 has 3 keys at other times on this day."],
+    ),
+    (
+      "2010-01-01",
+      ["No version of C1 covers 2010-01-01 00:00:00.", "C1 has 1 key at another time on this day."],
+    ),
+  )
+  var screen = timed_screen(busy_day, moment)
+  expect answer_rows(screen.press("")).join("\n") == rows.join("\n")
+}
+
+test "a version that starts or ends at midnight has no time on the day beside it" {
+  var screen =
+    timed_screen(busy_day, each("2009-12-31 12:00", "2016-03-02 12:00", "2016-03-03 12:00"))
+  expect answer_rows(screen.press("")).size == 1
+}
+
+test "the line follows the selection, and nothing else moves as it comes and goes" {
+  var screen = timed_screen(busy_day, "2016-03-01")
+  expect screen.press("").text().lines()[21].contains("Key for C1")
+
+  frame = screen.press(down)
+  expect frame.text().lines()[21].contains("Key for C2") and answer_rows(frame).size == 1
+  expect not screen.press("qqq").text().contains("this day")
+}
+
+test "it's shown whole on a small screen, and doesn't affect Ctrl-Y or Enter" {
+  var screen = timed_screen(busy_day, "2016-03-01", size: each((80, 6), (30, 9), (80, 24)))
+  expect rows_of(screen.press("")).join(" ").contains("C1 has 2 keys at other times on this day.")
+  _ = screen.press("{ctrl_y}\r")
+  expect Clipboard.texts == ["1"] and screen.app.is_accepted
+}
+
 table Press           | keys: Str {
   letter_a            | "a"
   letter_p            | "p"
