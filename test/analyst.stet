@@ -8,14 +8,18 @@ import tasks
 import extra/tui
 
 // Four rows for each member, the newest first. Each was renamed in 2005 and 2010, and has a gap in
-// 2015.
-fn history(member_count: Int) -> Text {
+// 2015. `starts_at` follows each start date, and `ends_at` each end date.
+fn history(member_count: Int, starts_at: Str = "", ends_at: Str = "") -> Text {
   var text = "surrogate_key,member_id,name,valid_from,valid_to\n"
   for member in 0..member_count {
-    text.add("{member}4,C{member},Zenith Group #{member}#,2016-01-01,\n")
-    text.add("{member}3,C{member},Blue Harbor #{member}#,2010-01-01,2015-01-01\n")
-    text.add("{member}2,C{member},Acme Industries #{member}#,2005-01-01,2010-01-01\n")
-    text.add("{member}1,C{member},Acme Tools #{member}#,2000-01-01,2005-01-01\n")
+    text.add("{member}4,C{member},Zenith Group #{member}#,2016-01-01{starts_at},\n")
+    for (digit, name, start, end) in [
+      (3, "Blue Harbor", "2010-01-01", "2015-01-01"),
+      (2, "Acme Industries", "2005-01-01", "2010-01-01"),
+      (1, "Acme Tools", "2000-01-01", "2005-01-01"),
+    ] {
+      text.add("{member}{digit},C{member},{name} #{member}#,{start}{starts_at},{end}{ends_at}\n")
+    }
   }
 
   text
@@ -31,6 +35,29 @@ fn wait_for(terminal: net.Conn, edit screen: tui.Pane, text: Str) {
 
 // Finds the member with the number `wanted` by its first name, and returns with one of its keys.
 pub fn find_a_key(member_count: Int, wanted: Int) {
+  io.save("history.csv", history(member_count))
+
+  // Two steps back by version reach the start of the gap, and one more by day leaves it.
+  play(member_count, wanted, [
+    ("tools #{wanted}#", "was Acme Tools #{wanted}#, 2000-01-01 to 2004-12-31"),
+    ("\t\t\t\x1b[D\x1b[D", "No version of C{wanted} covers 2015-01-01."),
+    ("\t\x1b[D", "Key for C{wanted} on 2014-12-31: {wanted}3"),
+  ])
+}
+
+// The same for a file whose times have decimals and zones.
+pub fn find_a_timed_key(member_count: Int, wanted: Int) {
+  io.save("history.csv", history(member_count, " 09:30:00.250000+02:00", "T07:30:00.25Z"))
+  play(member_count, wanted, [
+    ("tools #{wanted}#", "#, 2000-01-01 07:30:00 until 2005-01-01 07:30:00"),
+    ("\t\t\t\x1b[D\x1b[D", "No version of C{wanted} covers 2015-01-01 07:30:00.25 UTC."),
+    ("", "C{wanted} has 1 key at another time on this day."),
+    ("\t\x1b[D", "Key for C{wanted} on 2014-12-31 07:30:00.25 UTC: {wanted}3"),
+  ])
+}
+
+// Types each step's keys and waits for its text. Enter then has to print the member's third key.
+fn play(member_count: Int, wanted: Int, steps: [(Str, Str)]) {
   program = settings.program("PROGRAM") else panic("PROGRAM isn't set")
   options = exec.Start {
     input: :terminal,
@@ -40,7 +67,6 @@ pub fn find_a_key(member_count: Int, wanted: Int) {
     input_permit: exec.any_input(),
   }
 
-  io.save("history.csv", history(member_count))
   :started(child) = exec.start("{program} history.csv", options) else panic("it didn't start")
   terminal = Exec.stream(child, :input) else panic("it has no terminal")
   var screen = tui.Pane.new(80, 24, 0)
@@ -49,14 +75,11 @@ pub fn find_a_key(member_count: Int, wanted: Int) {
     edit screen,
     "{member_count.with_commas()} of {member_count.with_commas()} members",
   )
-  terminal.add("tools #{wanted}#".bytes)
-  wait_for(terminal, edit screen, "was Acme Tools #{wanted}#, 2000-01-01 to 2004-12-31")
+  for (keys, text) in steps {
+    terminal.add(keys.bytes)
+    wait_for(terminal, edit screen, text)
+  }
 
-  // Two steps back by version reach the start of the gap, and one more by day leaves it.
-  terminal.add("\t\t\t\x1b[D\x1b[D".bytes)
-  wait_for(terminal, edit screen, "No version of C{wanted} covers 2015-01-01.")
-  terminal.add("\t\x1b[D".bytes)
-  wait_for(terminal, edit screen, "Key for C{wanted} on 2014-12-31: {wanted}3")
   terminal.add("\r".bytes)
 
   // Read to the end, since it can't end while the terminal's buffer is full.

@@ -1,4 +1,4 @@
-// Runs the built program on a million rows, which takes an optimized build a second or two.
+// Runs the built program on a million rows of each kind, which takes an optimized build seconds.
 import io
 import ./analyst
 
@@ -12,4 +12,5 @@ fn main() {
   }
 
   analyst.find_a_key(member_count: 250_000, wanted: 123_456)
+  analyst.find_a_timed_key(member_count: 250_000, wanted: 123_456)
 }
