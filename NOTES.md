@@ -40,5 +40,5 @@ None.
 - "Now" is the whole second at which the program starts. It's in UTC for a timed file with zones, and otherwise in the user's time zone. If the grain is a day, only its date counts.
 - The table and the line beneath a hit drop a time's fraction, and don't round it. In a timed file, a name beneath a hit is cut short to leave room for its times.
 - The other keys on the day shown are those of the member's versions that are valid at some time on that day, but not at the chosen moment. In a timed file their line is left blank if there are none, so that nothing jumps.
-- The table of versions is left out on a screen of fewer than 18 rows.
+- The table of versions is left out on a screen of fewer than 18 rows. With fewer than 10, a timed file also loses the rule above the answer.
 - With five rows or fewer, or a long key on a very small screen, the answer line is hidden or cut short, and so is the line under it. Enter still returns the key.
