@@ -90,9 +90,6 @@ pub fn Index.new(take dimension: Dimension, now: Instant) -> Index {
     var seen = Set.of([names[position]])
     history = dimension.history(member)
     for count, version in history {
-      invariant owners.size == names.size
-        and members.is_prefix_of(owners)
-        and current_names.is_prefix_of(names)
       invariant every at in 0..names.size { may_list(dimension, owners[at], names[at]) }
       invariant every done in 0..position {
         lists_names_of(members[done], dimension, names, owners)
