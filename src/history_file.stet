@@ -297,10 +297,7 @@ fn parse_row(
 // Adds a start and an end to the survey, and reads them by the grain that it then has.
 fn parse_interval(row: Size, from: Str, to: Str, layout: Layout, edit survey: Survey) -> Interval {
   spec period = Period { from, to }
-  claim if succeeds {
-    period.is_valid(inclusion(layout, survey.grain))
-      and period.describes(result, inclusion(layout, survey.grain))
-  }
+  claim if succeeds { period.describes(result, inclusion(layout, survey.grain)) }
 
   claim if succeeds {
     survey.first_with_zone is none or survey.first_without_zone is none

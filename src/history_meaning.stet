@@ -108,10 +108,11 @@ spec fn Period.until(self, included: Grain?) -> Int? {
   end.at + if end.form is :bare_date { whole_day } else { grain.nanos }
 }
 
-// Whether an interval has this start, and just the moments from then until this end.
+// Whether it's valid, and an interval has its start and just the moments from then until its end.
 pub spec fn Period.describes(self, valid: Interval, included: Grain?) -> Bool {
   opaque
-  written_in(@from) is some(start)
+  @is_valid(included)
+    and written_in(@from) is some(start)
     and start.at == since_1970(valid.start)
     and every moment: Instant {
       valid.contains(moment)
