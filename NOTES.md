@@ -1,7 +1,7 @@
 # Notes
 
 ## Open questions about the spec
-None.
+- If what's typed is one member's id and another's exact name, which should be selected? For now it's the one with the name, as rule 6 requires, and the one with the id comes next. An id ignores neither case nor accents, but a name does, so this happens if one member's id is ACME and another was ever named Acme.
 
 ## Rules that must always hold
 1. I see a member at most once in the results, however many of its versions match.
@@ -13,6 +13,8 @@ None.
 7. I'm never given a key that the file leaves blank or null, and any other comes back just as it's written, less the spaces around it.
 8. I'm told of other keys on the day shown exactly when the selected member has some.
 9. A file with no times is read, shown and answered by whole days.
+10. If I type a member's id, that member is among the hits.
+11. If what I type is nobody's id, the hits and their order depend on the names alone.
 
 ## Other rules
 - Rows are numbered as in a spreadsheet, so blank rows count, and a line break inside a cell doesn't. Malformed CSV is reported by line.
@@ -29,10 +31,13 @@ None.
 - Spaces of any kind around a cell are ignored, though a quoted cell has to have them inside its quotes. Blank rows are ignored, and so is the ASCII case of a heading. A heading that's repeated is refused.
 - The history can't come from standard input, and the program won't start unless that's the terminal. `old-names <(command)` works.
 - A member's current name is the one that's valid now. Failing that it's the latest to have started, or the first if none has. A version that's never valid only counts if the member has no other kind. The current name doesn't follow the chosen moment.
-- Members that don't match are hidden, so that Enter can't return the key of one.
+- Members that match by neither a name nor their id are hidden, so that Enter can't return the key of one.
 - All the typed words have to match within one name. Any kind of space separates them, and spaces alone count as nothing typed. With nothing typed, members are in alphabetical order.
 - A name is exact if it differs from what's typed only in case, accents or spacing. Case and accents are just what the search ignores. Spacing is the spaces at either end, and the kind and number of those between two words. The order of the words and the punctuation count. With nothing typed, no name is exact.
 - A member ranks by its best name, whether current, past or planned. Exact names come before all others. Among those, one whose accents agree with what's typed comes first, and then a current one. After that, and among the rest, the better match comes first, then the shorter name, and then a current one.
+- An id only matches whole and as the file writes it, including its case, its leading zeros and any spaces inside it. Spaces of any kind at either end of what's typed are ignored. Surrogate keys aren't searched.
+- The member whose id is typed comes after all those that have had an exact name, and before the other hits, which keep their order. If it has had an exact name itself, it keeps its place among those.
+- That member's id is picked out as matched letters are, even if one of its names matches too. An id that's too long for its 24 columns is cut short as usual.
 - A hit shows the best of its other matching names by those same rules, even if the current name matches too. A name that starts after now is shown as "will be".
 - That name is dated by the latest stretch of versions that had it, including any gaps between them. A version that's never valid only counts if the name has no other kind.
 - Typing selects the best hit and leaves the moment alone.
