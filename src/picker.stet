@@ -21,7 +21,7 @@ pub type Picker {
   claim every member in @hits.value { @index.dimension.members.has(member) }
   // No member is listed twice.
   claim @hits.value.all_distinct(member => @index.dimension.members.at(member).natural_key)
-  // The hits are the members that have had a name like what's typed now.
+  // The hits are the members that have had a name like what's typed now, or have that as their id.
   claim if @index.value.is_ranked_in_full(@typed) {
     @index.value.misses_nobody(@typed, @hits.value) and @index.value.all_match(@typed, @hits.value)
   }

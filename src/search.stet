@@ -1,4 +1,4 @@
-// Finds members by their current and other names.
+// Finds members by their current and other names, and by their ids.
 import idmap { Id }
 import text_search
 import unicode
@@ -6,8 +6,9 @@ import extra/fuzzy
 import ./instant { Instant }
 import ./dimension { Dimension, Member }
 import ./exact { Exactness, FullName }
+import ./history_meaning { trimmed }
 import ./interval { Interval }
-import ./spaces { with_single_spaces }
+import ./spaces { trim_spaces, with_single_spaces }
 import ./version { Version }
 
 pub type Index {
@@ -163,13 +164,20 @@ pub spec fn Index.misses_nobody(self, typed: Str, hits: [Id<Member>]) -> Bool {
   }
 }
 
-// Whether each of `hits` has had a matching name.
-pub spec fn Index.all_match(self, typed: Str, hits: [Id<Member>]) -> Bool {
-  every member in hits {
-    any version in @dimension.versions.values {
-      @dimension.is_version_of(version, member) and matches(typed, version.name)
-    }
+spec fn Index.has_had_match(self, member: Id<Member>, typed: Str) -> Bool {
+  any version in @dimension.versions.values {
+    @dimension.is_version_of(version, member) and matches(typed, version.name)
   }
+}
+
+// Whether what's typed is this member's natural key, which the analyst knows as its id.
+pub spec fn Index.has_id(self, member: Id<Member>, typed: Str) -> Bool {
+  @dimension.members.get(member) is some(found) and found.natural_key == trimmed(typed)
+}
+
+// Whether each of `hits` has had a matching name, or has the id that's typed.
+pub spec fn Index.all_match(self, typed: Str, hits: [Id<Member>]) -> Bool {
+  every member in hits { @has_had_match(member, typed) or @has_id(member, typed) }
 }
 
 spec fn is_exact(typed: Str, searched: Str) -> Bool {
@@ -196,7 +204,8 @@ pub spec fn Index.has_exact_first(self, typed: Str, hits: [Id<Member>]) -> Bool 
   }
 }
 
-// Returns the members that have a matching name, each ranked by its best.
+// Returns the members that have had an exact name, then the one whose id is typed, and then the
+// rest of those that have had a matching name.
 pub fn Index.search(self, typed: Str) -> List<Id<Member>> {
   claim every member in result { @dimension.members.has(member) }
   claim result.all_distinct(member => @dimension.members.at(member).natural_key)
@@ -204,6 +213,20 @@ pub fn Index.search(self, typed: Str) -> List<Id<Member>> {
   claim if @is_ranked_in_full(typed) { @all_match(typed, result) }
   claim if @is_ranked_in_full(typed) { @has_exact_first(typed, result) }
 
+  (hits, exact_count) = @search_names(typed)
+  member = @member_with_id(typed) else return hits
+  (exact, rest) = (hits[..exact_count], hits[exact_count..])
+  if exact.has(member) { return hits }
+  exact + [member] + rest.filter(other => other != member)
+}
+
+pub fn Index.member_with_id(self, typed: Str) -> Id<Member>? {
+  @dimension.members.find(trim_spaces(typed))
+}
+
+// Returns the members that have a matching name, each ranked by its best, and how many of them have
+// had an exact one.
+fn Index.search_names(self, typed: Str) -> (List<Id<Member>>, Size) {
   matching = rank_names(@names, typed)
   exact = @exact_names(matching, typed)
 
@@ -212,7 +235,7 @@ pub fn Index.search(self, typed: Str) -> List<Id<Member>> {
     every member: Id<Member> { @has_had_exactly(member, typed) == @owns_any(member, exact) }
   }
 
-  @owners_of(exact, matching)
+  (@owners_of(exact, matching), @owners_of(exact, []).size)
 }
 
 spec fn Index.owns_any(self, member: Id<Member>, positions: [Size]) -> Bool {

@@ -132,6 +132,61 @@ test "among exact names, the typed accents come first, and then a current name" 
   expect members_found(index, "muller") == ["C1", "C3", "C2"]
 }
 
+test "an id finds its member, under its current name, whatever spaces are around it" {
+  space = each(samples.spaces)
+  expect customers_found(each("C1", "{space}C1", "C1{space} ")) == ["Zenith Group"]
+}
+
+test "it has to be the whole id as it's written, and not a surrogate key" {
+  ids = [
+    "C1",
+    "c1",
+    "C10",
+    "7",
+    "007",
+    "S 12",
+    "S  12",
+    "S\u{a0}12",
+    "S12",
+    "É1",
+    "E\u{301}1",
+    "E1",
+  ]
+  index = index_of(ids.map(id => ("101", id, "Birch", "2010-01-01", "")))
+  for id in ids { expect members_found(index, id) == [id] }
+  expect members_found(index, each("S", "12", "07", "C100", "s12", "C1 C10", "101")).is_empty()
+}
+
+test "the member with the id goes ahead of the names that match, and is still one hit" {
+  index = index_of([
+    ("1", "A", "Dock 12", "2010-01-01", ""),
+    ("2", "B", "Dock 12 North", "2010-01-01", ""),
+    ("3", "12", each("Birch", "Dock 12 Old", "Pier 1 Gate 2"), "2010-01-01", ""),
+    ("4", "C", "Dock 12 North East", "2010-01-01", ""),
+  ])
+  expect members_found(index, "12") == ["12", "A", "B", "C"]
+}
+
+test "but a member that has had just that name is still the one selected" {
+  index = index_of([
+    ("1", "ACME", each("Birch", "Acme Ltd"), "2010-01-01", ""),
+    ("2", "A", "Acme Co", "2010-01-01", ""),
+    ("3", "B", "Acme", "2010-01-01", "2015-01-01"),
+    ("4", "B", "Cedar", "2015-01-01", ""),
+  ])
+  expect members_found(index, "ACME") == ["B", "ACME", "A"]
+}
+
+test "a member that has had its own id as a name keeps its place among the exact names" {
+  index = index_of([
+    ("1", "ACME", "Acme", "2010-01-01", "2015-01-01"),
+    ("2", "ACME", "Birch", "2015-01-01", ""),
+    ("3", "A", "Acme Co", "2010-01-01", ""),
+    ("4", "B", "Acme", "2010-01-01", ""),
+  ])
+  expect found(index, "ACME") == ["Acme", "Birch < Acme", "Acme Co"]
+}
+
 test "an old name is dated by all the versions in a row that had it" {
   index = index_of([
     ("1", "A", "Acme", "2010-01-01", "2012-01-01"),
@@ -442,6 +497,37 @@ test "whatever name is typed, the hits and the names beneath them are in the rig
 
   check_order(renames, typed, today)
   for (_, name) in renames { check_order(renames, name, today) }
+}
+
+// The rows are searched twice, and the second time one member has what's typed as its id. The hits
+// are told by their current versions' keys, which that doesn't change.
+test "an id brings its member in just after the exact names, and moves nobody else" (
+  renames: Renames,
+  drawn: Spelled,
+  today: samples.Offset,
+) {
+  rows = renamed(renames)
+  by_name = Index.new(Dimension.of(rows), nth_day(today))
+  owner = rows.first()?.member else return
+  owner_key = by_name.hit(member_of(by_name.dimension, owner), "").current.key
+  for typed in [drawn] + renames.map(((_, name)) => name) {
+    id = typed.text().trim_prefix(typed.spacing.around).trim_suffix(typed.spacing.around)
+    with_id = rows.map(row => if row.member == owner { Version { ..row, member: id } } else { row })
+    by_id = Index.new(Dimension.of(with_id), nth_day(today))
+
+    var expected = keys_found(by_name, typed.text())
+    exact = Set.of(renames.filter(((_, name)) => name.words == typed.words).map(named => named.0))
+    if not exact.has(renames[0].0) {
+      expected.retain(key => key != owner_key)
+      expected.insert(exact.size, owner_key)
+    }
+
+    expect keys_found(by_id, typed.text()) == expected
+  }
+}
+
+fn keys_found(index: Index, typed: Str) -> List<Text> {
+  index.search(typed).map(member => copy index.hit(member, typed).current.key)
 }
 
 test "each of 400 products that are named by their sizes is selected by its own name" {
