@@ -126,7 +126,7 @@ fn search_line(edit picker: Picker) {
   ui.row(gap: 2, () => {
     ui.label("Name", style: muted)
     var typed = copy picker.typed
-    _ = ui.text_input("name", edit typed, placeholder: "type a current or an old name")
+    _ = ui.text_input("name", edit typed, placeholder: "type a current or an old name, or an id")
     if typed != picker.typed { picker.search_for(typed) }
 
     members = picker.index.dimension.members.by_id.size()
@@ -240,12 +240,14 @@ fn show_hit(picker: Picker, position: Size) {
   require position < picker.hits.value.size
   spec index = picker.index.value
   claim heading.calls.size == 1
-  claim before heading(version, _) {
+  claim before heading(version, _, _) {
     search.is_current(version, index.dimension, picker.hits.value[position], index.now)
   }
 
-  hit = picker.index.value.hit(picker.hits.value[position], picker.typed)
-  heading(hit.current, picker.typed)
+  member = picker.hits.value[position]
+  hit = picker.index.value.hit(member, picker.typed)
+  is_id_typed = picker.index.value.member_with_id(picker.typed) == member
+  heading(hit.current, picker.typed, is_id_typed)
 
   if hit.other is some(other) { other_name_line(other, picker) }
 }
@@ -265,10 +267,10 @@ fn other_name_line(other: OtherName, picker: Picker) {
   })
 }
 
-fn heading(current: Version, typed: Str) {
+fn heading(current: Version, typed: Str, is_id_typed: Bool) {
   ui.row(gap: 2, () => {
     ui.styled_text(name_runs(current.name, typed), wraps: false, width: :fill)
-    ui.label(current.member, style: muted, width: :at_most(24))
+    ui.label(current.member, style: if is_id_typed { matched } else { muted }, width: :at_most(24))
   })
 }
 

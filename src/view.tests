@@ -60,7 +60,7 @@ fn selection_after(keys: Str) -> Text { ui.highlighted_text(frame_after(keys)) }
 
 test "it starts with every member listed" {
   expect rows_of(frame_after(""))[..5] == [
-    "Name type a current or an old name 3 of 3 members",
+    "Name type a current or an old name, or an id 3 of 3 members",
     "Date ← 2024-06-01 → by [day] month year version",
     "Blue Harbor C2",
     "Café Müller C3",
@@ -86,6 +86,39 @@ test "they're picked out in a name with ß too" {
   var screen = Screen.new(Dimension.of(versions([("1", "A", "GROẞE Straße 5", "2010-01-01", "")])))
   runs = screen.press("asse 5").runs().flat_map(row => row)
   expect runs.filter(run => run.style.color == :yellow).map(run => copy run.text) == ["aße", "5"]
+}
+
+fn picked_out(frame: tui.Frame) -> List<Text> {
+  runs = frame.runs().flat_map(row => row)
+  runs
+    .filter(run => run.style.color == :yellow and run.style.bold and not run.style.dim)
+    .map(run => copy run.text)
+}
+
+test "an id that's typed is picked out, whether or not its hit is selected, and no other id is" {
+  var screen = Screen.new(Dimension.of(versions([
+    ("1", "C1", "Zenith", "2010-01-01", ""),
+    ("2", "C10", "Depot c1", "2010-01-01", ""),
+  ])))
+  expect picked_out(screen.press("C")) == ["c"]
+  expect picked_out(screen.press("1 ")) == ["C1", "c1"]
+  expect picked_out(screen.press(down)) == ["C1", "c1"]
+}
+
+test "a hit by its id still shows the names that match" {
+  var screen = Screen.new(Dimension.of(versions([
+    ("1", "12", "Dock 12", "2010-01-01", "2015-01-01"),
+    ("2", "12", "Pier 1 Gate 2", "2015-01-01", ""),
+  ])))
+  frame = screen.press("12")
+  expect rows_of(frame)[2..4] == ["Pier 1 Gate 2 12", "was Dock 12, 2010-01-01 to 2014-12-31"]
+  expect picked_out(frame) == ["1", "2", "12", "12"]
+}
+
+test "a long id is found when it's pasted, and picked out as far as it's shown" {
+  id = "0123456789abcdef".repeat(4)
+  var screen = Screen.new(Dimension.of(versions([("1", id, "Acme", "2010-01-01", "")])))
+  expect picked_out(screen.press("\x1b[200~{id}\r\n\x1b[201~")) == ["{id.first_bytes(23)}…"]
 }
 
 test "it says so if nothing matches, and recovers" {
@@ -326,6 +359,7 @@ table Press           | keys: Str {
   letter_a            | "a"
   letter_p            | "p"
   letter_z            | "z"
+  an_id               | "M1"
   erase               | "\x7f"
   next_hit            | "\x1b[B"
   previous_hit        | "\x1b[A"
@@ -348,7 +382,7 @@ fn Model.step(self) -> Str { ["day", "month", "year", "version"][@tabs % 4] }
 
 fn Model.press(edit self, press: Press, member: Int?) {
   match press {
-    :letter_a | :letter_p | :letter_z => @typed.add(press.keys)
+    :letter_a | :letter_p | :letter_z | :an_id => @typed.add(press.keys)
     :erase => _ = @typed.pop()
     :later => @offset = @offset_after(1, member)
     :earlier => @offset = @offset_after(-1, member)
@@ -385,7 +419,10 @@ fn Model.covering(self, member: Int?, offset: Int) -> Size? {
 }
 
 fn Model.members_found(self) -> Set<Int> {
-  matching = @sketches.filter(sketch => has_in_order(samples.names[sketch.name], @typed))
+  matching = @sketches.filter(sketch => {
+    has_in_order(samples.names[sketch.name], @typed.lower_ascii()) or @typed == "M{sketch.member}"
+  })
+
   Set.of(matching.map(sketch => Int(sketch.member)))
 }
 
@@ -422,6 +459,9 @@ fn check_frame(frame: tui.Frame, model: Model, has_table: Bool) -> Int? {
 
   listed = rows[2..rows.size - 2].filter_map(row => member_in(row))
   expect Set.of(listed) == model.members_found() and Set.of(listed).size == listed.size
+
+  ids = listed.map(number => "M{number}")
+  expect picked_out(frame).filter(text => ids.has(text)) == ids.filter(id => id == model.typed)
 
   member = member_in(ui.highlighted_text(frame))
   covering = model.covering(member, model.offset)
