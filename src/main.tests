@@ -53,6 +53,10 @@ fn printed_after(arguments: Str, keys: Str, expected: Str) -> Text {
   app = start_command(arguments, has_piped_output: true, has_terminal: true)
   press(app, "", "Esc quit")
   press(app, keys, expected)
+  printed_by_enter(app)
+}
+
+fn printed_by_enter(app: HostProcess) -> Text {
   app.type_text("\r")
   expect app.wait_for_exit(1s) == 0
   app.stdout()
@@ -379,5 +383,111 @@ test "now decides the current name, whatever --date says" with scenarios {
     app = open("TZ=UTC0 t.csv --date 1950-01-01")
     press(app, "c", "will be Cedar, from {after}")
     expect screen(app).lines()[3].contains("Birch")
+  })
+}
+
+const with_ids = header + """
+  1,C-100,Acme Tools,2009-03-01,2014-07-01
+  2,C-100,Zenith Group,2014-07-01,
+  3,C-1001,Birch,2010-01-01,
+  4,C-200,Depot C-100 North,2010-01-01,
+  5,007,Cedar,2010-01-01,
+  6,7,Delta,2010-01-01,2012-01-01
+  7,c-100,Elm,2010-01-01,
+  """
+
+fn with_ids_open(scene: fn(HostProcess)) {
+  on_machine(() => {
+    write_file("ids.csv", with_ids)
+    app = start_command("ids.csv --date 2012-01-01", has_piped_output: true, has_terminal: true)
+    press(app, "", "or an id")
+    scene(app)
+  })
+}
+
+// Returns the lines between the first two rules, with single spaces between their words.
+fn hit_lines(app: HostProcess) -> List<Text> {
+  shown = screen(app)
+  lines = shown.lines()
+  between_rules = lines.split_where(line => line.contains("──"))[1]
+  between_rules.map(line => line.words().list().join(" ")).filter(line => line != "")
+}
+
+test "an id selects its member, ahead of a name that has it" with scenarios {
+  with_ids_open(app => {
+    press(app, "C-100", "2 of 6 members")
+    expect hit_lines(app) == ["Zenith Group C-100", "Depot C-100 North C-200"]
+    expect screen(app).contains("Key for C-100 on 2012-01-01: 1")
+
+    (keys, printed) = each(("", "1\n"), ("\x1b[B", "4\n"))
+    app.type_text(keys)
+    expect printed_by_enter(app) == printed
+  })
+}
+
+test "part of an id finds only names" with scenarios {
+  with_ids_open(app => {
+    press(app, "C-1001", "1 of 6 members")
+    expect hit_lines(app) == ["Birch C-1001"]
+    expect screen(app).contains("Key for C-1001 on 2012-01-01: 3")
+    press(app, "\x7f", "Key for C-100 on 2012-01-01: 1")
+    expect hit_lines(app) == ["Zenith Group C-100", "Depot C-100 North C-200"]
+    press(app, "\x7f", "1 of 6 members")
+    expect hit_lines(app) == ["Depot C-100 North C-200"] and printed_by_enter(app) == "4\n"
+  })
+}
+
+test "an id's case counts" with scenarios {
+  with_ids_open(app => {
+    press(app, "c-100", "2 of 6 members")
+    expect hit_lines(app) == ["Elm c-100", "Depot C-100 North C-200"]
+    expect printed_by_enter(app) == "7\n"
+  })
+}
+
+test "its leading zeros count too, but not the spaces around it" with scenarios {
+  with_ids_open(app => {
+    press(app, " 007 ", "1 of 6 members")
+    expect hit_lines(app) == ["Cedar 007"] and printed_by_enter(app) == "5\n"
+  })
+}
+
+test "a surrogate key finds nobody" with scenarios {
+  with_ids_open(app => {
+    press(app, "5", "0 of 6 members")
+    expect hit_lines(app) == ["No member has had a name like that."]
+  })
+}
+
+test "a member that's found by its id has no key on a date that it doesn't cover" with scenarios {
+  with_ids_open(app => {
+    press(app, "7", "No version of 7 covers 2012-01-01.")
+    expect hit_lines(app) == ["Delta 7"]
+    press(app, "\r", "There's no key to return.")
+    press(app, "\x1b[D", "Key for 7 on 2011-12-31: 6")
+    expect printed_by_enter(app) == "6\n"
+  })
+}
+
+test "a space inside an id counts, and a timed file answers for it as usual" with scenarios {
+  on_machine(() => {
+    write_file(
+      "t.csv",
+      header + """
+        1,S 12,Acme,2010-01-01 08:00,2016-03-01 09:00
+        2,S 12,Birch,2016-03-01 09:00,
+        3,S12,Cedar,2010-01-01 08:00,
+        """,
+    )
+    spaced = open("t.csv --date 2016-03-01")
+    press(spaced, "S 12", "1 of 2 members")
+    expect hit_lines(spaced) == ["Birch S 12"]
+    expect line_under(spaced, "Key for S 12 on 2016-03-01 00:00:00: 1")
+      == "S 12 has 1 key at another time on this day."
+
+    joined = start_command("t.csv --date 2016-03-01", has_piped_output: true, has_terminal: true)
+    press(joined, "", "Esc quit")
+    press(joined, "S12", "1 of 2 members")
+    expect hit_lines(joined) == ["Cedar S12"] and printed_by_enter(joined) == "3\n"
   })
 }

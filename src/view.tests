@@ -194,6 +194,10 @@ test "Ctrl-Y copies the key that's shown, once, and the picker stays open" {
   expect Clipboard.texts == ["103", "102"] and not screen.session.has_quit()
 }
 
+test "it copies the key of a member that was found by its id too" {
+  expect rows_of(frame_after("C1{ctrl_y}")).last() == "Copied 103." and Clipboard.texts == ["103"]
+}
+
 test "the clipboard is left alone if there's no key" {
   expect rows_of(frame_after("{each("cafe", "qqq")}{ctrl_y}")).last() == "There's no key to copy."
   expect Clipboard.put never called

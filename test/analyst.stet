@@ -33,7 +33,8 @@ fn wait_for(terminal: net.Conn, edit screen: tui.Pane, text: Str) {
   }
 }
 
-// Finds the member with the number `wanted` by its first name, and returns with one of its keys.
+// Finds the member with the number `wanted` by its first name and then by its id, and returns with
+// one of its keys.
 pub fn find_a_key(member_count: Int, wanted: Int) {
   io.save("history.csv", history(member_count))
 
@@ -42,6 +43,9 @@ pub fn find_a_key(member_count: Int, wanted: Int) {
     ("tools #{wanted}#", "was Acme Tools #{wanted}#, 2000-01-01 to 2004-12-31"),
     ("\t\t\t\x1b[D\x1b[D", "No version of C{wanted} covers 2015-01-01."),
     ("\t\x1b[D", "Key for C{wanted} on 2014-12-31: {wanted}3"),
+    // Ctrl-U empties the field.
+    ("\x15", "Key for C0 on 2014-12-31: 03"),
+    ("C{wanted}", "Key for C{wanted} on 2014-12-31: {wanted}3"),
   ])
 }
 
