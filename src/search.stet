@@ -235,7 +235,7 @@ fn Index.search_names(self, typed: Str) -> (List<Id<Member>>, Size) {
     every member: Id<Member> { @has_had_exactly(member, typed) == @owns_any(member, exact) }
   }
 
-  (@owners_of(exact, matching), @owners_of(exact, []).size)
+  @owners_of(exact, matching)
 }
 
 spec fn Index.owns_any(self, member: Id<Member>, positions: [Size]) -> Bool {
@@ -243,21 +243,18 @@ spec fn Index.owns_any(self, member: Id<Member>, positions: [Size]) -> Bool {
 }
 
 // Returns the members that own the names at `first` and then at `rest`, in that order but only
-// once.
-fn Index.owners_of(self, first: [Size], rest: [Size]) -> List<Id<Member>> {
-  claim every member in result { @dimension.members.has(member) }
-  claim result.all_distinct(member => @dimension.members.at(member).natural_key)
+// once, and how many of them own one at `first`.
+fn Index.owners_of(self, first: [Size], rest: [Size]) -> (List<Id<Member>>, Size) {
+  claim every member in result.0 { @dimension.members.has(member) }
+  claim result.0.all_distinct(member => @dimension.members.at(member).natural_key)
   claim every member: Id<Member> {
-    result.has(member) == (@owns_any(member, first) or @owns_any(member, rest))
+    result.0.has(member) == (@owns_any(member, first) or @owns_any(member, rest))
   }
 
-  claim every j in 0..result.size {
-    every i in 0..j {
-      if @owns_any(result[j], first) { @owns_any(result[i], first) }
-    }
-  }
+  claim result.1 <= result.0.size
+  claim every at, member in result.0 { @owns_any(member, first) == (at < result.1) }
 
-  var members = List<Id<Member>>(), seen = Set<Id<Member>>()
+  var members = List<Id<Member>>(), seen = Set<Id<Member>>(), first_count: Size = 0
   ranking = first + rest
   for rank, position in ranking {
     invariant every member in seen { members.has(member) }
@@ -269,9 +266,10 @@ fn Index.owners_of(self, first: [Size], rest: [Size]) -> List<Id<Member>> {
     if seen.has(member) { continue }
     seen.add(member)
     members.push(member)
+    if rank < first.size { first_count = members.size }
   }
 
-  members
+  (members, first_count)
 }
 
 // Returns the positions of the names that match, the best first.
