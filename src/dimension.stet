@@ -61,6 +61,24 @@ pub spec fn Dimension.is_version_of(self, version: Version, member: Id<Member>) 
     and version.member == @members.at(member).natural_key
 }
 
+// Returns the member that has this natural key, if any row names it.
+pub fn Dimension.find_member(self, natural_key: Str) -> Id<Member>? {
+  claim every member: Id<Member> {
+    (result == member) == (@members.has(member) and @members.at(member).natural_key == natural_key)
+  }
+
+  claim if result is none {
+    every version in @versions.values { version.member != natural_key }
+  }
+
+  // Every stored version has an id, and so is linked to its member.
+  prove every at in 0..@versions.size() {
+    @versions.at(@versions.id_at(at)) == @versions.values[at]
+  }
+
+  @members.find(natural_key)
+}
+
 // Returns the member's versions, the earliest first.
 pub fn Dimension.history(self, member: Id<Member>) -> List<read Version> {
   require @members.has(member)

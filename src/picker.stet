@@ -25,9 +25,11 @@ pub type Picker {
   claim if @index.value.is_ranked_in_full(@typed) {
     @index.value.misses_nobody(@typed, @hits.value) and @index.value.all_match(@typed, @hits.value)
   }
-  // Those that have had just that name come first.
+  claim @index.value.finds_id(@typed, @hits.value)
+  // Those that have had just that name come first, and then the one with that id.
   claim if @index.value.is_ranked_in_full(@typed) {
     @index.value.has_exact_first(@typed, @hits.value)
+      and @index.value.has_id_next(@typed, @hits.value)
   }
   claim @selected < @hits.value.size or @hits.value.is_empty()
 

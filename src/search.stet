@@ -204,6 +204,24 @@ pub spec fn Index.has_exact_first(self, typed: Str, hits: [Id<Member>]) -> Bool 
   }
 }
 
+// Whether `hits` has the member of each row that has what's typed as its id.
+pub spec fn Index.finds_id(self, typed: Str, hits: [Id<Member>]) -> Bool {
+  every version in @dimension.versions.values {
+    if version.member == trimmed(typed) {
+      any member in hits { @dimension.is_version_of(version, member) }
+    }
+  }
+}
+
+// Whether only members that have had an exact name come before the one whose id is typed.
+pub spec fn Index.has_id_next(self, typed: Str, hits: [Id<Member>]) -> Bool {
+  every j in 0..hits.size {
+    every i in 0..j {
+      if @has_id(hits[j], typed) { @has_had_exactly(hits[i], typed) }
+    }
+  }
+}
+
 // Returns the members that have had an exact name, then the one whose id is typed, and then the
 // rest of those that have had a matching name.
 pub fn Index.search(self, typed: Str) -> List<Id<Member>> {
@@ -212,21 +230,58 @@ pub fn Index.search(self, typed: Str) -> List<Id<Member>> {
   claim if @is_ranked_in_full(typed) { @misses_nobody(typed, result) }
   claim if @is_ranked_in_full(typed) { @all_match(typed, result) }
   claim if @is_ranked_in_full(typed) { @has_exact_first(typed, result) }
+  claim @finds_id(typed, result)
+  claim if @is_ranked_in_full(typed) { @has_id_next(typed, result) }
+
+  // An id adds or moves its own member, and no other.
+  spec by_name = @search_names(typed).0
+  claim if @member_with_id(typed) is some(owner) {
+    result.filter(other => other != owner) == by_name.filter(other => other != owner)
+  } else {
+    result == by_name
+  }
 
   (hits, exact_count) = @search_names(typed)
   member = @member_with_id(typed) else return hits
-  (exact, rest) = (hits[..exact_count], hits[exact_count..])
-  if exact.has(member) { return hits }
-  exact + [member] + rest.filter(other => other != member)
+  if hits[..exact_count].has(member) { hits } else { placed_at(hits, exact_count, member) }
+}
+
+// Returns the hits with this member at `place`, and not further down.
+fn placed_at(hits: [Id<Member>], place: Size, member: Id<Member>) -> List<Id<Member>> {
+  proved require place <= hits.size and not hits[..place].has(member)
+  claim every other: Id<Member> { result.has(other) == (other == member or hits.has(other)) }
+  claim if hits.all_distinct(other => other) { result.all_distinct(other => other) }
+  claim result.filter(other => other != member) == hits.filter(other => other != member)
+  claim every at, other in result {
+    (other == member) == (at == place)
+      and if at < place { other == hits[at] } else { at == place or hits[place..].has(other) }
+  }
+
+  hits[..place] + [member] + hits[place..].filter(other => other != member)
 }
 
 pub fn Index.member_with_id(self, typed: Str) -> Id<Member>? {
-  @dimension.members.find(trim_spaces(typed))
+  claim every member: Id<Member> { (result == member) == @has_id(member, typed) }
+  claim if result is none {
+    every version in @dimension.versions.values { version.member != trimmed(typed) }
+  }
+
+  @dimension.find_member(trim_spaces(typed))
 }
 
 // Returns the members that have a matching name, each ranked by its best, and how many of them have
 // had an exact one.
 fn Index.search_names(self, typed: Str) -> (List<Id<Member>>, Size) {
+  claim every member in result.0 { @dimension.members.has(member) }
+  claim result.0.all_distinct(member => @dimension.members.at(member).natural_key)
+  claim result.1 <= result.0.size
+  claim if @is_ranked_in_full(typed) { @misses_nobody(typed, result.0) }
+  claim if @is_ranked_in_full(typed) {
+    every at, member in result.0 {
+      @has_had_match(member, typed) and @has_had_exactly(member, typed) == (at < result.1)
+    }
+  }
+
   matching = rank_names(@names, typed)
   exact = @exact_names(matching, typed)
 
