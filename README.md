@@ -1,6 +1,6 @@
 # old-names
 
-A full-screen picker that finds a member of a warehouse dimension by any name that it has had, and gives you the surrogate key that was valid on a date, or at a time, that you choose.
+A full-screen picker that finds a member of a warehouse dimension by any name that it has had, or by its id, and gives you the surrogate key that was valid on a date, or at a time, that you choose.
 
 ```text
  Name  acme                                                      2 of 5 members
@@ -27,13 +27,15 @@ Build it with `stet release -o out/old-names`. Then:
 
 | Key | What it does |
 |-|-|
-| Typing | Searches every name for each word's letters in order, ignoring case and accents. An exact name, which differs only in those or in spacing, comes first |
+| Typing | Searches every name for each word's letters in order, ignoring case and accents. An exact name, which differs only in those or in spacing, comes first. A member's id finds it too |
 | ↑ ↓ | Selects a member |
 | ← → | Moves the date, which starts as now or `--date`. It keeps any time of day |
 | Tab | Changes that step: a day, a month, a year, or to just where a version starts or ends |
 | Ctrl-Y | Copies the key. On Linux this needs wl-copy, xclip or xsel |
 | Enter | Prints the key and exits, if there is one |
 | Esc | Exits with no key |
+
+An id has to be typed whole and as the file writes it, so case and leading zeros count, though spaces at either end don't. Its member comes first, with the id picked out. But if what you typed is also an exact name, the members that have had that name come first. Surrogate keys aren't searched.
 
 It exits with 0 if it printed a key, 1 after Esc, 2 if it can't start, and 130 after Ctrl-C.
 
@@ -43,7 +45,7 @@ It's UTF-8 CSV with a header and a row for each version, in any order. Commas, s
 | Column | To use another | What it holds |
 |-|-|-|
 | `surrogate_key` | `--key` | The version's key |
-| `member_id` | `--member` | The natural key that a member's versions share |
+| `member_id` | `--member` | The member's id: the natural key that its versions share |
 | `name` | `--name` | The member's name in that version |
 | `valid_from` | `--from` | The first valid day or moment, as in 2020-01-31 or 2020-01-31 14:30:00 |
 | `valid_to` | `--to` | The first day or moment that's **no longer** valid. Blank, or any time on 9999-12-31, means no end |
@@ -87,8 +89,10 @@ The time after "until" is the first that's no longer valid. The table leaves out
 **Searching:**
 - Every name that a member has had is in the index under that member, and no other name is.
 - The list of hits never has a member twice.
-- The hits are just the members that have had a name which matches what's typed. This holds if extra/fuzzy's ranking has just the names that it gives a score, and that is only tested.
-- On that same condition, the members that have had an exact name come before all the other hits, and typing selects the first. Telling whether a name is exact is only tested.
+- If what's typed, less the spaces at its ends, is the id in some row, that row's member is among the hits.
+- An id adds or moves only its own member. If what's typed is nobody's id, the hits are just those of the search by name, in the same order.
+- The hits are just the members that have had a name which matches what's typed, and any whose id it is. This holds if extra/fuzzy's ranking has just the names that it gives a score, and that is only tested.
+- On that same condition, the members that have had an exact name come before all the other hits, no other comes before the member whose id is typed, and typing selects the first hit. Telling whether a name is exact is only tested.
 - A hit is given its member's current name. It's also given another of that member's names that matches, whenever something is typed and there's such a name. That one is exact if any such name is.
 
 **The key:**
@@ -106,11 +110,11 @@ The proofs take the claims of Stet's libraries as given, including what CSV and 
 - That the screen opens once a file has loaded, and that you're shown the reason if it hasn't.
 - Which names match what's typed, including that a name matches itself in any case and that all match when nothing is typed.
 - Which names are exact, and that an exact name always matches.
-- The rest of the order of hits, including accents and current names among exact ones, and of the names that could go beneath a hit. Generated names compare both with a model.
+- The rest of the order of hits, including accents, current names and the member with the id among exact ones, and of the names that could go beneath a hit. Generated names compare both with a model.
 - The order of the table's rows, and the dates beneath a hit.
 - Which keystroke does what, how far a step moves the date, and what the time is now.
 - How a time is written on the screen or in a message. Generated timed files compare the answer line, the number of other keys and what's refused with a model.
-- Drawing: a hit's name and the line beneath it, the highlight, a row of the table, the wording of the line about other keys, the message on the last line, and what fits on a small screen. Random keystrokes compare the hits, the date, the table, the answer line, the clipboard and Enter with a model.
+- Drawing: a hit's name and the line beneath it, the highlight, the letters or the id that's picked out, a row of the table, the wording of the line about other keys, the message on the last line, and what fits on a small screen. Random keystrokes compare the hits, the date, the table, the answer line, the clipboard and Enter with a model.
 - The clipboard, against stand-ins for the desktop's programs.
 
 The files and programs that it may use are checked at run time, against the limits in package.stet.
