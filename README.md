@@ -77,6 +77,8 @@ A file's *grain* is the largest unit that all its starts and ends fall on: a day
 
 The time after "until" is the first that's no longer valid. The table leaves out fractions of a second, but they still count. If you only know the day, watch for that last line, and step by version to see each key.
 
+**There's no grain of a minute or an hour, so `--inclusive-end` can leave a gap.** An end of 23:59 gains only a second, and so does an end of midnight at +02, which is 22:00 in UTC. If the next version starts a minute or a day after that end, no version covers the rest of that minute or day.
+
 ## What's proved
 **Loading,** from the file's text, the separator that was found for it and the options:
 - Each row below the header that isn't blank becomes one version, with that row's number, key, member and name. Those three are its cells as written, less only the spaces around them. No row is dropped, and no key is there twice.

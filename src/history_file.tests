@@ -130,6 +130,14 @@ test "an inclusive end lasts one grain longer, even if a later row sets that, or
     == [samples.at("2020-01-01 00:00:00.01"), samples.at("2020-01-02"), none]
 }
 
+test "an inclusive end of 23:59, or of midnight at +02, gains only a second" {
+  (period, end) = each(
+    ("2010-01-01 00:00,2020-01-01 23:59", "2020-01-01 23:59:01"),
+    ("2010-01-01 00:00+02,2020-01-02 00:00+02", "2020-01-01 22:00:01"),
+  )
+  expect interval_of(period, inclusive).end == samples.at(end)
+}
+
 test "whether a time runs backward depends on its zone, and on the grain if the end is inclusive" {
   expect interval_of("2020-01-01 10:00+02,2020-01-01 08:00Z", Layout {}).is_empty()
 
