@@ -89,23 +89,26 @@ The time after "until" is the first that's no longer valid. The table leaves out
 - Text with no fault is never refused. A row that's refused by its number really has a fault, and a column that's called missing really is.
 
 **Searching:**
-- Every name that a member has had is in the index under that member, and no other name is.
+- Every name that a member has had is searched for that member, and no other name is.
 - The list of hits never has a member twice.
-- If what's typed, less the spaces at its ends, is the id in some row, that row's member is among the hits.
-- An id adds or moves only its own member. If what's typed is nobody's id, the hits are just those of the search by name, in the same order.
-- The hits are just the members that have had a name which matches what's typed, and any whose id it is. This holds if extra/fuzzy's ranking has just the names that it gives a score, and that is only tested.
-- On that same condition, the members that have had an exact name come before all the other hits, no other comes before the member whose id is typed, and typing selects the first hit. Telling whether a name is exact is only tested.
-- A hit is given its member's current name. It's also given another of that member's names that matches, whenever something is typed and there's such a name. That one is exact if any such name is.
+- If you type a member's id, with or without spaces at its ends, that member is among the hits.
+- In the hits that the search returns, an id adds or moves only its own member. If what you type is nobody's id, they're just the hits by name, in the same order.
+- A hit has its member's current name. If what you type matches another of that member's names, the hit has one of those too, and an exact one if there is one.
+- A new search selects the first hit.
 
-**The key:**
-- The answer line has the key of a version of the selected member whose interval contains the chosen moment. It says "No version covers" exactly when that member has none.
-- The table has only that member's versions. It includes one that covers the moment, if there is one, and marks only those that do. In a file of dates, the end that's written for an interval is its last valid day.
-- The line about other keys is drawn exactly when the selected member has a version that's valid at some time on the chosen day, but not at the chosen moment. The number in it is only tested.
-- The screen opens at the moment that `--date` was read as, or at its midnight if the grain is a day. It doesn't open if that has a zone and the file has none.
-- The key that's printed or copied is the key of such a version. With none, Enter doesn't exit and nothing is copied.
-- If the screen ends with a key accepted, that one line is printed and the exit code is 0. Otherwise no key is printed. Nothing else writes to standard output, apart from `--help` and the screen, which only draws while the terminal has taken its place.
+Two more rules rest on something that's only tested: that the matching library, extra/fuzzy, lists every name that matches and no other.
+- The hits are just the members that have had a matching name, and the one whose id you typed.
+- Members that have had an exact name come first. The one whose id you typed is next, unless it's among them.
 
-The proofs take the claims of Stet's libraries as given, including what CSV and a date's text mean. They don't rule out a panic. On the screen they stop at the text of the answer line, and at the version that a hit or a row of the table is drawn from.
+**The key.** The *right key* is that of the selected member's version that's valid at the chosen moment.
+- The answer line has the right key. It says "No version covers" exactly when the member has no such version.
+- Only the right key is ever printed or copied. If there's none, nothing is.
+- If the screen ends with a key accepted, that one line is printed and the exit code is 0. Otherwise no key is printed. Nothing else writes to standard output, apart from `--help` and the screen, which draws on the terminal instead.
+- The table has only the selected member's versions. It includes the one that's valid at the chosen moment, if there is one, and marks no other. In a file of dates, the end that's shown is the last valid day.
+- The line about other keys is drawn exactly when the selected member has a version that's valid at some time on the chosen day, but not at the chosen moment.
+- The screen opens at the moment that `--date` was read as, or at that day's midnight in a file of dates. It doesn't open if `--date` has a zone and the file has none.
+
+**Where the proofs stop.** They're about the search text, the selected member and the moment as the program holds them. That those follow your keys is only tested. On the screen, the proofs cover the text of the answer line, and which version a hit or a row of the table is drawn from, but not the drawing itself. They take the claims of Stet's libraries as given, including what CSV and a date's text mean, and they don't rule out a panic.
 
 ## What's only tested
 - Finding the separator, the line number for malformed CSV, and the wording of other messages.
@@ -114,9 +117,11 @@ The proofs take the claims of Stet's libraries as given, including what CSV and 
 - Which names are exact, and that an exact name always matches.
 - The rest of the order of hits, including accents, current names and the member with the id among exact ones, and of the names that could go beneath a hit. Generated names compare both with a model.
 - The order of the table's rows, and the dates beneath a hit.
-- Which keystroke does what, how far a step moves the date, and what the time is now.
+- Which keystroke does what, including that the search gets just what you typed, and that Enter doesn't exit without a key.
+- That the list on the screen has each of the search's hits in its place, and that the key which Enter prints is the one that was last shown.
+- Reading `--date`, how far a step moves the date, and what the time is now.
 - How a time is written on the screen or in a message. Generated timed files compare the answer line, the number of other keys and what's refused with a model.
-- Drawing: a hit's name and the line beneath it, the highlight, the letters or the id that's picked out, a row of the table, the wording of the line about other keys, the message on the last line, and what fits on a small screen. Random keystrokes compare the hits, the date, the table, the answer line, the clipboard and Enter with a model.
+- Drawing: a hit's name and the line beneath it, the highlight, the letters or the id that's picked out, a row of the table, the wording and the number in the line about other keys, the message on the last line, and what fits on a small screen. Random keystrokes compare the hits, the date, the table, the answer line, the clipboard and Enter with a model.
 - The clipboard, against stand-ins for the desktop's programs.
 
 The files and programs that it may use are checked at run time, against the limits in package.stet.
