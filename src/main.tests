@@ -491,3 +491,60 @@ test "a space inside an id counts, and a timed file answers for it as usual" wit
     expect hit_lines(joined) == ["Cedar S12"] and printed_by_enter(joined) == "3\n"
   })
 }
+
+// Types the search in a new run, and returns the hits and what Enter prints.
+fn searched(rows: Str, keys: Str, options: Str = "") -> (List<Text>, Text) {
+  write_file("rows.csv", header + rows)
+  app = start_command("rows.csv {options}", has_piped_output: true, has_terminal: true)
+  press(app, "", "Esc quit")
+  app.type_text(keys)
+  _ = tasks.sleep(100ms)
+  (hit_lines(app), printed_by_enter(app))
+}
+
+test "a curly apostrophe and a straight one find each other" with scenarios {
+  on_machine(() => {
+    rows = "1,C1,O’Brien Ltd,2010-01-01,\n2,C2,Tom O'Brien Ltd,2010-01-01,"
+    expect searched(rows, "O'Brien Ltd") == (["O’Brien Ltd C1", "Tom O'Brien Ltd C2"], "1\n")
+    expect searched(rows, "Tom O’Brien Ltd") == (["Tom O'Brien Ltd C2"], "2\n")
+  })
+}
+
+test "a long dash and full-width letters are found by plain ones, and shown as written"
+    with scenarios {
+  on_machine(() => {
+    rows = """
+      1,C1,Acme – North,2010-01-01,2015-01-01
+      2,C1,Birch,2015-01-01,
+      3,C2,Ａｃｍｅ,2010-01-01,
+      """
+    beneath = "was Acme – North, 2010-01-01 to 2014-12-31"
+    expect searched(rows, "Acme - North", "--date 2012-01-01") == (["Birch C1", beneath], "1\n")
+    expect searched(rows, "acme", "--date 2012-01-01")
+      == (["Ａｃｍｅ C2", "Birch C1", beneath], "3\n")
+  })
+}
+
+const two_darcys = """
+  1,C1,D’Arcy,2010-01-01,
+  2,C2,D'Arcy,2010-01-01,2012-01-01
+  3,C2,Elm,2012-01-01,
+  """
+
+test "among exact names, the apostrophe that was typed comes first" with scenarios {
+  on_machine(() => {
+    beneath = "was D'Arcy, 2010-01-01 to 2011-12-31"
+    expect searched(two_darcys, "D'Arcy") == (["Elm C2", beneath, "D’Arcy C1"], "3\n")
+    expect searched(two_darcys, "D’Arcy") == (["D’Arcy C1", "Elm C2", beneath], "1\n")
+  })
+}
+
+test "a name, Down and Enter in one burst print the second hit's key" with scenarios {
+  on_machine(() => {
+    write_file("rows.csv", header + two_darcys)
+    app = start_command("rows.csv", has_piped_output: true, has_terminal: true)
+    press(app, "", "Esc quit")
+    app.type_text("D'Arcy\x1b[B\r")
+    expect app.wait_for_exit(1s) == 0 and app.stdout() == "1\n"
+  })
+}
