@@ -60,6 +60,18 @@ pub const spaces: List<Char> = List
   .filter_map(code => Char.of(u32(code)))
   .filter(char => "{char}".is_blank())
 
+// Each character that counts as a plain one, and that plain one, as README.md lists them.
+pub const lookalikes: List<(Char, Char)> = "‘’ʼ".char_list().map(char => (char, '\''))
+  + "“”".char_list().map(char => (char, '"'))
+  + "\u{2010}\u{2011}\u{2012}\u{2013}\u{2014}\u{2015}\u{2212}".char_list().map(char => (char, '-'))
+  + List.filled_by(94, at => (nth_char(0xff01 + at), nth_char(Int('!') + at)))
+
+fn nth_char(code: Int) -> Char { Char.of(u32(code)) else panic("{code} isn't a character") }
+
+pub fn plain_form(text: Str) -> Text {
+  text.char_list().map(char => "{lookalikes.first_where(pair => pair.0 == char)?.1 else char}").join("")
+}
+
 pub fn nth_day(offset: Int) -> Instant {
   Instant(day("2020-02-24").date().plus_days(offset) else panic("an offset is small"))
 }

@@ -277,6 +277,43 @@ test "and it selects that member, ahead of one whose name has more" (name: Name,
   if not name.is_blank() { expect found(index, name) == ["{longer} < {name}", longer] }
 }
 
+// Only an exact name comes ahead of another member's id, so that shows whether an old name is one.
+fn is_found_exactly(name: Str, typed: Str) -> Bool {
+  index = index_of([
+    ("1", trim_spaces(typed), "", "2010-01-01", ""),
+    ("2", " owner", name, "2010-01-01", "2020-01-01"),
+    ("3", " owner", "", "2020-01-01", ""),
+  ])
+  members_found(index, typed).first() == " owner"
+}
+
+type Pieces = List<(Piece, u8)> where 1 <= it.size <= 6
+type Piece = Text where it.size <= 8
+
+test "any name is exact for its plain form, and its plain form for it" (pieces: Pieces) {
+  name = pieces
+    .map(((text, choice)) => "{text}{samples.lookalikes[choice % samples.lookalikes.size].0}")
+    .join("")
+  plain = samples.plain_form(name)
+  expect is_found_exactly(name, plain) and is_found_exactly(plain, name)
+}
+
+test "just the listed characters count as plain punctuation or digits" {
+  set_time_limit(120s)
+  for (char, plain) in samples.lookalikes { expect is_found_exactly("x{char}y", "x{plain}y") }
+
+  signs = List.filled_by(94, at => u8('!' + at)).filter(byte => not byte.is_letter())
+  all_signs = searchable(signs.utf8_lossy())
+  for code in 0x80..0x1_0000 {
+    char = Char.of(u32(code)) else continue
+
+    // A symbol such as ≠ is a plain one with an accent.
+    if query("x{char}").score("x") is not none or unicode.nfd("{char}") != "{char}" { continue }
+    is_listed = samples.lookalikes.any(pair => pair.0 == char and not unicode.is_letter(pair.1))
+    expect (query("{char}").score(all_signs) is not none) == is_listed
+  }
+}
+
 test "every kind of space that's typed counts as a plain one" {
   index = Index.new(customers(), day("2024-06-01"))
   typed = each(" ", "acme tools", "tools acme", " e ", "r  b", "acme zenith")
@@ -402,7 +439,7 @@ test "an old name is dated by a whole stretch of days on which the member had it
 
 // A generated name. Two are exact for each other just if they have the same `words`, so the model
 // doesn't have to compare their text.
-data Spelled { words: Words, has_accents: Bool, is_upper: Bool, spacing: Spacing }
+data Spelled { words: Words, has_accents: Bool, is_upper: Bool, spacing: Spacing, form: Form }
 type Words = List<Word> where 1 <= it.size <= 3
 
 table Word | plain: Str | accented: Str {
@@ -412,6 +449,13 @@ table Word | plain: Str | accented: Str {
   as_word  | "As"       | "Ås"
   city     | "Lodz"     | "Łódź"
   white    | "Weiß"     | "We\u{301}iß"
+}
+
+// The ways to write two of the characters in those words.
+table Form | two: Str | slash: Str {
+  plain    | "2"      | "/"
+  wide_two | "２"     | "/"
+  all_wide | "２"     | "\u{ff0f}"
 }
 
 table Spacing | between: Str | around: Str {
@@ -425,21 +469,28 @@ fn Spelled.words_as_written(self) -> List<Str> {
   @words.map(word => if @has_accents { word.accented } else { word.plain })
 }
 
+fn Form.of(self, text: Str) -> Text { text.replace("2", @two).replace("/", @slash) }
+
+fn Spelled.forms(self) -> List<Text> { @words.map(word => @form.of(word.plain)) }
+
 fn Spelled.text(self) -> Text {
-  joined = @spacing.around + @words_as_written().join(@spacing.between) + @spacing.around
+  joined = @spacing.around + @form.of(@words_as_written().join(@spacing.between)) + @spacing.around
   if @is_upper { unicode.upper(joined) } else { joined }
 }
 
 // Where a name belongs among the hits, the lowest first, or none if it doesn't match.
 fn Spelled.place(self, typed: Spelled, is_current: Bool) -> (Int, Int, Int, Bool)? {
   tier = if @words != typed.words {
-    4
+    8
   } else {
-    2 * Int(@words_as_written() != typed.words_as_written()) + Int(not is_current)
+    4 * Int(@forms() != typed.forms())
+      + 2 * Int(@words_as_written() != typed.words_as_written())
+      + Int(not is_current)
   }
 
-  searched = searchable(@text())
-  (tier, -(try query(typed.text()).score(searched)), searched.size, not is_current)
+  searched = searchable(Spelled { ..self, form: :plain }.text())
+  score = try query(Spelled { ..typed, form: :plain }.text()).score(searched)
+  (tier, -score, searched.size, not is_current)
 }
 
 type Renames = List<(samples.Few, Spelled)> where it.size <= 12
