@@ -15,6 +15,7 @@
 9. A file with no times is read, shown and answered by whole days.
 10. If I type a member's id, that member is among the hits.
 11. If what I type is nobody's id, the hits and their order depend on the names alone.
+12. I can find a member, as an exact name, by typing the plain form of any name that it has had.
 
 ## Other rules
 - Rows are numbered as in a spreadsheet, so blank rows count, and a line break inside a cell doesn't. Malformed CSV is reported by line.
@@ -33,8 +34,8 @@
 - A member's current name is the one that's valid now. Failing that it's the latest to have started, or the first if none has. A version that's never valid only counts if the member has no other kind. The current name doesn't follow the chosen moment.
 - Members that match by neither a name nor their id are hidden, so that Enter can't return the key of one.
 - All the typed words have to match within one name. Any kind of space separates them, and spaces alone count as nothing typed. With nothing typed, members are in alphabetical order.
-- A name is exact if it differs from what's typed only in case, accents or spacing. Case and accents are just what the search ignores. Spacing is the spaces at either end, and the kind and number of those between two words. The order of the words and the punctuation count. With nothing typed, no name is exact.
-- A member ranks by its best name, whether current, past or planned. Exact names come before all others. Among those, one whose accents agree with what's typed comes first, and then a current one. After that, and among the rest, the better match comes first, then the shorter name, and then a current one.
+- A name is exact if it differs from what's typed only in case, accents, spacing or the forms of the characters that README.md lists. Case and accents are just what the search ignores. Spacing is the spaces at either end, and the kind and number of those between two words. The order of the words and any other punctuation count. With nothing typed, no name is exact.
+- A member ranks by its best name, whether current, past or planned. Exact names come before all others. Among those, one that has each of the listed characters in the form that was typed comes first, whatever its case. Within each of those two groups, one whose accents agree with what's typed comes first, and then a current one. After that, and among the rest, the better match comes first, then the name whose plain form is shorter, and then a current one.
 - An id only matches whole and as the file writes it, including its case, its leading zeros and any spaces inside it. Spaces of any kind at either end of what's typed are ignored. Surrogate keys aren't searched.
 - The member whose id is typed comes after all those that have had an exact name, and before the other hits, which keep their order. If it has had an exact name itself, it keeps its place among those.
 - That member's id is picked out as matched letters are, even if one of its names matches too. An id that's too long for its 24 columns is cut short as usual.

@@ -35,6 +35,17 @@ Build it with `stet release -o out/old-names`. Then:
 | Enter | Prints the key and exits, if there is one |
 | Esc | Exits with no key |
 
+In a name, and in a search by name, these count as their plain forms, both for matching and for being exact:
+
+| Characters | Count as |
+|-|-|
+| ‘, ’ and ʼ (U+2018, U+2019 and U+02BC) | `'` |
+| “ and ” (U+201C and U+201D) | `"` |
+| The hyphens and dashes U+2010 to U+2015, and the minus sign U+2212 | `-` |
+| The full-width U+FF01 to U+FF5E, as in Ａｃｍｅ | Their ASCII twins |
+
+Among exact names, those that have these characters in the forms that you typed come first. Other punctuation counts as it is. Names are shown as they're written, and ids and keys aren't converted.
+
 An id has to be typed whole and as the file writes it, so case and leading zeros count, though spaces at either end don't. Its member comes first, with the id picked out. But if what you typed is also an exact name, the members that have had that name come first. Surrogate keys aren't searched.
 
 It exits with 0 if it printed a key, 1 after Esc, 2 if it can't start, and 130 after Ctrl-C.

@@ -1,28 +1,38 @@
 // Whether a name is the very one that was typed. The matcher can't tell, since it scores each word
 // by itself.
 import unicode
+import ./forms { with_plain_forms }
 import ./spaces { is_space, with_single_spaces }
 
-// An exact name differs from what's typed only in case, accents or spacing. The best comes first.
+// An exact name differs from what's typed only in case, accents, spacing or the forms of its
+// characters. The best comes first.
 pub type Exactness = same_accents | other_accents | inexact
 
 // What's typed, prepared for comparing with many names.
-pub type FullName { is_blank: Bool, spelling: Text, letters: Text, length: Size }
+pub type FullName { is_blank: Bool, spelling: Text, letters: Text, forms: Text, length: Size }
 
 pub fn FullName.new(typed: Str) -> FullName {
-  spelling = spelling_of(typed)
+  spelling = with_plain_forms(spelling_of(typed))
   letters = without_accents(spelling)
   length = letters.char_list().count(char => adds_length(char))
-  FullName { is_blank: typed.is_blank(), spelling, letters, length }
+  FullName { is_blank: typed.is_blank(), spelling, letters, forms: forms_of(typed), length }
 }
 
 pub fn FullName.exactness(self, name: Str) -> Exactness {
   if @rules_out(name) { return :inexact }
 
-  spelling = spelling_of(name)
+  spelling = with_plain_forms(spelling_of(name))
   if spelling == @spelling { return :same_accents }
   if without_accents(spelling) == @letters { :other_accents } else { :inexact }
 }
+
+// Whether an exact name, as it's written, has its characters in the forms that were typed.
+pub fn FullName.has_forms_of(self, name: Str) -> Bool { forms_of(name) == @forms }
+
+// The same, for any exact name that has only plain forms.
+pub fn FullName.has_plain_forms(self) -> Bool { @forms == @letters }
+
+fn forms_of(name: Str) -> Text { without_accents(spelling_of(name)) }
 
 // A quick test that spares most names the comparison. Nearly all that match end in another letter
 // than what's typed, or are longer.

@@ -7,6 +7,7 @@ test exactness {
   "οδος", "ΟΔΟΣ"                               => :same_accents
   "MÜLLER", "Mu\u{308}ller"                    => :same_accents
   "김철수", unicode.nfd("김철수")              => :same_accents
+  "o'neil", "O’Neil"                           => :same_accents
   "muller", "Müller"                           => :other_accents
   "mùller", "Müller"                           => :other_accents
   "lodz", "Łódź"                               => :other_accents
@@ -15,8 +16,14 @@ test exactness {
   "acme tools", "AcmeTools"                    => :inexact
   "store 12 1", "Store 1 21"                   => :inexact
   "acme", "Acme."                              => :inexact
-  "o'neil", "O’Neil"                           => :inexact
+  "o'neil", "O`Neil"                           => :inexact
   "김", "기"                                   => :inexact
+}
+
+test "the forms that were typed count in their places, whatever the case and accents" {
+  typed = FullName("ａ l’ete d'or")
+  expect typed.has_forms_of("Ａ  L’Été d'Or")
+  expect not typed.has_forms_of(each("A l’ete d'or", "ａ l'ete d’or", "ａ l‘ete d'or"))
 }
 
 test "with nothing typed, not even a blank name is exact" {

@@ -69,7 +69,9 @@ pub const lookalikes: List<(Char, Char)> = "‘’ʼ".char_list().map(char => (c
 fn nth_char(code: Int) -> Char { Char.of(u32(code)) else panic("{code} isn't a character") }
 
 pub fn plain_form(text: Str) -> Text {
-  text.char_list().map(char => "{lookalikes.first_where(pair => pair.0 == char)?.1 else char}").join("")
+  text.char_list()
+    .map(char => "{lookalikes.first_where(pair => pair.0 == char)?.1 else char}")
+    .join("")
 }
 
 pub fn nth_day(offset: Int) -> Instant {

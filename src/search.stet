@@ -6,6 +6,7 @@ import extra/fuzzy
 import ./instant { Instant }
 import ./dimension { Dimension, Member }
 import ./exact { Exactness, FullName }
+import ./forms { with_plain_forms }
 import ./history_meaning { trimmed }
 import ./interval { Interval }
 import ./spaces { trim_spaces, with_single_spaces }
@@ -19,6 +20,8 @@ pub type Index {
   // breaks its last ties by position, so a current name comes ahead of the same name in the past.
   // Each is in its `searchable` form.
   names: List<Text>,
+  // How those are written, by their positions, where that's different.
+  written: Map<Size, Text>,
   // The member that each of `names` belongs to.
   owners: List<Id<Member>>,
 }
@@ -76,6 +79,7 @@ pub fn Index.new(take dimension: Dimension, now: Instant) -> Index {
   owners.sort_by(member => text_search.fold(current_version(dimension, member, now).name))
 
   var names = owners.map(member => searchable(current_version(dimension, member, now).name))
+  var written = Map<Size, Text>()
 
   // The lists only grow, so a name stays listed once its member is done.
   spec members = owners
@@ -88,7 +92,10 @@ pub fn Index.new(take dimension: Dimension, now: Instant) -> Index {
     invariant every done in 0..position { lists_names_of(members[done], dimension, names, owners) }
 
     member = owners[position]
-    var seen = Set.of([names[position]])
+    current = current_version(dimension, member, now).name
+    if current != names[position] { written[position] = current }
+
+    var seen = Set.of([current])
     history = dimension.history(member)
     for count, version in history {
       invariant every at in 0..names.size { may_list(dimension, owners[at], names[at]) }
@@ -96,32 +103,37 @@ pub fn Index.new(take dimension: Dimension, now: Instant) -> Index {
         lists_names_of(members[done], dimension, names, owners)
       }
 
-      invariant every name in seen { is_listed(member, name, names, owners) }
-      invariant every done in 0..count { seen.has(searchable(history[done].name)) }
+      invariant every name in seen { is_listed(member, searchable(name), names, owners) }
+      invariant every done in 0..count { seen.has(history[done].name) }
 
+      if seen.has(version.name) { continue }
+      seen.add(version.name)
       searched = searchable(version.name)
-      if seen.has(searched) { continue }
-      seen.add(searched)
+      if searched != version.name { written[names.size] = version.name }
       names.push(searched)
       owners.push(member)
     }
   }
 
-  Index { dimension, now, names, owners }
+  Index { dimension, now, names, written, owners }
 }
 
 // Case never matters, since people remember a name but not how the warehouse capitalizes it.
 fn query(typed: Str) -> fuzzy.Query {
-  fuzzy.query(unicode.lower_simple(unicode.fold_full(with_single_spaces(typed))))
+  fuzzy.query(with_plain_forms(unicode.lower_simple(unicode.fold_full(with_single_spaces(typed)))))
+}
+
+// Returns a name as the matcher is given it.
+fn searchable(name: Str) -> Text {
+  if name.is_ascii() { name } else { converted(name, needs_folding(name)) }
 }
 
 // The matcher ignores case a letter at a time, so it can't tell that ß is SS. A name with such a
 // letter is folded for it. Any other keeps its capitals, which the ranking can use.
-fn searchable(name: Str) -> Text {
-  if name.is_ascii() { return name }
+fn needs_folding(name: Str) -> Bool { unicode.fold_full(name) != unicode.lower_simple(name) }
 
-  folded = unicode.fold_full(name)
-  if folded == unicode.lower_simple(name) { name } else { folded }
+fn converted(text: Str, is_folded: Bool) -> Text {
+  with_plain_forms(if is_folded { unicode.fold_full(text) } else { text })
 }
 
 // Returns where each character that matched starts in the name.
@@ -132,8 +144,9 @@ pub fn match_offsets(typed: Str, name: Str) -> List<Size> {
 
   // For each byte of `searched`, the character that it came from.
   var origins = List<Size>()
+  is_folded = needs_folding(name)
   for (origin, char) in unicode.char_indices(name) {
-    origins.grow_by(unicode.fold_full("{char}").size, origin)
+    origins.grow_by(converted("{char}", is_folded).size, origin)
   }
 
   offsets.map(offset => origins[offset])
@@ -335,8 +348,8 @@ fn rank_names(names: [Text], typed: Str) -> List<Size> {
   query(typed).best_match_indexes(names, names.size)
 }
 
-// Returns those of the positions that have an exact name. The typed accents come first, and then
-// current names. Ties keep their order.
+// Returns those of the positions that have an exact name. The typed forms come first, then the
+// typed accents, and then current names. Ties keep their order.
 fn Index.exact_names(self, positions: [Size], typed: Str) -> List<Size> {
   claim every at in 0..@names.size {
     result.has(at) == (positions.has(at) and is_exact(typed, @names[at]))
@@ -345,7 +358,9 @@ fn Index.exact_names(self, positions: [Size], typed: Str) -> List<Size> {
   full_name = FullName(typed)
 
   // Any number of members may share a name, so each is only compared once.
-  var known = Map<Text, Exactness>(), found = List<(Exactness, Size)>()
+  var known = Map<Text, Exactness>(), known_forms = Map<Text, Bool>()
+  var found = List<(Int, Size)>()
+  current_count = @dimension.members.by_id.size()
   for count, position in positions {
     invariant every name, exactness in known { exactness == full_name.exactness(name) }
     invariant every at in 0..@names.size {
@@ -356,11 +371,19 @@ fn Index.exact_names(self, positions: [Size], typed: Str) -> List<Size> {
     name = @names[position]
     if full_name.rules_out(name) { continue }
     exactness = known.get_or_insert_by(name, () => full_name.exactness(name))
-    if exactness is not :inexact { found.push((exactness, position)) }
+    if exactness is :inexact { continue }
+
+    has_forms = if @written.get(position) is some(written) {
+      known_forms.get_or_insert_by(written, () => full_name.has_forms_of(written))
+    } else {
+      full_name.has_plain_forms()
+    }
+
+    tier = 4 * Int(not has_forms) + 2 * Int(exactness) + Int(position >= current_count)
+    found.push((tier, position))
   }
 
-  current_count = @dimension.members.by_id.size()
-  found.sort_by_int(((exactness, position)) => 2 * Int(exactness) + Int(position >= current_count))
+  found.sort_by_int(((tier, _)) => tier)
   found.map(((_, position)) => position)
 }
 
@@ -399,7 +422,7 @@ pub fn Index.hit(self, member: Id<Member>, typed: Str) -> Hit {
 
   (wanted, full_name) = (query(typed), FullName(typed))
   stretches = name_stretches(@dimension.history(member))
-  var best: (Int, Int, Int)? = none, other: OtherName? = none
+  var best: (Bool, Int, Int, Int)? = none, other: OtherName? = none
   for at, stretch in stretches {
     invariant (best is none) == (other is none)
     invariant if other is none {
@@ -409,7 +432,8 @@ pub fn Index.hit(self, member: Id<Member>, typed: Str) -> Hit {
     }
 
     invariant if best is some(best_rank) and other is some(chosen) {
-      best_rank.0 == -Int(full_name.exactness(searchable(chosen.name)))
+      best_rank.1 == -Int(full_name.exactness(searchable(chosen.name)))
+        and (not best_rank.0 or is_exact(typed, searchable(chosen.name)))
     }
 
     invariant if other is some(chosen) and not is_exact(typed, searchable(chosen.name)) {
@@ -425,7 +449,9 @@ pub fn Index.hit(self, member: Id<Member>, typed: Str) -> Hit {
     // was.
     searched = searchable(stretch.name)
     score = wanted.score(searched) else continue
-    rank = (-Int(full_name.exactness(searched)), score, -searched.size)
+    exactness = full_name.exactness(searched)
+    has_forms = exactness is not :inexact and full_name.has_forms_of(stretch.name)
+    rank = (has_forms, -Int(exactness), score, -searched.size)
     if best is some(best_rank) and rank < best_rank { continue }
     (best, other) = (rank, stretch)
   }

@@ -151,6 +151,9 @@ test "it has to be the whole id as it's written, and not a surrogate key" {
     "É1",
     "E\u{301}1",
     "E1",
+    "Ｅ1",
+    "E-1",
+    "E–1",
   ]
   index = index_of(ids.map(id => ("101", id, "Birch", "2010-01-01", "")))
   for id in ids { expect members_found(index, id) == [id] }

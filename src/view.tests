@@ -88,6 +88,12 @@ test "they're picked out in a name with ß too" {
   expect runs.filter(run => run.style.color == :yellow).map(run => copy run.text) == ["aße", "5"]
 }
 
+test "they're picked out after a character that counts as a plain one, as it's written" {
+  name = each("", "ẞ ") + "Ｏ’Ⱥb – 5"
+  var screen = Screen.new(Dimension.of(versions([("1", "A", name, "2010-01-01", "")])))
+  expect picked_out(screen.press("o'ⱥ 5")) == ["Ｏ’Ⱥ", "5"]
+}
+
 fn picked_out(frame: tui.Frame) -> List<Text> {
   runs = frame.runs().flat_map(row => row)
   runs
