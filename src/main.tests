@@ -548,3 +548,23 @@ test "a name, Down and Enter in one burst print the second hit's key" with scena
     expect app.wait_for_exit(1s) == 0 and app.stdout() == "1\n"
   })
 }
+
+fn pasted(text: Str) -> Text { "\x1b[200~{text}\x1b[201~" }
+
+test "an invisible mark isn't a letter of a name, or of what's pasted" with scenarios {
+  on_machine(() => {
+    rows = "1,C1,Acme\u{200e},2010-01-01,\n2,C2,Acme A,2010-01-01,"
+    expect searched(rows, "Acme") == (["Acme C1", "Acme A C2"], "1\n")
+    expect searched(rows, pasted("Ac\u{ad}me")) == (["Acme C1", "Acme A C2"], "1\n")
+    expect searched(rows, pasted("\u{202a}C2\u{202c}")) == (["Acme A C2"], "2\n")
+  })
+}
+
+test "a mark after an id doesn't hide an overlap" with scenarios {
+  on_machine(() => {
+    write_file("t.csv", header + "1,C1,Acme,2010-01-01,\n2,C1\u{200e},Birch,2012-01-01,")
+    expect refusal("t.csv")
+      == "old-names: t.csv: member C1 has versions that overlap on 2012-01-01: "
+        + "row 2 (key 1, from 2010-01-01) and row 3 (key 2, from 2012-01-01)\n"
+  })
+}
