@@ -173,6 +173,14 @@ test "a key or a member that's only a no-break space is blank" {
   expect refusal("1,\u{a0},Acme,2020-01-01,") == "row 2: member_id is blank"
 }
 
+test "so is one that's only a mark, but a mark inside one still counts" {
+  mark = each(samples.marks)
+  expect refusal("{mark},C1,Acme,2020-01-01,") == "row 2: surrogate_key is blank"
+  expect refusal("1,{mark},Acme,2020-01-01,") == "row 2: member_id is blank"
+  expect versions_in("{header}1\u{ad}2,C{mark}1,A{mark}b,2020-01-01,", Layout {})
+    == versions([("1\u{ad}2", "C{mark}1", "A{mark}b", "2020-01-01", "")])
+}
+
 test "a key or a member that's NULL is blank" {
   expect refusal("NULL,C1,Acme,2010-01-01,") == "row 2: surrogate_key is blank"
   expect refusal("1,C1,Acme,2010-01-01,\n2,\\N,Birch,2010-01-01,") == "row 3: member_id is blank"
@@ -197,8 +205,8 @@ test "rows are numbered as in a spreadsheet" {
   expect versions_in(text, Layout {}).map(version => version.row) == [2, 5]
 }
 
-test "a blank row is ignored and counted, even above the header or if it's only spaces" {
-  blank = each("", "  ", ",,,,", " , ", "\u{a0}")
+test "a blank row is ignored and counted, even above the header or if it's only spaces or marks" {
+  blank = each("", "  ", ",,,,", " , ", "\u{a0}", "\u{200e}", ",\u{ad} ,,,")
   text = "{blank}\n{header}{blank}\r\n1,C1,Acme,2020-01-01,\n{blank}"
   expect versions_in(text, Layout {}).map(version => version.row) == [4]
 }
@@ -284,10 +292,10 @@ test "a file reads the same with any separator, whatever its cells and blank row
 type Padding = List<u8> where it.size <= 3
 
 fn spaces_in(padding: Padding) -> Text {
-  padding.map(choice => "{samples.spaces[choice % samples.spaces.size]}").join("")
+  padding.map(choice => "{samples.padding[choice % samples.padding.size]}").join("")
 }
 
-test "no spaces around a heading or a cell change what a file says" (
+test "no spaces or marks around a heading or a cell change what a file says" (
   sketch: Sketch,
   before: Padding,
   after: Padding,

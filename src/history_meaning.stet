@@ -13,7 +13,17 @@ pub spec data Entry { key: List<u8>, member: List<u8>, name: List<u8>, period: P
 
 pub spec data Period { from: List<u8>, to: List<u8> }
 
-// A cell as it's written, less only the spaces around it.
+// Whether a code point is a space or an invisible mark, both of which are ignored around a cell.
+pub spec fn is_padding_char(code: Int) -> Bool {
+  is_blank_char(code)
+    or code == 0xad
+    or code == 0x61c
+    or 0x200e <= code <= 0x200f
+    or 0x202a <= code <= 0x202e
+    or 0x2066 <= code <= 0x2069
+}
+
+// A cell as it's written, less only the spaces and marks around it.
 pub spec fn trimmed(cell: [u8]) -> [u8] {
   opaque
   without_last_spaces(without_first_spaces(cell))
@@ -35,7 +45,7 @@ pub spec fn without_last_spaces(cell: [u8]) -> [u8] {
 }
 
 spec fn is_space_at(cell: [u8], at: Int) -> Bool {
-  0 <= at < cell.size and utf8_whole(cell, at) and is_blank_char(utf8_point(cell, at))
+  0 <= at < cell.size and utf8_whole(cell, at) and is_padding_char(utf8_point(cell, at))
 }
 
 spec fn heading_in(cell: [u8]) -> [u8] { trimmed(cell).lower_ascii() }
@@ -69,7 +79,7 @@ pub spec fn entry_in(row: Cells, header: Cells, layout: Layout) -> Entry {
 
 spec fn is_null(cell: [u8]) -> Bool { cell == "NULL" or cell == "null" or cell == `\N` }
 
-pub spec fn has_value(cell: [u8]) -> Bool { not is_blank([cell]) and not is_null(cell) }
+pub spec fn has_value(cell: [u8]) -> Bool { trimmed(cell) != "" and not is_null(cell) }
 
 pub spec fn means_no_end(cell: [u8]) -> Bool {
   cell == ""

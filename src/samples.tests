@@ -60,6 +60,12 @@ pub const spaces: List<Char> = List
   .filter_map(code => Char.of(u32(code)))
   .filter(char => "{char}".is_blank())
 
+// The invisible marks, as README.md lists them.
+pub const marks: List<Char> = "\u{ad}\u{61c}\u{200e}\u{200f}\u{202a}\u{202b}\u{202c}\u{202d}\u{202e}\u{2066}\u{2067}\u{2068}\u{2069}".char_list()
+
+// What's ignored around a cell or an id.
+pub const padding: List<Char> = spaces + marks
+
 // Each character that counts as a plain one, and that plain one, as README.md lists them.
 pub const lookalikes: List<(Char, Char)> = "‘’ʼ".char_list().map(char => (char, '\''))
   + "“”".char_list().map(char => (char, '"'))

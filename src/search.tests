@@ -132,8 +132,8 @@ test "among exact names, the typed accents come first, and then a current name" 
   expect members_found(index, "muller") == ["C1", "C3", "C2"]
 }
 
-test "an id finds its member, under its current name, whatever spaces are around it" {
-  space = each(samples.spaces)
+test "an id finds its member, under its current name, whatever spaces or marks are around it" {
+  space = each(samples.padding)
   expect customers_found(each("C1", "{space}C1", "C1{space} ")) == ["Zenith Group"]
 }
 
@@ -154,6 +154,7 @@ test "it has to be the whole id as it's written, and not a surrogate key" {
     "Ｅ1",
     "E-1",
     "E–1",
+    "E\u{200e}1",
   ]
   index = index_of(ids.map(id => ("101", id, "Birch", "2010-01-01", "")))
   for id in ids { expect members_found(index, id) == [id] }
@@ -277,7 +278,9 @@ test "and it selects that member, ahead of one whose name has more" (name: Name,
     ("2", "B", name, "2010-01-01", "2020-01-01"),
     ("3", "B", longer, "2020-01-01", ""),
   ])
-  if not name.is_blank() { expect found(index, name) == ["{longer} < {name}", longer] }
+  if not name.chars.all(char => samples.padding.has(char)) {
+    expect found(index, name) == ["{longer} < {name}", longer]
+  }
 }
 
 // Only an exact name comes ahead of another member's id, so that shows whether an old name is one.
@@ -551,6 +554,57 @@ test "whatever name is typed, the hits and the names beneath them are in the rig
 
   check_order(renames, typed, today)
   for (_, name) in renames { check_order(renames, name, today) }
+}
+
+type Marks = List<(u8, u8)> where it.size <= 3
+
+// Each pair chooses a place and a mark.
+fn with_marks(text: Str, marks: Marks) -> Text {
+  var chars = text.char_list()
+  for (place, choice) in marks {
+    chars.insert(place % (chars.size + 1), samples.marks[choice % samples.marks.size])
+  }
+
+  chars.map(char => "{char}").join("")
+}
+
+fn unmarked(chars: [Char]) -> List<Char> { chars.filter(char => not samples.marks.has(char)) }
+
+fn letters_picked_out(typed: Str, name: Str) -> List<Char> {
+  match_offsets(typed, name).filter_map(offset => name[offset..].char_list().first())
+}
+
+// Returns all that can be seen of each hit.
+fn seen_of(
+  rows: [Version],
+  typed: Str,
+  today: Int,
+) -> List<(Text, List<Char>, List<Char>, Interval?)> {
+  index = Index.new(Dimension.of(copy rows), nth_day(today))
+  index.search(typed).map(member => {
+    hit = index.hit(member, typed)
+    beneath = hit.other?.name else ""
+    picked_out = letters_picked_out(typed, hit.current.name) + letters_picked_out(typed, beneath)
+    (copy hit.current.key, unmarked(beneath.char_list()), picked_out, hit.other?.used)
+  })
+}
+
+// Half of the rows are given the typed name, so that a member often has it twice.
+test "marks in the names and in what's typed change nothing that can be seen" (
+  drawn: Renames,
+  typed: Spelled,
+  marks: [Marks; 13],
+  today: samples.Offset,
+) {
+  rows = renamed(List.filled_by(drawn.size, at => (drawn[at].0, [typed, drawn[at].1][at % 2])))
+  marked = List.filled_by(rows.size, at => Version {
+    ..rows[at],
+    name: with_marks(rows[at].name, marks[at]),
+  })
+
+  for text in ["", typed.text(), typed.text().first_chars(2)] {
+    expect seen_of(marked, with_marks(text, marks[12]), today) == seen_of(rows, text, today)
+  }
 }
 
 // The rows are searched twice, and the second time one member has what's typed as its id. The hits

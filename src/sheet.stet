@@ -3,6 +3,7 @@
 // csv.Reader has such a number too, but claims nothing about it. This one is proved.
 import csv
 import system
+import ./history_meaning { trimmed }
 
 pub type Cells = List<List<u8>>
 
@@ -34,9 +35,7 @@ spec fn is_csv_from(text: [u8], separator: u8) -> Bool {
 }
 
 pub spec fn is_blank(row: Cells) -> Bool {
-  every cell in row {
-    every char in utf8_chars(cell) { is_blank_char(char) }
-  }
+  every cell in row { trimmed(cell) == "" }
 }
 
 pub type Sheet {
