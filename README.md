@@ -46,6 +46,8 @@ In a name, and in a search by name, these count as their plain forms, both for m
 
 Among exact names, those that have these characters in the forms that you typed come first. Other punctuation counts as it is. Names are shown as they're written, and ids and keys aren't converted.
 
+The invisible *marks* U+00AD, U+061C, U+200E, U+200F, U+202A to U+202E and U+2066 to U+2069 are ignored anywhere in a name or a search by name. Around a cell or a typed id they're ignored as spaces are, but inside an id or a key they count.
+
 An id has to be typed whole and as the file writes it, so case and leading zeros count, though spaces at either end don't. Its member comes first, with the id picked out. But if what you typed is also an exact name, the members that have had that name come first. Surrogate keys aren't searched.
 
 It exits with 0 if it printed a key, 1 after Esc, 2 if it can't start, and 130 after Ctrl-C.
@@ -92,7 +94,7 @@ The time after "until" is the first that's no longer valid. The table leaves out
 
 ## What's proved
 **Loading,** from the file's text, the separator that was found for it and the options:
-- Each row below the header that isn't blank becomes one version, with that row's number, key, member and name. Those three are its cells as written, less only the spaces around them. No row is dropped, and no key is there twice.
+- Each row below the header that isn't blank becomes one version, with that row's number, key, member and name. Those three are its cells as written, less only the spaces and marks around them. No row is dropped, and no key is there twice.
 - No version has a key or a member that's blank, `NULL`, `null` or `\N`.
 - A version is valid at just the moments that its row gives, to the last decimal and after any conversion to UTC, with or without `--inclusive-end`. A start or an end in any other form than those above never loads.
 - The grain is the largest unit that all the starts and ends fall on. A file that loads has zones on all of them or on none, and one that's refused for mixing them has the first row of each kind named.
@@ -102,7 +104,7 @@ The time after "until" is the first that's no longer valid. The table leaves out
 **Searching:**
 - Every name that a member has had is searched for that member, and no other name is.
 - The list of hits never has a member twice.
-- If you type a member's id, with or without spaces at its ends, that member is among the hits.
+- If you type a member's id, with or without spaces or marks at its ends, that member is among the hits.
 - In the hits that the search returns, an id adds or moves only its own member. If what you type is nobody's id, they're just the hits by name, in the same order.
 - A hit has its member's current name. If what you type matches another of that member's names, the hit has one of those too, and an exact one if there is one.
 - A new search selects the first hit.

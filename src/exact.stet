@@ -2,7 +2,7 @@
 // by itself.
 import unicode
 import ./forms { with_plain_forms }
-import ./spaces { is_space, with_single_spaces }
+import ./spaces { is_only_padding, is_padding, with_single_spaces, without_marks }
 
 // An exact name differs from what's typed only in case, accents, spacing or the forms of its
 // characters. The best comes first.
@@ -15,7 +15,7 @@ pub fn FullName.new(typed: Str) -> FullName {
   spelling = with_plain_forms(spelling_of(typed))
   letters = without_accents(spelling)
   length = letters.char_list().count(char => adds_length(char))
-  FullName { is_blank: typed.is_blank(), spelling, letters, forms: forms_of(typed), length }
+  FullName { is_blank: is_only_padding(typed), spelling, letters, forms: forms_of(typed), length }
 }
 
 pub fn FullName.exactness(self, name: Str) -> Exactness {
@@ -54,11 +54,14 @@ pub fn FullName.rules_out(self, name: Str) -> Bool {
 
 // A Korean syllable counts once, even if its vowel and last consonant are characters of their own.
 fn adds_length(char: Char) -> Bool {
-  not (is_space(char) or is_accent(char) or char is '\u{1160}'..='\u{11ff}')
+  not (is_padding(char) or is_accent(char) or char is '\u{1160}'..='\u{11ff}')
 }
 
-// Returns the name without its case or spacing, and with its accents as characters of their own.
-fn spelling_of(name: Str) -> Text { with_single_spaces(unicode.nfd(unicode.fold_full(name))) }
+// Returns the name without its case, marks or spacing, and with its accents as characters of their
+// own.
+fn spelling_of(name: Str) -> Text {
+  with_single_spaces(unicode.nfd(unicode.fold_full(without_marks(name))))
+}
 
 // This ignores just what the matcher does. `text_search.fold` won't do, since it merges some
 // punctuation and keeps some accents, such as й's.

@@ -8,7 +8,7 @@ import ./history_meaning {
 import ./instant { Instant, nanos_per_day }
 import ./interval { Interval }
 import ./sheet { Cells, Sheet, is_blank, is_csv, rows_in }
-import ./spaces { trim_spaces }
+import ./spaces { is_only_padding, trim_spaces }
 import ./stamp { Stamp, is_on_last_date }
 import ./timing { Grain, Survey, Timing }
 import ./version { Version }
@@ -279,8 +279,8 @@ fn parse_row(
 
   key = trim_spaces(cells[columns.key])
   member = trim_spaces(cells[columns.member])
-  if key.is_blank() or nulls.has(key) { fail Problem.bad_row(row, "{layout.key} is blank") }
-  if member.is_blank() or nulls.has(member) {
+  if is_only_padding(key) or nulls.has(key) { fail Problem.bad_row(row, "{layout.key} is blank") }
+  if is_only_padding(member) or nulls.has(member) {
     fail Problem.bad_row(row, "{layout.member} is blank")
   }
 

@@ -9,7 +9,7 @@ import ./exact { Exactness, FullName }
 import ./forms { with_plain_forms }
 import ./history_meaning { trimmed }
 import ./interval { Interval }
-import ./spaces { trim_spaces, with_single_spaces }
+import ./spaces { is_only_padding, trim_spaces, with_single_spaces, without_marks }
 import ./version { Version }
 
 pub type Index {
@@ -120,12 +120,17 @@ pub fn Index.new(take dimension: Dimension, now: Instant) -> Index {
 
 // Case never matters, since people remember a name but not how the warehouse capitalizes it.
 fn query(typed: Str) -> fuzzy.Query {
-  fuzzy.query(with_plain_forms(unicode.lower_simple(unicode.fold_full(with_single_spaces(typed)))))
+  fuzzy.query(
+    unicode.lower_simple(converted(with_single_spaces(without_marks(typed)), is_folded: true))
+  )
 }
 
 // Returns a name as the matcher is given it.
 fn searchable(name: Str) -> Text {
-  if name.is_ascii() { name } else { converted(name, needs_folding(name)) }
+  letters = without_marks(name)
+  if letters.is_ascii() { return letters }
+
+  converted(letters, is_folded: needs_folding(letters))
 }
 
 // The matcher ignores case a letter at a time, so it can't tell that ß is SS. A name with such a
@@ -146,7 +151,7 @@ pub fn match_offsets(typed: Str, name: Str) -> List<Size> {
   var origins = List<Size>()
   is_folded = needs_folding(name)
   for (origin, char) in unicode.char_indices(name) {
-    origins.grow_by(converted("{char}", is_folded).size, origin)
+    origins.grow_by(converted(without_marks("{char}"), is_folded).size, origin)
   }
 
   offsets.map(offset => origins[offset])
@@ -395,14 +400,15 @@ pub fn Index.hit(self, member: Id<Member>, typed: Str) -> Hit {
   // The name beneath is another that this member has had, and it matches.
   claim if result.other is some(other) {
     has_had(@dimension, member, other.name)
-      and other.name != result.current.name
+      and not is_same_name(other.name, result.current.name)
       and matches(typed, other.name)
   }
 
   // There's one whenever something was typed and such a name matches it.
-  claim if result.other is none and not typed.is_blank() {
+  claim if result.other is none and trimmed(typed) != "" {
     every version in @dimension.versions.values {
-      if @dimension.is_version_of(version, member) and version.name != result.current.name {
+      if @dimension.is_version_of(version, member)
+          and not is_same_name(version.name, result.current.name) {
         not matches(typed, version.name)
       }
     }
@@ -411,14 +417,15 @@ pub fn Index.hit(self, member: Id<Member>, typed: Str) -> Hit {
   // It's exact if any such name is.
   claim if result.other is some(other) and not is_exact(typed, searchable(other.name)) {
     every version in @dimension.versions.values {
-      if @dimension.is_version_of(version, member) and version.name != result.current.name {
+      if @dimension.is_version_of(version, member)
+          and not is_same_name(version.name, result.current.name) {
         not matches_exactly(typed, version.name)
       }
     }
   }
 
   current = current_version(@dimension, member, @now)
-  if typed.is_blank() { return Hit { current, other: none } }
+  if is_only_padding(typed) { return Hit { current, other: none } }
 
   (wanted, full_name) = (query(typed), FullName(typed))
   stretches = name_stretches(@dimension.history(member))
@@ -427,7 +434,7 @@ pub fn Index.hit(self, member: Id<Member>, typed: Str) -> Hit {
     invariant (best is none) == (other is none)
     invariant if other is none {
       every done in 0..at {
-        stretches[done].name == current.name or not matches(typed, stretches[done].name)
+        is_same_name(stretches[done].name, current.name) or not matches(typed, stretches[done].name)
       }
     }
 
@@ -438,11 +445,12 @@ pub fn Index.hit(self, member: Id<Member>, typed: Str) -> Hit {
 
     invariant if other is some(chosen) and not is_exact(typed, searchable(chosen.name)) {
       every done in 0..at {
-        stretches[done].name == current.name or not matches_exactly(typed, stretches[done].name)
+        is_same_name(stretches[done].name, current.name)
+          or not matches_exactly(typed, stretches[done].name)
       }
     }
 
-    if stretch.name == current.name { continue }
+    if is_same_name(stretch.name, current.name) { continue }
 
     // As in the ranking, an exact name is best, and a tie goes to the shorter name. After that it
     // goes to the one that's listed last, so a name that was valid comes ahead of one that never
@@ -459,6 +467,8 @@ pub fn Index.hit(self, member: Id<Member>, typed: Str) -> Hit {
   Hit { current, other }
 }
 
+fn is_same_name(one: Str, other: Str) -> Bool { without_marks(one) == without_marks(other) }
+
 // Returns each stretch of time for which the member had one name, the earliest first. Versions that
 // are never valid have no part in those, and are listed by themselves ahead of them.
 fn name_stretches(history: [read Version]) -> List<OtherName> {
@@ -467,7 +477,7 @@ fn name_stretches(history: [read Version]) -> List<OtherName> {
   }
 
   claim every version in history {
-    any stretch in result { stretch.name == version.name }
+    any stretch in result { is_same_name(stretch.name, version.name) }
   }
 
   replaced = history.filter(version => version.valid.is_empty())
@@ -478,14 +488,14 @@ fn name_stretches(history: [read Version]) -> List<OtherName> {
 // Joins the consecutive versions that have the same name.
 fn join_runs(versions: [read Version]) -> List<OtherName> {
   claim every version in versions {
-    any stretch in result { stretch.name == version.name }
+    any stretch in result { is_same_name(stretch.name, version.name) }
   }
 
-  runs = versions.chunks_by(version => version.name[..])
+  runs = versions.chunks_by(version => without_marks(version.name))
 
   // So it's enough to take the first name of each run.
   prove every version in versions {
-    any run in runs { run[0].name == version.name }
+    any run in runs { is_same_name(run[0].name, version.name) }
   }
 
   runs.map(run => OtherName { name: run[0].name, used: span(run) })

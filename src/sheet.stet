@@ -4,6 +4,7 @@
 import csv
 import system
 import ./history_meaning { trimmed }
+import ./spaces { is_only_padding }
 
 pub type Cells = List<List<u8>>
 
@@ -89,7 +90,7 @@ pub fn Sheet.next(edit self) -> Bool fails csv.ParseError {
     @row_number += 1
 
     // A spreadsheet saves a blank row as a line of separators.
-    if not @reader.row.all(cell => cell.is_blank()) { return true }
+    if not @reader.row.all(cell => is_only_padding(cell)) { return true }
   }
 
   false

@@ -1,16 +1,37 @@
-// Spaces of every kind. `trim`, `words` and the matcher only know ASCII's, but text that people
-// type or paste has others, which look just the same.
+// Spaces of every kind, and invisible marks. `trim`, `words` and the matcher only know ASCII's
+// spaces, but text that people type or paste has others, which look just the same.
 import unicode
-import ./history_meaning { trimmed, without_first_spaces, without_last_spaces }
+import ./history_meaning { is_padding_char, trimmed, without_first_spaces, without_last_spaces }
 
 // This counts the spaces that have no width too, as `Str.is_blank` does.
-pub fn is_space(char: Char) -> Bool {
+fn is_space(char: Char) -> Bool {
   claim result == is_blank_char(Int(char))
 
   char.is_space() or char is '\u{200b}'..='\u{200d}' | '\u{2060}' | '\u{feff}'
 }
 
-// `unicode.trim_where` would do the same, but it claims nothing about its result.
+// The soft hyphen, and the marks that set the direction of text. Unlike a space, a mark doesn't
+// separate words.
+fn is_mark(char: Char) -> Bool {
+  char is '\u{ad}' | '\u{61c}' | '\u{200e}' | '\u{200f}' | '\u{202a}'..='\u{202e}'
+    | '\u{2066}'..='\u{2069}'
+}
+
+pub fn is_padding(char: Char) -> Bool {
+  claim result == is_padding_char(Int(char))
+
+  is_space(char) or is_mark(char)
+}
+
+// Use this and not `Str.is_blank`, to which a mark is a letter.
+pub fn is_only_padding(text: Str) -> Bool {
+  claim result == (trimmed(text) == "")
+
+  trim_spaces(text).is_empty()
+}
+
+// This trims marks too. `unicode.trim_where` would do the same, but it claims nothing about its
+// result.
 pub fn trim_spaces(text: Str) -> Str {
   claim result == trimmed(text)
 
@@ -21,7 +42,7 @@ fn trim_first_spaces(text: Str) -> Str {
   claim result == without_first_spaces(text)
 
   var kept = text, rest = text
-  while rest.next_char() is some(char) and is_space(char) {
+  while rest.next_char() is some(char) and is_padding(char) {
     invariant rest == kept and without_first_spaces(kept) == without_first_spaces(text)
 
     kept = rest
@@ -34,13 +55,18 @@ fn trim_last_spaces(text: Str) -> Str {
   claim result == without_last_spaces(text)
 
   var kept = text, rest = text
-  while rest.next_back() is some(char) and is_space(char) {
+  while rest.next_back() is some(char) and is_padding(char) {
     invariant rest == kept and without_last_spaces(kept) == without_last_spaces(text)
 
     kept = rest
   }
 
   kept
+}
+
+pub fn without_marks(text: Str) -> Text {
+  if text.is_ascii() or not text.chars.any(char => is_mark(char)) { return text }
+  unicode.split_where(text, char => is_mark(char)).join("")
 }
 
 // Returns the words, with one plain space between each two.
