@@ -568,3 +568,15 @@ test "a mark after an id doesn't hide an overlap" with scenarios {
         + "row 2 (key 1, from 2010-01-01) and row 3 (key 2, from 2012-01-01)\n"
   })
 }
+
+test "Null is blank in a key, a member or an end, but is still a name" with scenarios {
+  on_machine(() => {
+    write_file("key.csv", header + "Null,C1,Acme,2010-01-01,")
+    expect refusal("key.csv") == "old-names: key.csv: row 2: surrogate_key is blank\n"
+
+    write_file("member.csv", header + "1,nULL,Acme,2010-01-01,")
+    expect refusal("member.csv") == "old-names: member.csv: row 2: member_id is blank\n"
+
+    expect searched("1,C1,Null,2010-01-01,Null", "") == (["Null C1"], "1\n")
+  })
+}
