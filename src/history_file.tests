@@ -187,15 +187,16 @@ test "a key or a member that's NULL is blank" {
 }
 
 test "every way to write null counts, even in quotes or with spaces, but not in a name" {
-  null = each("NULL", "null", `\N`)
+  null = each(each("n", "N") + each("u", "U") + each("l", "L") + each("l", "L"), `\N`)
   cell = each(null, "\"{null}\"", " {null}\u{a0}")
   expect refusal("{cell},C1,Acme,2010-01-01,") == "row 2: surrogate_key is blank"
   expect refusal("1,{cell},Acme,2010-01-01,") == "row 2: member_id is blank"
   expect versions_in("{header}1,C1,{cell},2010-01-01,", Layout {})[0].name == null
+  expect interval_of("2010-01-01,{cell}", Layout {}) == between("2010-01-01", "")
 }
 
 test "a key or a member that's only like a null is ordinary text" {
-  cell = each("Null", "NULL-1", `\n`, "N", "0", "9999-12-31")
+  cell = each("Nul", "Ｎull", "NULL-1", `\n`, "N", "0", "9999-12-31")
   expect versions_in("{header}{cell},{cell},Acme,2010-01-01,", Layout {})
     == versions([(cell, cell, "Acme", "2010-01-01", "")])
 }

@@ -77,7 +77,7 @@ pub spec fn entry_in(row: Cells, header: Cells, layout: Layout) -> Entry {
   }
 }
 
-spec fn is_null(cell: [u8]) -> Bool { cell == "NULL" or cell == "null" or cell == `\N` }
+spec fn is_null(cell: [u8]) -> Bool { cell.lower_ascii() == "null" or cell == `\N` }
 
 pub spec fn has_value(cell: [u8]) -> Bool { trimmed(cell) != "" and not is_null(cell) }
 
