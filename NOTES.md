@@ -10,7 +10,7 @@
 4. A history in which two versions of a member share a moment never loads, and I'm told both rows. One without such a pair is never refused as overlapping.
 5. I can find a member by any name that it has had, and the hit shows its current name.
 6. If I type a name that just one member has ever had exactly, that member is selected.
-7. I'm never given a key that the file leaves blank or null, and any other comes back just as it's written, less the spaces and invisible marks around it.
+7. I'm never given a key that the file leaves blank or null, however that's capitalized, and any other comes back just as it's written, less the spaces and invisible marks around it.
 8. I'm told of other keys on the day shown exactly when the selected member has some.
 9. A file with no times is read, shown and answered by whole days.
 10. If I type a member's id, that member is among the hits.

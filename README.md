@@ -63,7 +63,7 @@ It's UTF-8 CSV with a header and a row for each version, in any order. Commas, s
 | `valid_from` | `--from` | The first valid day or moment, as in 2020-01-31 or 2020-01-31 14:30:00 |
 | `valid_to` | `--to` | The first day or moment that's **no longer** valid. Blank, or any time on 9999-12-31, means no end |
 
-`NULL`, `null` and `\N` count as blank in a key, a member or an end date, but not in a name. A file with a blank key or member is refused.
+`\N`, and `NULL` in any mix of ASCII capitals and small letters, count as blank in a key, a member or an end date, but not in a name. A file with a blank key or member is refused.
 
 If your end dates are the last valid day, add `--inclusive-end`. For a file of dates, the screen always shows the last valid day.
 
@@ -95,7 +95,7 @@ The time after "until" is the first that's no longer valid. The table leaves out
 ## What's proved
 **Loading,** from the file's text, the separator that was found for it and the options:
 - Each row below the header that isn't blank becomes one version, with that row's number, key, member and name. Those three are its cells as written, less only the spaces and marks around them. No row is dropped, and no key is there twice.
-- No version has a key or a member that's blank, `NULL`, `null` or `\N`.
+- No version has a key or a member that's blank, `\N`, or `NULL` however it's capitalized.
 - A version is valid at just the moments that its row gives, to the last decimal and after any conversion to UTC, with or without `--inclusive-end`. A start or an end in any other form than those above never loads.
 - The grain is the largest unit that all the starts and ends fall on. A file that loads has zones on all of them or on none, and one that's refused for mixing them has the first row of each kind named.
 - Rows are refused as overlapping exactly when two of one member share a moment, and the message has the numbers of two such rows.

@@ -45,7 +45,9 @@ pub Problem is Shown {
 }
 
 // The ways that warehouses write "no value".
-const nulls = ["", "NULL", "null", `\N`]
+fn has_no_value(cell: Str) -> Bool {
+  cell == "" or cell.equals_no_case_ascii("null") or cell == `\N`
+}
 
 // Returns a version for each row, in the file's order.
 pub fn parse(text: Str, layout: Layout) -> History fails Problem | csv.ParseError {
@@ -279,8 +281,11 @@ fn parse_row(
 
   key = trim_spaces(cells[columns.key])
   member = trim_spaces(cells[columns.member])
-  if is_only_padding(key) or nulls.has(key) { fail Problem.bad_row(row, "{layout.key} is blank") }
-  if is_only_padding(member) or nulls.has(member) {
+  if is_only_padding(key) or has_no_value(key) {
+    fail Problem.bad_row(row, "{layout.key} is blank")
+  }
+
+  if is_only_padding(member) or has_no_value(member) {
     fail Problem.bad_row(row, "{layout.member} is blank")
   }
 
@@ -343,7 +348,7 @@ fn first_invalid_moment(written_end: Stamp?, layout: Layout, grain: Grain) -> In
 fn parse_end(row: Size, cell: Str, layout: Layout) -> Stamp? {
   claim (succeeds and result is none) == means_no_end(cell)
 
-  if nulls.has(cell) or is_on_last_date(cell) { return none }
+  if has_no_value(cell) or is_on_last_date(cell) { return none }
   parse_stamp(row, layout.valid_to, cell)
 }
 
