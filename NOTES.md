@@ -1,7 +1,7 @@
 # Notes
 
 ## Open questions about the spec
-- If what's typed is one member's id and another's exact name, which should be selected? For now it's the one with the name, as rule 6 requires, and the one with the id comes next. An id ignores neither case nor accents, but a name does, so this happens if one member's id is ACME and another was ever named Acme.
+None.
 
 ## Rules that must always hold
 1. I see a member at most once in the results, however many of its versions match.

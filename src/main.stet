@@ -27,8 +27,8 @@ claim before terminal.full_screen inside terminal.take_over_output { true }
 claim never uses print_key except [run]
 claim never uses user.any_copy except [Clipboard.put]
 
-// Finds a member of a dimension by any name that it has had. FILE is the dimension's history, as
-// CSV with a row for each version.
+// Finds a member of a dimension by any name that it has had, or by its id. FILE is the dimension's
+// history, as CSV with a row for each version.
 data Options {
   file: cli.File,
   date: Stamp?,                             // the date or time to start at, if not now

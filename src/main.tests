@@ -197,6 +197,12 @@ test "the unknown member's key keeps its sign" with scenarios {
   })
 }
 
+test "--help says that ids are searched" with scenarios {
+  on_machine(() => {
+    expect run_command("--help").stdout.contains("any name that it has had, or by its id.")
+  })
+}
+
 test "it says why it can't start" with scenarios {
   on_machine(() => {
     write_file("short.csv", history + "\n301,C3\n")
@@ -455,7 +461,7 @@ test "its leading zeros count too, but not the spaces around it" with scenarios 
 test "a surrogate key finds nobody" with scenarios {
   with_ids_open(app => {
     press(app, "5", "0 of 6 members")
-    expect hit_lines(app) == ["No member has had a name like that."]
+    expect hit_lines(app) == ["No member has had a name like that, or has that id."]
   })
 }
 
@@ -507,6 +513,7 @@ test "a curly apostrophe and a straight one find each other" with scenarios {
     rows = "1,C1,O’Brien Ltd,2010-01-01,\n2,C2,Tom O'Brien Ltd,2010-01-01,"
     expect searched(rows, "O'Brien Ltd") == (["O’Brien Ltd C1", "Tom O'Brien Ltd C2"], "1\n")
     expect searched(rows, "Tom O’Brien Ltd") == (["Tom O'Brien Ltd C2"], "2\n")
+    press(open("rows.csv"), "zzz", "No member has had a name like that, or has that id.")
   })
 }
 

@@ -222,7 +222,7 @@ fn hit_list(edit picker: Picker) {
   }
 
   if picker.hits.value.is_empty() {
-    ui.label("No member has had a name like that.")
+    ui.label("No member has had a name like that, or has that id.")
     return ui.spacer()
   }
 

@@ -128,7 +128,7 @@ test "a long id is found when it's pasted, and picked out as far as it's shown" 
 }
 
 test "it says so if nothing matches, and recovers" {
-  expect rows_of(frame_after("zenq")).has("No member has had a name like that.")
+  expect rows_of(frame_after("zenq")).has("No member has had a name like that, or has that id.")
   expect selection_after("zenq{down}{backspace}").contains("Zenith Group")
 }
 
