@@ -2,7 +2,7 @@
 // scripts beside this file choose how large a history it's given.
 import exec
 import io
-import net
+import random
 import settings
 import tasks
 import extra/tui
@@ -25,10 +25,20 @@ fn history(member_count: Int, starts_at: Str = "", ends_at: Str = "") -> Text {
   text
 }
 
+fn send(child: exec.Child, keys: Str) {
+  terminal = Exec.stream(child, :input) else panic("it has no terminal")
+  terminal.add(keys.bytes)
+}
+
+fn next_output(child: exec.Child) -> List<u8>? {
+  terminal = Exec.stream(child, :input) else panic("it has no terminal")
+  terminal.next()
+}
+
 // Plays the program's output on `screen`, which is a terminal emulator, until that shows `text`.
-fn wait_for(terminal: net.Conn, edit screen: tui.Pane, text: Str) {
+fn wait_for(child: exec.Child, edit screen: tui.Pane, text: Str) {
   while not screen.frame(0).text().contains(text) {
-    output = tasks.limit_waits(60s, () => terminal.next()) catch _ { none }
+    output = tasks.limit_waits(60s, () => next_output(child)) catch _ { none }
     _ = screen.push(output else panic("it didn't show {text}, but {screen.frame(0).text()}"))
   }
 }
@@ -60,8 +70,8 @@ pub fn find_a_timed_key(member_count: Int, wanted: Int) {
   ])
 }
 
-// Types each step's keys and waits for its text. Enter then has to print the member's third key.
-fn play(member_count: Int, wanted: Int, steps: [(Str, Str)]) {
+// Starts the program on history.csv, and waits until it has listed the members.
+fn open(member_count: Int, edit screen: tui.Pane) -> exec.Child {
   program = settings.program("PROGRAM") else panic("PROGRAM isn't set")
   options = exec.Start {
     input: :terminal,
@@ -72,24 +82,91 @@ fn play(member_count: Int, wanted: Int, steps: [(Str, Str)]) {
   }
 
   :started(child) = exec.start("{program} history.csv", options) else panic("it didn't start")
-  terminal = Exec.stream(child, :input) else panic("it has no terminal")
-  var screen = tui.Pane.new(80, 24, 0)
   wait_for(
-    terminal,
+    child,
     edit screen,
     "{member_count.with_commas()} of {member_count.with_commas()} members",
   )
-  for (keys, text) in steps {
-    terminal.add(keys.bytes)
-    wait_for(terminal, edit screen, text)
-  }
+  child
+}
 
-  terminal.add("\r".bytes)
+// Presses the last key. The program has 10 s to end with this code and this left on the terminal.
+fn end_with(key: Str, child: exec.Child, edit screen: tui.Pane, exit_code: Int, printed: Str) {
+  send(child, key)
 
   // Read to the end, since it can't end while the terminal's buffer is full.
-  while tasks.limit_waits(60s, () => terminal.next()) is some(output) { _ = screen.push(output) }
-  if not exec.wait_for_end(child) is :exited(0) { panic("it didn't end cleanly") }
+  tasks.limit_waits(10s, () => {
+    while next_output(child) is some(output) { _ = screen.push(output) }
+  }) catch _ {
+    panic("after 10 s it still showed {screen.frame(0).text()}")
+  }
 
-  printed = screen.frame(0).text()
-  if printed.trim() != "{wanted}3" { panic("it left {printed} on the terminal") }
+  if not (exec.wait_for_end(child) is :exited(code) and code == exit_code) {
+    panic("it didn't exit with {exit_code}")
+  }
+
+  left = screen.frame(0).text()
+  if left.trim() != printed { panic("it left {left} on the terminal") }
+}
+
+// Types each step's keys and waits for its text. Enter then has to print the member's third key.
+fn play(member_count: Int, wanted: Int, steps: [(Str, Str)]) {
+  var screen = tui.Pane.new(80, 24, 0)
+  child = open(member_count, edit screen)
+  for (keys, text) in steps {
+    send(child, keys)
+    wait_for(child, edit screen, text)
+  }
+
+  end_with("\r", child, edit screen, exit_code: 0, printed: "{wanted}3")
+}
+
+const million = 1_000_000
+
+// Saves a million members. Each has its number as its key, and at the end of its name.
+pub fn save_a_million(name_of: fn(Int) -> Text) {
+  var text = "surrogate_key,member_id,name,valid_from,valid_to\n"
+  for member in 0..million {
+    text.add("{member},C{member},{name_of(member)} {member},2010-01-01,\n")
+  }
+
+  io.save("history.csv", text, durable: false)
+}
+
+const title_words = "Stainless Steel Insulated Water Bottle Straw Lid Double Wall Vacuum Flask Cold Hot Leak Proof Travel School Office Large Black".words()
+  .map(word => copy word)
+
+// Returns a product's title. Member 123456 is always a stainless steel water bottle.
+pub fn title(member: Int, word_count: Int) -> Text {
+  var rng = random.new(u64(member))
+  List
+    .filled_by(word_count, at => {
+      copy title_words[if member == 123_456 and at < 5 { at } else { rng.below(title_words.size) }]
+    })
+    .join(" ")
+}
+
+// Types a search of those million, with `pause` after each letter and no look at the screen.
+pub fn type_ahead(text: Str, pause: Duration, last_key: Str, exit_code: Int, printed: Str = "") {
+  var screen = tui.Pane.new(80, 24, 0)
+  child = open(million, edit screen)
+  for char in text.chars {
+    send(child, "{char}")
+    tasks.limit_waits(pause, () => {
+      while next_output(child) is some(output) { _ = screen.push(output) }
+    }) catch _ {}
+  }
+
+  end_with(last_key, child, edit screen, exit_code, printed)
+}
+
+// A development build checks all of an IdMap each time that a value is added, so a million rows
+// would take it a quarter of an hour. It's the one kind of build with no .needs file beside it.
+pub fn skip_unless_optimized() -> Bool {
+  program = Env.get("PROGRAM") else panic("PROGRAM isn't set")
+  if io.exists("{program}.needs") { return false }
+
+  skip_file = Env.get("SKIP_FILE") else panic("SKIP_FILE isn't set")
+  io.save("{skip_file}", "it needs the optimized build that --thorough makes")
+  true
 }

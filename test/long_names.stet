@@ -1,0 +1,16 @@
+// Types at five keys a second, on a million names of about 230 characters.
+import ./analyst
+
+fn main() {
+  if analyst.skip_unless_optimized() { return }
+
+  analyst.save_a_million(member => analyst.title(member, word_count: 36))
+  analyst.type_ahead(
+    "stainless steel water bottle 123456",
+    200ms,
+    "\r",
+    exit_code: 0,
+    printed: "123456",
+  )
+  analyst.type_ahead("stainless steel water", 200ms, "\x03", exit_code: 130)
+}
