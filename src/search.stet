@@ -9,6 +9,7 @@ import ./exact { Exactness, FullName }
 import ./forms { with_plain_forms }
 import ./history_meaning { trimmed }
 import ./interval { Interval }
+import ./ranking { Workload, rank_by_scores, usual_step }
 import ./spaces { is_only_padding, trim_spaces, with_single_spaces, without_marks }
 import ./version { Version }
 
@@ -24,6 +25,7 @@ pub type Index {
   written: Map<Size, Text>,
   // The member that each of `names` belongs to.
   owners: List<Id<Member>>,
+  workload: Workload,
 }
   claim @owners.size == @names.size
   claim every owner in @owners { @dimension.members.has(owner) }
@@ -72,7 +74,8 @@ pub data Hit {
 // A name often lasts for several versions, and `used` covers all of those.
 pub data OtherName { name: Text, used: Interval }
 
-pub fn Index.new(take dimension: Dimension, now: Instant) -> Index {
+// A test can pass a smaller `step`, to have a few names treated as a million would be.
+pub fn Index.new(take dimension: Dimension, now: Instant, step: Int = usual_step) -> Index {
   claim identical(result.dimension, old dimension) and result.now == now
 
   var owners = dimension.members.by_id.ids()
@@ -115,7 +118,8 @@ pub fn Index.new(take dimension: Dimension, now: Instant) -> Index {
     }
   }
 
-  Index { dimension, now, names, written, owners }
+  workload = Workload.of(names, step)
+  Index { dimension, now, names, written, owners, workload }
 }
 
 // Case never matters, since people remember a name but not how the warehouse capitalizes it.
@@ -300,7 +304,12 @@ fn Index.search_names(self, typed: Str) -> (List<Id<Member>>, Size) {
     }
   }
 
-  matching = rank_names(@names, typed)
+  matching = if @scores_each_name(typed) {
+    rank_by_scores(query(typed), @names)
+  } else {
+    rank_names(@names, typed)
+  }
+
   exact = @exact_names(matching, typed)
 
   // So it's enough to list the owners of those names first.
@@ -309,6 +318,11 @@ fn Index.search_names(self, typed: Str) -> (List<Id<Member>>, Size) {
   }
 
   @owners_of(exact, matching)
+}
+
+// What matches even a blank name is nothing typed, for which the names keep their order.
+fn Index.scores_each_name(self, typed: Str) -> Bool {
+  @workload.is_worth_sharing(typed) and query(typed).score("") is none
 }
 
 spec fn Index.owns_any(self, member: Id<Member>, positions: [Size]) -> Bool {

@@ -556,6 +556,28 @@ test "whatever name is typed, the hits and the names beneath them are in the rig
   for (_, name) in renames { check_order(renames, name, today) }
 }
 
+// The rows are repeated, so that the matcher has the 256 names that its fast code needs.
+test "scoring each name by itself gives the order that the matcher does" (
+  renames: Renames,
+  drawn: Spelled,
+) {
+  names = renames.map(((_, name)) => name.text()) + ["Quay 20 " + "and sons ".repeat(60)]
+  rows = List.filled_by(260, at => Version {
+    row: at + 2,
+    key: "{at}",
+    member: "M{at}",
+    name: names[at % names.size],
+    valid: samples.between("2010-01-01", ""),
+  })
+
+  whole = Index.new(Dimension.of(rows), nth_day(0))
+  shared_out = Index.new(Dimension.of(rows), nth_day(0), step: 1)
+  expect shared_out.scores_each_name("a") and not whole.scores_each_name("a")
+  for typed in ["", "\u{301}", "2", "as", drawn.text()] {
+    expect members_found(shared_out, typed) == members_found(whole, typed)
+  }
+}
+
 type Marks = List<(u8, u8)> where it.size <= 3
 
 // Each pair chooses a place and a mark.

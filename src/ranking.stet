@@ -1,0 +1,55 @@
+// Ranks very many names of the kinds that the matcher is slow on, using every core.
+import parallel
+import extra/fuzzy
+
+// The matcher's fast code takes only ASCII names of up to about this size, and its other code is
+// about this many times slower.
+const max_fast_size = 200
+const slowdown = 8
+
+// Work is counted as bytes of names times typed letters, in the fast code. This much of it takes
+// one core up to about 0.2 s.
+pub const usual_step = 500_000_000
+
+// What reading a name costs, counted as typed letters.
+const overhead = 2
+
+// The work that a list of names takes for each typed letter, and how much is done in one step.
+pub type Workload { fast: Int, slow: Int, step: Int }
+
+pub fn Workload.of(names: [Text], step: Int) -> Workload {
+  var fast = 0, slow = 0
+  for name in names {
+    if name.size <= max_fast_size and name.is_ascii() {
+      fast += name.size
+    } else {
+      slow += slowdown * name.size
+    }
+  }
+
+  Workload { fast, slow, step }
+}
+
+pub fn Workload.step_count(self, typed: Str) -> Int {
+  ((@fast + @slow) * (typed.char_count() + overhead)).ceil_div(@step)
+}
+
+// Whether to score each name by itself. That can be shared out, but never uses the fast code.
+pub fn Workload.is_worth_sharing(self, typed: Str) -> Bool {
+  @slow >= @fast and @step_count(typed) > 1
+}
+
+// Returns the positions of the names that match, in the order that the matcher gives them if
+// something is typed.
+pub fn rank_by_scores(query: fuzzy.Query, names: [Text]) -> List<Size> {
+  claim every at in 0..names.size { result.has(at) == (query.score(names[at]) is not none) }
+
+  scores = parallel.map(names, name => query.score(name))
+  var matching = List<(Int, Size, Size)>()
+  for at, score in scores {
+    if score is some(points) { matching.push((points, names[at].size, at)) }
+  }
+
+  parallel.sort_by(edit matching, ((points, size, _)) => (-points, size))
+  matching.map(((_, _, at)) => at)
+}
