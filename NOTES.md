@@ -16,6 +16,7 @@ None.
 10. If I type a member's id, that member is among the hits.
 11. If what I type is nobody's id, the hits and their order depend on the names alone.
 12. I can find a member, as an exact name, by typing the plain form of any name that it has had.
+13. However fast I type, Enter and Ctrl-Y give the key that they'd give if I had waited for the screen after each key.
 
 ## Other rules
 - Rows are numbered as in a spreadsheet, so blank rows count, and a line break inside a cell doesn't. Malformed CSV is reported by line.
@@ -43,6 +44,7 @@ None.
 - Two names of a member that differ only in their invisible marks count as one, so neither is shown beneath the other.
 - The name beneath a hit is dated by the latest stretch of versions that had it, including any gaps between them. A version that's never valid only counts if the name has no other kind.
 - Typing selects the best hit and leaves the moment alone.
+- While a slow search runs, the list says "Searching…", no member is selected and the mouse does nothing. Another letter starts it again, and Esc and Ctrl-C don't wait for it. Enter, Ctrl-Y, ↓, Page Down and a step by version do wait for it, and so does any key after those.
 - A step by day, month or year keeps the time. One into a shorter month lands on its last day. A step with nowhere to go does nothing.
 - "Now" is the whole second at which the program starts. It's in UTC for a timed file with zones, and otherwise in the user's time zone. If the grain is a day, only its date counts.
 - The table and the line beneath a hit drop a time's fraction, and don't round it. In a timed file, a name beneath a hit is cut short to leave room for its times.

@@ -129,8 +129,9 @@ fn run_on_screen(edit app: App) -> ui.Ending {
 
   (ending, received) = terminal.take_over_output(() => {
     terminal.full_screen(time_to_stop, screen => with ScreenIo = screen.io() {
-      ui.run(edit app, (edit draft, edit provider) => with ui.View = edit provider {
-        with Clipboard = DesktopClipboard {} { view.show(edit draft) }
+      // `ui.run` would isolate the view, which leaves a search just one core.
+      ui.run_without_undo((edit provider) => with ui.View = edit provider {
+        with Clipboard = DesktopClipboard {} { view.show(edit app) }
       })
     })
   }) catch e {

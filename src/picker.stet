@@ -2,6 +2,7 @@
 import idmap { Id }
 import ./instant { Instant }
 import ./dimension { Member }
+import ./ranking { Scores }
 import ./search { Index }
 import ./steps { Direction, Step }
 import ./timing { Timing }
@@ -12,6 +13,8 @@ pub type Picker {
   pub readonly index: Frozen<Index>,
   pub readonly timing: Timing,
   pub readonly typed: Text = "",
+  // How far the search for that has got, if it isn't finished.
+  scores: Scores? = none,
   pub readonly hits: Frozen<List<Id<Member>>>,
   // A position in `hits`.
   pub readonly selected: Size = 0,
@@ -21,13 +24,15 @@ pub type Picker {
   claim every member in @hits.value { @index.dimension.members.has(member) }
   // No member is listed twice.
   claim @hits.value.all_distinct(member => @index.dimension.members.at(member).natural_key)
+  // Nothing is left over from an earlier search, so nor is its key.
+  claim @scores is none or @hits.value.is_empty()
   // The hits are the members that have had a name like what's typed now, or have that as their id.
-  claim if @index.value.is_ranked_in_full(@typed) {
+  claim if @scores is none and @index.value.is_ranked_in_full(@typed) {
     @index.value.misses_nobody(@typed, @hits.value) and @index.value.all_match(@typed, @hits.value)
   }
-  claim @index.value.finds_id(@typed, @hits.value)
+  claim if @scores is none { @index.value.finds_id(@typed, @hits.value) }
   // Those that have had just that name come first, and then the one with that id.
-  claim if @index.value.is_ranked_in_full(@typed) {
+  claim if @scores is none and @index.value.is_ranked_in_full(@typed) {
     @index.value.has_exact_first(@typed, @hits.value)
       and @index.value.has_id_next(@typed, @hits.value)
   }
@@ -42,13 +47,32 @@ pub fn Picker.new(take index: Index, timing: Timing, moment: Instant) -> Picker 
   Picker { index: Frozen.of(index), timing, hits, moment }
 }
 
-// Searches again, and selects the best hit.
+// Starts a new search, which selects its best hit. A slow one is left unfinished, so that the next
+// key needn't wait for it.
 pub fn Picker.search_for(edit self, typed: Str) {
   claim @typed == typed and @selected == 0 and @moment == old @moment
 
-  @hits = Frozen.of(@index.value.search(typed))
   @typed = typed
+  @scores = some([])
+  @hits = Frozen.of([])
   @selected = 0
+  if @index.value.is_quick(typed) { @finish_search() }
+}
+
+pub fn Picker.is_searching(self) -> Bool { @scores is not none }
+
+pub fn Picker.continue_search(edit self) {
+  edit scores = @scores else return
+  if not @index.value.score_ahead(@typed, edit scores) { @finish_search() }
+}
+
+pub fn Picker.finish_search(edit self) {
+  claim identical(self, Picker { ..old self, scores: none, hits: @hits })
+  claim if not (old self).is_searching() { identical(self, old self) }
+
+  scores = @scores else return
+  @hits = Frozen.of(@index.value.search(@typed, scores))
+  @scores = none
 }
 
 pub fn Picker.select(edit self, position: Size) {

@@ -1,4 +1,5 @@
-// Ranks very many names of the kinds that the matcher is slow on, using every core.
+// Ranks very many names of the kinds that the matcher is slow on, a step at a time and on every
+// core.
 import parallel
 import extra/fuzzy
 
@@ -39,12 +40,27 @@ pub fn Workload.is_worth_sharing(self, typed: Str) -> Bool {
   @slow >= @fast and @step_count(typed) > 1
 }
 
-// Returns the positions of the names that match, in the order that the matcher gives them if
-// something is typed.
-pub fn rank_by_scores(query: fuzzy.Query, names: [Text]) -> List<Size> {
+pub fn Workload.names_per_step(self, typed: Str, name_count: Size) -> Int {
+  require @is_worth_sharing(typed)
+
+  name_count.ceil_div(@step_count(typed))
+}
+
+// The scores of the first names in a list.
+pub type Scores = List<Int?>
+
+// Scores up to `count` more of the names.
+pub fn score_more(edit scores: Scores, query: fuzzy.Query, names: [Text], count: Size) {
+  next = names[scores.size..].first_items(count)
+  scores.append(parallel.map(next, name => query.score(name)))
+}
+
+// Scores the rest of the names. Returns the positions of those that match, in the order that the
+// matcher gives them if something is typed.
+pub fn rank_by_scores(take scores: Scores, query: fuzzy.Query, names: [Text]) -> List<Size> {
   claim every at in 0..names.size { result.has(at) == (query.score(names[at]) is not none) }
 
-  scores = parallel.map(names, name => query.score(name))
+  score_more(edit scores, query, names, names.size)
   var matching = List<(Int, Size, Size)>()
   for at, score in scores {
     if score is some(points) { matching.push((points, names[at].size, at)) }

@@ -9,7 +9,7 @@ import ./exact { Exactness, FullName }
 import ./forms { with_plain_forms }
 import ./history_meaning { trimmed }
 import ./interval { Interval }
-import ./ranking { Workload, rank_by_scores, usual_step }
+import ./ranking { Scores, Workload, rank_by_scores, score_more, usual_step }
 import ./spaces { is_only_padding, trim_spaces, with_single_spaces, without_marks }
 import ./version { Version }
 
@@ -244,9 +244,20 @@ pub spec fn Index.has_id_next(self, typed: Str, hits: [Id<Member>]) -> Bool {
   }
 }
 
+// Whether a search is over soon enough to be done after every key.
+pub fn Index.is_quick(self, typed: Str) -> Bool { @workload.step_count(typed) <= 1 }
+
+// Does a step of a search's work ahead of `search`. Returns false if there's no more of that kind.
+pub fn Index.score_ahead(self, typed: Str, edit scores: Scores) -> Bool {
+  if not @scores_each_name(typed) or scores.size == @names.size { return false }
+
+  score_more(edit scores, query(typed), @names, @workload.names_per_step(typed, @names.size))
+  true
+}
+
 // Returns the members that have had an exact name, then the one whose id is typed, and then the
 // rest of those that have had a matching name.
-pub fn Index.search(self, typed: Str) -> List<Id<Member>> {
+pub fn Index.search(self, typed: Str, scores: Scores = []) -> List<Id<Member>> {
   claim every member in result { @dimension.members.has(member) }
   claim result.all_distinct(member => @dimension.members.at(member).natural_key)
   claim if @is_ranked_in_full(typed) { @misses_nobody(typed, result) }
@@ -256,14 +267,14 @@ pub fn Index.search(self, typed: Str) -> List<Id<Member>> {
   claim if @is_ranked_in_full(typed) { @has_id_next(typed, result) }
 
   // An id adds or moves its own member, and no other.
-  spec by_name = @search_names(typed).0
+  spec by_name = @search_names(typed, scores).0
   claim if @member_with_id(typed) is some(owner) {
     result.filter(other => other != owner) == by_name.filter(other => other != owner)
   } else {
     result == by_name
   }
 
-  (hits, exact_count) = @search_names(typed)
+  (hits, exact_count) = @search_names(typed, scores)
   member = @member_with_id(typed) else return hits
   if hits[..exact_count].has(member) { hits } else { placed_at(hits, exact_count, member) }
 }
@@ -293,7 +304,7 @@ pub fn Index.member_with_id(self, typed: Str) -> Id<Member>? {
 
 // Returns the members that have a matching name, each ranked by its best, and how many of them have
 // had an exact one.
-fn Index.search_names(self, typed: Str) -> (List<Id<Member>>, Size) {
+fn Index.search_names(self, typed: Str, scores: Scores) -> (List<Id<Member>>, Size) {
   claim every member in result.0 { @dimension.members.has(member) }
   claim result.0.all_distinct(member => @dimension.members.at(member).natural_key)
   claim result.1 <= result.0.size
@@ -305,7 +316,7 @@ fn Index.search_names(self, typed: Str) -> (List<Id<Member>>, Size) {
   }
 
   matching = if @scores_each_name(typed) {
-    rank_by_scores(query(typed), @names)
+    rank_by_scores(scores, query(typed), @names)
   } else {
     rank_names(@names, typed)
   }

@@ -11,6 +11,9 @@ const help = "↑↓ member  ←→ date  Tab step  Ctrl-Y copy  Enter return ke
 
 const history_rows = 5
 
+// Any pause at all lets the keys that are waiting go ahead of a search's next step.
+const pause_between_steps = 1ms
+
 // The table's first column has room for the mark and the longest interval.
 const days_width = 32
 const times_width = 47
@@ -36,17 +39,24 @@ pub data App {
   picker: Picker,
   // What came of the last key. It takes the place of the help until the next key or selection.
   notice: Run? = none,
+  // Whether Page Down came before the hits were listed, and has only gone one hit so far.
+  is_page_due: Bool = false,
   // Whether the analyst left by accepting the key on the screen.
   is_accepted: Bool = false,
 }
 
-// This runs again after every key, so it changes the state only in response to one.
+// This runs again after every key, so it changes the state only in response to one, or to a timer.
 pub fn show(edit app: App) {
   claim never uses Clipboard except [copy_key]
   claim identical(app.picker.index, old app.picker.index)
     and app.picker.timing == old app.picker.timing
 
   ui.intercept_keys(event => handle_key(edit app, event))
+  if app.picker.is_searching() and ui.every("search", pause_between_steps) {
+    app.picker.continue_search()
+  }
+
+  if app.is_page_due { finish_page_down(edit app) }
   ui.with_size((_, rows) => layout(edit app, rows))
 }
 
@@ -80,7 +90,16 @@ fn handle_key(edit app: App, event: tui.Event) -> Bool {
   claim before copy_key(picker) { identical(picker, old app.picker) }
 
   app.notice = none
+  app.is_page_due = false
+  was_searching = app.picker.is_searching()
+  if needs_hits(event, app.picker.step) { app.picker.finish_search() }
+
   match event {
+    // The list isn't there to take these until it has been drawn.
+    :key(:down | :page_down, :plain) if was_searching => {
+      if app.picker.hits.value.size > 1 { app.picker.select(1) }
+      app.is_page_due = event is :key(:page_down, _)
+    }
     :key(:left, :plain) => app.picker.move_moment(:earlier)
     :key(:right, :plain) => app.picker.move_moment(:later)
     :key(:tab, :plain) => app.picker.step = app.picker.step.next
@@ -91,6 +110,24 @@ fn handle_key(edit app: App, event: tui.Event) -> Bool {
   }
 
   true
+}
+
+// Whether what a key does depends on the hits, or on which of them is selected.
+fn needs_hits(event: tui.Event, step: Step) -> Bool {
+  match event {
+    :key(:down | :page_down | :enter, :plain) | :key(:char('y'), :ctrl) => true
+    :key(:left | :right, :plain) => step is :version
+    else => false
+  }
+}
+
+// Page Down goes to the last hit in view, which is only known once the list has been laid out.
+fn finish_page_down(edit app: App) {
+  (_, end) = ui.visible_items("hits")
+  if end == 0 { return }
+
+  app.picker.select(end - 1)
+  app.is_page_due = false
 }
 
 // Returns what to tell the analyst.
@@ -130,10 +167,8 @@ fn search_line(edit picker: Picker) {
     if typed != picker.typed { picker.search_for(typed) }
 
     members = picker.index.dimension.members.by_id.size()
-    ui.label(
-      "{picker.hits.value.size.with_commas()} of {members.with_noun("member", "members")}",
-      style: muted,
-    )
+    count = if picker.is_searching() { "…" } else { picker.hits.value.size.with_commas() }
+    ui.label("{count} of {members.with_noun("member", "members")}", style: muted)
   })
 }
 
@@ -219,6 +254,11 @@ fn hit_list(edit picker: Picker) {
   // The list has every hit, and the key is for the one that the analyst has moved to.
   claim picker.hits.value.is_empty() or any ui.list(_, count, _) returned moved_to {
     count == picker.hits.value.size and picker.selected == moved_to
+  }
+
+  if picker.is_searching() {
+    ui.label("Searching…", style: muted)
+    return ui.spacer()
   }
 
   if picker.hits.value.is_empty() {

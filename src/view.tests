@@ -6,6 +6,8 @@ import ./samples {
   Sketch, customers, dates, day, times, nth_day, sketched, versions, without_clashes,
 }
 import ./history_file { History, Layout }
+import ./interval
+import ./ranking
 import ./search { Index }
 import ./stamp
 
@@ -561,6 +563,117 @@ test "the table needs a screen of 18 rows" {
   rows = each(17, 18)
   var screen = Screen.new(customers(), (80, rows))
   expect screen.press("").text().contains("▶") == (rows == 18)
+}
+
+// Up to 30 members, some with an old name. The matcher is slow on "Caméo", and fast on "Cameo".
+type Crowd = List<(samples.Few, samples.Few?)> where it.size <= 30
+
+fn crowd_screen(crowd: Crowd, is_ascii: Bool, rows: Int, step: Int) -> Screen {
+  names = ["Acme", "Acme Corp", if is_ascii { "Cameo" } else { "Caméo" }, "Zap"]
+  var history = List<Version>()
+  for member, (name, old_name) in crowd {
+    start = nth_day(member % 5)
+    version = Version {
+      row: 2 * member + 2,
+      key: "k{member}",
+      member: "M{member}",
+      name: names[name],
+      valid: interval.Interval { start, end: none },
+    }
+
+    history.push(version)
+    if old_name is some(earlier) {
+      valid = interval.Interval { start: nth_day(-9), end: start }
+      history.push(Version { ..version, key: "old{member}", name: names[earlier], valid })
+    }
+  }
+
+  index = Index.new(Dimension.of(history), nth_day(6), step)
+  Screen {
+    app: App { picker: Picker.new(index, dates, nth_day(3)) },
+    session: ui.Session.new((72, rows)),
+  }
+}
+
+fn Screen.wait(edit self) -> tui.Frame {
+  @session.advance(pause_between_steps)
+  @press("")
+}
+
+fn Screen.wait_for_hits(edit self) -> tui.Frame {
+  while @app.picker.is_searching() { _ = @wait() }
+  @press("")
+}
+
+test "a slow search shows no hit or key until it's done, and Esc doesn't wait for it" {
+  var screen = crowd_screen([(0, none), (2, none), (3, none)], each(true, false), 12, step: 1)
+  expect rows_of(screen.press("z"))[..4] == [
+    "Name z … of 3 members",
+    "Date ← 2020-02-27 → by [day] month year version",
+    "Searching…",
+    "No member is selected.",
+  ]
+  expect rows_of(screen.wait_for_hits())[2..4] == ["Zap M2", "Key for M2 on 2020-02-27: k2"]
+
+  _ = screen.press("a\t{left}\x1b")
+  expect screen.session.has_quit() and screen.app.picker.is_searching()
+}
+
+const page_down = "\x1b[6~"
+
+// Ctrl-U, Ctrl-A, a paste, End, Ctrl-N and Ctrl-J.
+const field_keys: List<Str> = ["\x15", "\x01", "\x1b[200~ac\x1b[201~", "\x1b[F", "\x0e", "\n"]
+
+// Page Up, Shift-Down and Ctrl-Page Down are among these.
+const list_keys: List<Str> = [up, down, page_down, "\x1b[5~", "\x1b[1;2B", "\x1b[6;5~"]
+
+const hasty_keys = ["a", "c", "e", "M1", backspace, left, right, "\t", "\t\t\t", ctrl_y, "\r"]
+  + field_keys
+  + list_keys
+
+// Sends each key, and gives the search so many steps before the next. Returns what was copied, the
+// last screen, and the key that Enter then accepted.
+fn outcome(take screen: Screen, presses: [(Str, Int)]) -> (List<Text>, List<Text>, Text?) {
+  copied_before = Clipboard.texts.size
+  _ = screen.press("")
+  for (keys, steps) in presses {
+    screen.session.send_keys(keys)
+    for _ in 0..steps { _ = screen.wait() }
+  }
+
+  // The list guesses its scroll bar's length from all that it has drawn, even for other searches.
+  shown = screen.press("\r").text().lines().map(line => copy line.trim_suffix("┃").trim_end())
+  accepted = if screen.app.is_accepted { screen.app.picker.answer()?.key } else { none }
+  (copy Clipboard.texts[copied_before..], shown, accepted)
+}
+
+type Haste = List<(u8, samples.Few)> where it.size <= 12
+
+test "however fast keys come, they do what they would if each search were over at once" (
+  crowd: Crowd,
+  is_ascii: Bool,
+  rows: samples.Offset,
+  haste: Haste,
+) {
+  presses = haste.map(((choice, steps)) => (hasty_keys[choice % hasty_keys.size], Int(steps)))
+  hasty = crowd_screen(crowd, is_ascii, 2 * rows + 2, step: 400)
+  patient = crowd_screen(crowd, is_ascii, 2 * rows + 2, ranking.usual_step)
+  expect outcome(hasty, presses) == outcome(patient, presses)
+}
+
+fn check_burst(keys: Str, member_count: Int, rows: Int) {
+  few: Crowd = [(0, 1), (3, none), (1, none)]
+  crowd: Crowd = List.filled_by(member_count, at => few[at % 3])
+  expect outcome(crowd_screen(crowd, true, rows, step: 1), [(keys, 0)])
+    == outcome(crowd_screen(crowd, true, rows, ranking.usual_step), [(keys, 0)])
+}
+
+test "so does each key that comes straight after a letter, whatever the step" {
+  check_burst("{"\t".repeat(each(0, 3))}{each("a", "q")}{each(hasty_keys)}", each(1, 30), rows: 24)
+}
+
+test "and so does Page Down, on a screen of any height" {
+  check_burst("a{page_down.repeat(each(1, 2))}", each(2, 7, 30), rows: each(0..26))
 }
 
 // A generated start or end. It's a few ticks from a noon or a midnight, so that rows often meet.

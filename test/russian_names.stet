@@ -8,4 +8,7 @@ fn main() {
 
   analyst.save_a_million(_ => company)
   analyst.type_ahead("{company} 123456", 200ms, "\r", exit_code: 0, printed: "123456")
+
+  // Page Down has to wait for the hits, and for the 11 that fit to be laid out.
+  analyst.type_ahead("Ромашка", 0s, "\x1b[6~\x1b[6~\r", exit_code: 0, printed: "20")
 }
