@@ -8,43 +8,39 @@ import ./steps { Direction, Step }
 import ./timing { Timing }
 import ./version { Version }
 
-// The screen copies its state for every key, so the large parts are shared.
 pub type Picker {
-  pub readonly index: Frozen<Index>,
+  pub readonly index: Index,
   pub readonly timing: Timing,
   pub readonly typed: Text = "",
   // How far the search for that has got, if it isn't finished.
   scores: Scores? = none,
-  pub readonly hits: Frozen<List<Id<Member>>>,
+  pub readonly hits: List<Id<Member>>,
   // A position in `hits`.
   pub readonly selected: Size = 0,
   pub readonly moment: Instant,
   pub step: Step = :day,
 }
-  claim every member in @hits.value { @index.dimension.members.has(member) }
+  claim every member in @hits { @index.dimension.members.has(member) }
   // No member is listed twice.
-  claim @hits.value.all_distinct(member => @index.dimension.members.at(member).natural_key)
+  claim @hits.all_distinct(member => @index.dimension.members.at(member).natural_key)
   // Nothing is left over from an earlier search, so nor is its key.
-  claim @scores is none or @hits.value.is_empty()
+  claim @scores is none or @hits.is_empty()
   // The hits are the members that have had a name like what's typed now, or have that as their id.
-  claim if @scores is none and @index.value.is_ranked_in_full(@typed) {
-    @index.value.misses_nobody(@typed, @hits.value) and @index.value.all_match(@typed, @hits.value)
+  claim if @scores is none and @index.is_ranked_in_full(@typed) {
+    @index.misses_nobody(@typed, @hits) and @index.all_match(@typed, @hits)
   }
-  claim if @scores is none { @index.value.finds_id(@typed, @hits.value) }
+  claim if @scores is none { @index.finds_id(@typed, @hits) }
   // Those that have had just that name come first, and then the one with that id.
-  claim if @scores is none and @index.value.is_ranked_in_full(@typed) {
-    @index.value.has_exact_first(@typed, @hits.value)
-      and @index.value.has_id_next(@typed, @hits.value)
+  claim if @scores is none and @index.is_ranked_in_full(@typed) {
+    @index.has_exact_first(@typed, @hits) and @index.has_id_next(@typed, @hits)
   }
-  claim @selected < @hits.value.size or @hits.value.is_empty()
+  claim @selected < @hits.size or @hits.is_empty()
 
 pub fn Picker.new(take index: Index, timing: Timing, moment: Instant) -> Picker {
-  claim identical(result.index.value, old index)
-    and result.timing == timing
-    and result.moment == moment
+  claim identical(result.index, old index) and result.timing == timing and result.moment == moment
 
-  hits = Frozen.of(index.search(""))
-  Picker { index: Frozen.of(index), timing, hits, moment }
+  hits = index.search("")
+  Picker { index, timing, hits, moment }
 }
 
 // Starts a new search, which selects its best hit. A slow one is left unfinished, so that the next
@@ -54,16 +50,16 @@ pub fn Picker.search_for(edit self, typed: Str) {
 
   @typed = typed
   @scores = some([])
-  @hits = Frozen.of([])
+  @hits = []
   @selected = 0
-  if @index.value.is_quick(typed) { @finish_search() }
+  if @index.is_quick(typed) { @finish_search() }
 }
 
 pub fn Picker.is_searching(self) -> Bool { @scores is not none }
 
 pub fn Picker.continue_search(edit self) {
   edit scores = @scores else return
-  if not @index.value.score_ahead(@typed, edit scores) { @finish_search() }
+  if not @index.score_ahead(@typed, edit scores) { @finish_search() }
 }
 
 pub fn Picker.finish_search(edit self) {
@@ -71,21 +67,21 @@ pub fn Picker.finish_search(edit self) {
   claim if not (old self).is_searching() { identical(self, old self) }
 
   scores = @scores else return
-  @hits = Frozen.of(@index.value.search(@typed, scores))
+  @hits = @index.search(@typed, scores)
   @scores = none
 }
 
 pub fn Picker.select(edit self, position: Size) {
-  require position < @hits.value.size or @hits.value.is_empty()
+  require position < @hits.size or @hits.is_empty()
   claim identical(self, Picker { ..old self, selected: position })
 
   @selected = position
 }
 
 pub fn Picker.member(self) -> Id<Member>? {
-  claim if @hits.value.is_empty() { result is none } else { result == @hits.value[@selected] }
+  claim if @hits.is_empty() { result is none } else { result == @hits[@selected] }
 
-  @hits.value.get(@selected)
+  @hits.get(@selected)
 }
 
 // Returns the selected member's versions, the earliest first.
@@ -103,8 +99,8 @@ pub fn Picker.move_moment(edit self, direction: Direction) {
 
 // Whether a version belongs to the selected member, and is valid at the chosen moment.
 pub spec fn Picker.asks_for(self, version: Version) -> Bool {
-  @selected < @hits.value.size
-    and @index.dimension.members.get(@hits.value[@selected]) is some(member)
+  @selected < @hits.size
+    and @index.dimension.members.get(@hits[@selected]) is some(member)
     and version.member == member.natural_key
     and version.valid.contains(@moment)
 }
@@ -127,8 +123,8 @@ pub fn Picker.answer(self) -> read Version? {
 // Whether a version belongs to the selected member, and is valid at some time on the day shown, but
 // not at the chosen moment.
 pub spec fn Picker.has_as_other(self, version: Version) -> Bool {
-  @selected < @hits.value.size
-    and @index.dimension.members.get(@hits.value[@selected]) is some(member)
+  @selected < @hits.size
+    and @index.dimension.members.get(@hits[@selected]) is some(member)
     and version.member == member.natural_key
     and not version.valid.contains(@moment)
     and any other: Instant { other.day == @moment.day and version.valid.contains(other) }

@@ -97,7 +97,7 @@ fn handle_key(edit app: App, event: tui.Event) -> Bool {
   match event {
     // The list isn't there to take these until it has been drawn.
     :key(:down | :page_down, :plain) if was_searching => {
-      if app.picker.hits.value.size > 1 { app.picker.select(1) }
+      if app.picker.hits.size > 1 { app.picker.select(1) }
       app.is_page_due = event is :key(:page_down, _)
     }
     :key(:left, :plain) => app.picker.move_moment(:earlier)
@@ -167,7 +167,7 @@ fn search_line(edit picker: Picker) {
     if typed != picker.typed { picker.search_for(typed) }
 
     members = picker.index.dimension.members.by_id.size()
-    count = if picker.is_searching() { "…" } else { picker.hits.value.size.with_commas() }
+    count = if picker.is_searching() { "…" } else { picker.hits.size.with_commas() }
     ui.label("{count} of {members.with_noun("member", "members")}", style: muted)
   })
 }
@@ -192,7 +192,7 @@ spec fn text_of(runs: [Run]) -> [u8] { runs.flat_map(run => run.text.bytes) }
 // Whether a line has the key for the selected member and the chosen moment, or says truly why not.
 spec fn is_right_answer(line: [u8], picker: Picker) -> Bool {
   dimension = picker.index.dimension
-  id = picker.hits.value.get(picker.selected) else return line == "No member is selected."
+  id = picker.hits.get(picker.selected) else return line == "No member is selected."
   member = dimension.members.at(id).natural_key
   moment = picker.timing.text_of(picker.moment)
   if every version in dimension.versions.values { not picker.asks_for(version) } {
@@ -252,8 +252,8 @@ fn other_keys_text(member: Str, count: Size) -> Text {
 
 fn hit_list(edit picker: Picker) {
   // The list has every hit, and the key is for the one that the analyst has moved to.
-  claim picker.hits.value.is_empty() or any ui.list(_, count, _) returned moved_to {
-    count == picker.hits.value.size and picker.selected == moved_to
+  claim picker.hits.is_empty() or any ui.list(_, count, _) returned moved_to {
+    count == picker.hits.size and picker.selected == moved_to
   }
 
   if picker.is_searching() {
@@ -261,14 +261,14 @@ fn hit_list(edit picker: Picker) {
     return ui.spacer()
   }
 
-  if picker.hits.value.is_empty() {
+  if picker.hits.is_empty() {
     ui.label("No member has had a name like that, or has that id.")
     return ui.spacer()
   }
 
   selected = ui.list(
     "hits",
-    picker.hits.value.size,
+    picker.hits.size,
     picker.selected,
     takes_focus: false,
     position => show_hit(picker, position),
@@ -277,16 +277,16 @@ fn hit_list(edit picker: Picker) {
 }
 
 fn show_hit(picker: Picker, position: Size) {
-  require position < picker.hits.value.size
-  spec index = picker.index.value
+  require position < picker.hits.size
+  spec index = picker.index
   claim heading.calls.size == 1
   claim before heading(version, _, _) {
-    search.is_current(version, index.dimension, picker.hits.value[position], index.now)
+    search.is_current(version, index.dimension, picker.hits[position], index.now)
   }
 
-  member = picker.hits.value[position]
-  hit = picker.index.value.hit(member, picker.typed)
-  is_id_typed = picker.index.value.member_with_id(picker.typed) == member
+  member = picker.hits[position]
+  hit = picker.index.hit(member, picker.typed)
+  is_id_typed = picker.index.member_with_id(picker.typed) == member
   heading(hit.current, picker.typed, is_id_typed)
 
   if hit.other is some(other) { other_name_line(other, picker) }
