@@ -24,7 +24,7 @@ pub type Picker {
   // No member is listed twice.
   claim @hits.all_distinct(member => @index.dimension.members.at(member).natural_key)
   // Nothing is left over from an earlier search, so nor is its key.
-  claim @scores is none or @hits.is_empty()
+  claim if @scores is some(so_far) { @hits.is_empty() and @index.has_scores(@typed, so_far) }
   // The hits are the members that have had a name like what's typed now, or have that as their id.
   claim if @scores is none and @index.is_ranked_in_full(@typed) {
     @index.misses_nobody(@typed, @hits) and @index.all_match(@typed, @hits)
@@ -58,17 +58,29 @@ pub fn Picker.search_for(edit self, typed: Str) {
 pub fn Picker.is_searching(self) -> Bool { @scores is not none }
 
 pub fn Picker.continue_search(edit self) {
+  claim @typed == old @typed and @moment == old @moment
+
   edit scores = @scores else return
   if not @index.score_ahead(@typed, edit scores) { @finish_search() }
 }
 
+// Whether this is `before`, but for any search that it had under way, whose best hit is selected.
+pub spec fn Picker.is_finished_from(self, before: Picker) -> Bool {
+  if not before.is_searching() { return identical(self, before) }
+  @scores is none
+    and @selected == 0
+    and identical(@index, before.index)
+    and (@timing, @moment, @step) == (before.timing, before.moment, before.step)
+    and @typed == before.typed
+}
+
 pub fn Picker.finish_search(edit self) {
-  claim identical(self, Picker { ..old self, scores: none, hits: @hits })
-  claim if not (old self).is_searching() { identical(self, old self) }
+  claim @is_finished_from(old self)
 
   scores = @scores else return
   @hits = @index.search(@typed, scores)
   @scores = none
+  @selected = 0
 }
 
 pub fn Picker.select(edit self, position: Size) {

@@ -8,6 +8,8 @@ import extra/fuzzy
 const max_fast_size = 200
 const slowdown = 8
 
+pub type StepSize = Int where it > 0
+
 // Work is counted as bytes of names times typed letters, in the fast code. This much of it takes
 // one core up to about 0.2 s.
 pub const usual_step = 500_000_000
@@ -16,9 +18,9 @@ pub const usual_step = 500_000_000
 const overhead = 2
 
 // The work that a list of names takes for each typed letter, and how much is done in one step.
-pub type Workload { fast: Int, slow: Int, step: Int }
+pub type Workload { fast: Int, slow: Int, step: StepSize }
 
-pub fn Workload.of(names: [Text], step: Int) -> Workload {
+pub fn Workload.of(names: [Text], step: StepSize) -> Workload {
   var fast = 0, slow = 0
   for name in names {
     if name.size <= max_fast_size and name.is_ascii() {
@@ -49,8 +51,16 @@ pub fn Workload.names_per_step(self, typed: Str, name_count: Size) -> Int {
 // The scores of the first names in a list.
 pub type Scores = List<Int?>
 
+pub spec fn are_scores_of(scores: [Int?], query: fuzzy.Query, names: [Text]) -> Bool {
+  scores.size <= names.size and every at in 0..scores.size { scores[at] == query.score(names[at]) }
+}
+
 // Scores up to `count` more of the names.
 pub fn score_more(edit scores: Scores, query: fuzzy.Query, names: [Text], count: Size) {
+  proved require are_scores_of(scores, query, names)
+  claim are_scores_of(scores, query, names)
+  claim scores.size == min(old scores.size + count, names.size)
+
   next = names[scores.size..].first_items(count)
   scores.append(parallel.map(next, name => query.score(name)))
 }
@@ -58,11 +68,16 @@ pub fn score_more(edit scores: Scores, query: fuzzy.Query, names: [Text], count:
 // Scores the rest of the names. Returns the positions of those that match, in the order that the
 // matcher gives them if something is typed.
 pub fn rank_by_scores(take scores: Scores, query: fuzzy.Query, names: [Text]) -> List<Size> {
+  proved require are_scores_of(scores, query, names)
   claim every at in 0..names.size { result.has(at) == (query.score(names[at]) is not none) }
 
   score_more(edit scores, query, names, names.size)
   var matching = List<(Int, Size, Size)>()
   for at, score in scores {
+    invariant every done in 0..names.size {
+      matching.any(entry => entry.2 == done) == (done < at and scores[done] is not none)
+    }
+
     if score is some(points) { matching.push((points, names[at].size, at)) }
   }
 

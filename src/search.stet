@@ -9,7 +9,9 @@ import ./exact { Exactness, FullName }
 import ./forms { with_plain_forms }
 import ./history_meaning { trimmed }
 import ./interval { Interval }
-import ./ranking { Scores, Workload, rank_by_scores, score_more, usual_step }
+import ./ranking {
+  Scores, StepSize, Workload, are_scores_of, rank_by_scores, score_more, usual_step,
+}
 import ./spaces { is_only_padding, trim_spaces, with_single_spaces, without_marks }
 import ./version { Version }
 
@@ -75,7 +77,7 @@ pub data Hit {
 pub data OtherName { name: Text, used: Interval }
 
 // A test can pass a smaller `step`, to have a few names treated as a million would be.
-pub fn Index.new(take dimension: Dimension, now: Instant, step: Int = usual_step) -> Index {
+pub fn Index.new(take dimension: Dimension, now: Instant, step: StepSize = usual_step) -> Index {
   claim identical(result.dimension, old dimension) and result.now == now
 
   var owners = dimension.members.by_id.ids()
@@ -166,11 +168,15 @@ spec fn has_score(typed: Str, searched: Str) -> Bool {
   query(typed).score(searched) is not none
 }
 
-pub spec fn matches(typed: Str, name: Str) -> Bool { has_score(typed, searchable(name)) }
+pub spec fn matches(typed: Str, name: Str) -> Bool {
+  opaque
+  has_score(typed, searchable(name))
+}
 
 // What extra/fuzzy documents but doesn't claim: given room for every name, its ranking has just the
 // names that have a score.
 pub spec fn Index.is_ranked_in_full(self, typed: Str) -> Bool {
+  opaque
   ranking = query(typed).best_match_indexes(@names, @names.size)
   every at in 0..@names.size { ranking.has(at) == has_score(typed, @names[at]) }
 }
@@ -212,6 +218,7 @@ spec fn matches_exactly(typed: Str, name: Str) -> Bool {
 }
 
 spec fn Index.has_had_exactly(self, member: Id<Member>, typed: Str) -> Bool {
+  opaque
   any version in @dimension.versions.values {
     @dimension.is_version_of(version, member) and matches_exactly(typed, version.name)
   }
@@ -247,8 +254,15 @@ pub spec fn Index.has_id_next(self, typed: Str, hits: [Id<Member>]) -> Bool {
 // Whether a search is over soon enough to be done after every key.
 pub fn Index.is_quick(self, typed: Str) -> Bool { @workload.step_count(typed) <= 1 }
 
+pub spec fn Index.has_scores(self, typed: Str, scores: [Int?]) -> Bool {
+  scores.is_empty() or are_scores_of(scores, query(typed), @names)
+}
+
 // Does a step of a search's work ahead of `search`. Returns false if there's no more of that kind.
 pub fn Index.score_ahead(self, typed: Str, edit scores: Scores) -> Bool {
+  proved require @has_scores(typed, scores)
+  claim @has_scores(typed, scores)
+
   if not @scores_each_name(typed) or scores.size == @names.size { return false }
 
   score_more(edit scores, query(typed), @names, @workload.names_per_step(typed, @names.size))
@@ -258,6 +272,7 @@ pub fn Index.score_ahead(self, typed: Str, edit scores: Scores) -> Bool {
 // Returns the members that have had an exact name, then the one whose id is typed, and then the
 // rest of those that have had a matching name.
 pub fn Index.search(self, typed: Str, scores: Scores = []) -> List<Id<Member>> {
+  proved require @has_scores(typed, scores)
   claim every member in result { @dimension.members.has(member) }
   claim result.all_distinct(member => @dimension.members.at(member).natural_key)
   claim if @is_ranked_in_full(typed) { @misses_nobody(typed, result) }
@@ -305,6 +320,7 @@ pub fn Index.member_with_id(self, typed: Str) -> Id<Member>? {
 // Returns the members that have a matching name, each ranked by its best, and how many of them have
 // had an exact one.
 fn Index.search_names(self, typed: Str, scores: Scores) -> (List<Id<Member>>, Size) {
+  proved require @has_scores(typed, scores)
   claim every member in result.0 { @dimension.members.has(member) }
   claim result.0.all_distinct(member => @dimension.members.at(member).natural_key)
   claim result.1 <= result.0.size
@@ -519,6 +535,14 @@ fn join_runs(versions: [read Version]) -> List<OtherName> {
   runs = versions.chunks_by(version => without_marks(version.name))
 
   // So it's enough to take the first name of each run.
+  prove every run in runs {
+    every version in run { is_same_name(run[0].name, version.name) }
+  }
+
+  prove every version in versions {
+    any run in runs { run.has(version) }
+  }
+
   prove every version in versions {
     any run in runs { is_same_name(run[0].name, version.name) }
   }

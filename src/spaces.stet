@@ -65,8 +65,19 @@ fn trim_last_spaces(text: Str) -> Str {
 }
 
 pub fn without_marks(text: Str) -> Text {
+  claim never panics
+  claim terminates
+
   if text.is_ascii() or not text.chars.any(char => is_mark(char)) { return text }
-  unicode.split_where(text, char => is_mark(char)).join("")
+
+  var kept = ""
+  for char in text.chars {
+    invariant kept.size + _rest.size <= text.size
+
+    if not is_mark(char) { kept.push_char(char) }
+  }
+
+  kept
 }
 
 // Returns the words, with one plain space between each two.

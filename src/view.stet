@@ -87,7 +87,9 @@ fn layout(edit app: App, rows: Size) {
 
 // Takes the keys that the name field would otherwise use. Returns false for any other.
 fn handle_key(edit app: App, event: tui.Event) -> Bool {
-  claim before copy_key(picker) { identical(picker, old app.picker) }
+  // Ctrl-Y and Enter answer for all that has been typed, however far its search had got.
+  claim before copy_key(picker) { picker.is_finished_from(old app.picker) }
+  claim if accept called { app.picker.is_finished_from(old app.picker) }
 
   app.notice = none
   app.is_page_due = false
