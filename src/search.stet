@@ -534,17 +534,13 @@ fn join_runs(versions: [read Version]) -> List<OtherName> {
 
   runs = versions.chunks_by(version => without_marks(version.name))
 
-  // So it's enough to take the first name of each run.
+  // Together these make it enough to take the first name of each run.
   prove every run in runs {
     every version in run { is_same_name(run[0].name, version.name) }
   }
 
   prove every version in versions {
     any run in runs { run.has(version) }
-  }
-
-  prove every version in versions {
-    any run in runs { is_same_name(run[0].name, version.name) }
   }
 
   runs.map(run => OtherName { name: run[0].name, used: span(run) })

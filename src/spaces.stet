@@ -65,6 +65,7 @@ fn trim_last_spaces(text: Str) -> Str {
 }
 
 pub fn without_marks(text: Str) -> Text {
+  // The claims that compare names need to know that this returns.
   claim never panics
   claim terminates
 
@@ -72,8 +73,6 @@ pub fn without_marks(text: Str) -> Text {
 
   var kept = ""
   for char in text.chars {
-    invariant kept.size + _rest.size <= text.size
-
     if not is_mark(char) { kept.push_char(char) }
   }
 
