@@ -27,7 +27,7 @@ Build it with `stet release -o out/old-names`. Then:
 
 | Key | What it does |
 |-|-|
-| Typing | Searches every name for each word's letters in order, ignoring case and accents. An exact name, which differs only in those or in spacing, comes first. A member's id finds it too |
+| Typing | Searches every name for each word's letters in order, ignoring case and accents. An exact name, which differs only in those, in spacing or in the characters below, comes first. A member's id finds it too |
 | ↑ ↓ | Selects a member |
 | ← → | Moves the date, which starts as now or `--date`. It keeps any time of day |
 | Tab | Changes that step: a day, a month, a year, or to just where a version starts or ends |
@@ -69,7 +69,21 @@ If your end dates are the last valid day, add `--inclusive-end`. For a file of d
 
 **A file that was cut short inside its last cell can't be told from a whole one,** since CSV needn't end in a line break. It loads, and can give a shortened key or a version with no end. So check that an export finished before you use it.
 
-If two versions of a member overlap, the file is refused and both rows are named. A million rows, with or without times, load in two or three seconds and up to about 600 MB. A keystroke then takes up to about 0.2 s, or 0.7 s if most names have letters outside ASCII.
+If two versions of a member overlap, the file is refused and both rows are named.
+
+## Speed
+A search takes far longer on names that have letters outside ASCII, or over 200 characters. These figures are for a million rows on four cores, and longer keys or ids add to the load and the memory:
+
+| Names | Loading | Memory | One search |
+|-|-|-|-|
+| Short, in ASCII | 1 to 3 s | 400 to 600 MB | Up to about 0.2 s |
+| French, of 35 characters | 2 s | 600 MB | About 0.5 s |
+| Russian, of 55 characters | 3 to 4 s | 700 MB | 0.5 to 2 s |
+| ASCII, of 230 characters | 4 to 5 s | 1 GB | 0.3 s if few match. If most do, 5 s for four words and 7 s for twenty |
+
+In the last three, a search is shared among the cores, so on one it takes three or four times as long.
+
+You needn't wait for a slow search. The list says "Searching…" until it's done, and each letter starts it again, so typing doesn't fall behind. Esc and Ctrl-C take under half a second on those files. A key that needs the hits, such as Enter, Ctrl-Y or ↓, waits for the rest of that one search, and then does just what it would have done if you had waited.
 
 ## Times of day
 A start, an end or `--date` may be a date, then a space or `T`, then HH:MM or HH:MM:SS. Seconds may have a point and one to nine decimals. A bare date is the midnight that begins its day.
@@ -101,12 +115,12 @@ The time after "until" is the first that's no longer valid. The table leaves out
 - Rows are refused as overlapping exactly when two of one member share a moment, and the message has the numbers of two such rows.
 - Text with no fault is never refused. A row that's refused by its number really has a fault, and a column that's called missing really is.
 
-**Searching:**
+**Searching,** once a search has finished:
 - Every name that a member has had is searched for that member, and no other name is.
 - The list of hits never has a member twice.
 - If you type a member's id, with or without spaces or marks at its ends, that member is among the hits.
 - In the hits that the search returns, an id adds or moves only its own member. If what you type is nobody's id, they're just the hits by name, in the same order.
-- A hit has its member's current name. If what you type matches another of that member's names, the hit has one of those too, and an exact one if there is one.
+- A hit has its member's current name. If what you type matches another of that member's names, which differs by more than marks, the hit has one of those too, and an exact one if there is one.
 - A new search selects the first hit.
 
 Two more rules rest on something that's only tested: that the matching library, extra/fuzzy, lists every name that matches and no other.
@@ -115,6 +129,7 @@ Two more rules rest on something that's only tested: that the matching library, 
 
 **The key.** The *right key* is that of the selected member's version that's valid at the chosen moment.
 - The answer line has the right key. It says "No version covers" exactly when the member has no such version.
+- While a search is unfinished there are no hits, and so no key from an earlier one. Before a key is copied or accepted, any such search is finished and its first hit is selected.
 - Only the right key is ever printed or copied. If there's none, nothing is.
 - If the screen ends with a key accepted, that one line is printed and the exit code is 0. Otherwise no key is printed. Nothing else writes to standard output, apart from `--help` and the screen, which draws on the terminal instead.
 - The table has only the selected member's versions. It includes the one that's valid at the chosen moment, if there is one, and marks no other. In a file of dates, the end that's shown is the last valid day.
@@ -128,7 +143,10 @@ Two more rules rest on something that's only tested: that the matching library, 
 - That the screen opens once a file has loaded, and that you're shown the reason if it hasn't.
 - Which names match what's typed, including that a name matches itself in any case and that all match when nothing is typed.
 - Which names are exact, and that an exact name always matches.
-- The rest of the order of hits, including accents, current names and the member with the id among exact ones, and of the names that could go beneath a hit. Generated names compare both with a model.
+- That the listed characters count as their plain forms, and that marks are ignored inside a name or a search. Generated names are found by their plain forms, and give the same hits with marks as without.
+- That keys do the same however fast they come, and that a search which is done in steps orders its hits as any other does. Random keys at any point of a search are compared with searches that are over at once.
+- That Enter, Esc and Ctrl-C act within 10 s, for a few searches of a million rows.
+- The rest of the order of hits, including forms, accents, current names and the member with the id among exact ones, and of the names that could go beneath a hit. Generated names compare both with a model.
 - The order of the table's rows, and the dates beneath a hit.
 - Which keystroke does what, including that the search gets just what you typed, and that Enter doesn't exit without a key.
 - That the list on the screen has each of the search's hits in its place, and that the key which Enter prints is the one that was last shown.
