@@ -44,7 +44,7 @@ None.
 - Two names of a member that differ only in their invisible marks count as one, so neither is shown beneath the other.
 - The name beneath a hit is dated by the latest stretch of versions that had it, including any gaps between them. A version that's never valid only counts if the name has no other kind.
 - Typing selects the best hit and leaves the moment alone.
-- While a slow search runs, the list says "Searching…", no member is selected and the mouse does nothing. Another letter starts it again, and Esc and Ctrl-C don't wait for it. Enter, Ctrl-Y, ↓, Page Down and a step by version do wait for it, and so does any key after those.
+- While a slow search runs, the list says "Searching…", no member is selected and the mouse does nothing. Another letter starts it again. That, Esc and Ctrl-C wait only for the part that's under way, though that's all of it if nearly all the names are ASCII of up to 200 characters. Enter, Ctrl-Y, ↓, Page Down and a step by version wait until it's finished, and so does any key after those.
 - A step by day, month or year keeps the time. One into a shorter month lands on its last day. A step with nowhere to go does nothing.
 - "Now" is the whole second at which the program starts. It's in UTC for a timed file with zones, and otherwise in the user's time zone. If the grain is a day, only its date counts.
 - The table and the line beneath a hit drop a time's fraction, and don't round it. In a timed file, a name beneath a hit is cut short to leave room for its times.
