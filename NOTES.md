@@ -19,35 +19,30 @@ None.
 13. However fast I type, Enter and Ctrl-Y give the key that they'd give if I had waited for the screen after each key.
 
 ## Other rules
-- Rows are numbered as in a spreadsheet, so blank rows count, and a line break inside a cell doesn't. Malformed CSV is reported by line.
-- Loading stops at the first problem. Of several overlaps, that's the one that begins earliest. With `--inclusive-end`, a row that only runs backward because a later row makes the grain finer is found after the other rows' problems.
-- A surrogate key is text. One that's repeated or has a control character is refused. A direction mark inside it counts as one.
-- A blank start date is refused, and so is an interval that runs backward. A blank name is allowed.
-- A start or an end may have a time of day, and then a zone. `T`, `Z` and `UTC` are in capitals, and an offset goes up to 23:59. A time that's outside the years 0 to 9999 in UTC is refused.
-- An end on 9999-12-31 means no end, but its time and zone still have to be well formed.
-- Either every start and end has a zone or none has, apart from those that mean no end. A bare date has none.
-- The grain is found after times are converted to UTC, so a file of midnights at +02 is a timed file. A file of midnights in UTC is shown as dates, and starts on today in the user's time zone.
-- With `--inclusive-end`, a version lasts one grain longer, or a day longer if its end is a bare date. It runs backward if it still ends before it starts.
-- A `--date` with a zone is refused for a file that has none, even one of dates or with no rows.
-- A version that's never valid, as when a row was replaced at the moment it was made, loads. Its name can be found, but it overlaps nothing and its key is never returned.
-- Spaces of any kind and invisible marks around a cell are ignored, though a quoted cell has to have them inside its quotes. Rows that have nothing else are ignored, and so is the ASCII case of a heading. A heading that's repeated is refused.
+These are the rules that neither SPEC.md nor README.md gives.
+
+### Loading
 - The history can't come from standard input, and the program won't start unless that's the terminal. `old-names <(command)` works.
-- A member's current name is the one that's valid now. Failing that it's the latest to have started, or the first if none has. A version that's never valid only counts if the member has no other kind. The current name doesn't follow the chosen moment.
-- Members that match by neither a name nor their id are hidden, so that Enter can't return the key of one.
-- All the typed words have to match within one name. Any kind of space separates them, and spaces and marks alone count as nothing typed. With nothing typed, members are in alphabetical order.
-- A name is exact if it differs from what's typed only in case, accents, spacing or the forms of the characters that README.md lists. Case and accents are just what the search ignores. Spacing is the spaces at either end, and the kind and number of those between two words. The order of the words and any other punctuation count. With nothing typed, no name is exact.
-- A member ranks by its best name, whether current, past or planned. Exact names come before all others. Among those, one that has each of the listed characters in the form that was typed comes first, whatever its case. Within each of those two groups, one whose accents agree with what's typed comes first, and then a current one. After that, and among the rest, the better match comes first, then the name whose plain form is shorter, and then a current one.
-- An id only matches whole and as the file writes it, including its case, its leading zeros and any spaces or marks inside it. Surrogate keys aren't searched.
-- The member whose id is typed comes after all those that have had an exact name, and before the other hits, which keep their order. If it has had an exact name itself, it keeps its place among those.
-- That member's id is picked out as matched letters are, even if one of its names matches too. An id that's too long for its 24 columns is cut short as usual.
-- A hit shows the best of its other matching names by those same rules, even if the current name matches too. A name that starts after now is shown as "will be".
-- Two names of a member that differ only in their invisible marks count as one, so neither is shown beneath the other.
-- The name beneath a hit is dated by the latest stretch of versions that had it, including any gaps between them. A version that's never valid only counts if the name has no other kind.
+- Loading stops at the first problem. Of several overlaps, that's the one that begins earliest. With `--inclusive-end`, a row that only runs backward because a later row makes the grain finer is found after the other rows' problems.
+- A message numbers rows as a spreadsheet does, so blank rows count, and a line break inside a cell doesn't. Malformed CSV is reported by line.
+- A row of nothing but spaces and marks is ignored, and so is the ASCII case of a heading. A heading that's repeated is refused. A quoted cell has to have any spaces or marks inside its quotes.
+- A surrogate key is text. One that's repeated, or has a control character or a direction mark inside it, is refused. A name may be blank, but a start may not.
+- In a time, `T`, `Z` and `UTC` are in capitals, an offset goes up to 23:59, and the year in UTC is from 0 to 9999. An end on 9999-12-31 has to be well formed too. A bare date counts as having no zone.
+- A version that ends before it starts, even after `--inclusive-end` has lengthened it, is refused. One that ends just as it starts is *never valid*. It loads and its name can be found, but it overlaps nothing and its key is never returned.
+
+### Searching
+- All the typed words have to match within one name. Any kind of space separates them. Spaces and marks alone count as nothing typed, and then no name is exact and members are in alphabetical order.
+- The spacing that an exact name may differ in is the spaces at either end, and the kind and number of those between two words. The order of the words counts.
+- A member ranks by its best name, whether current, past or planned. Exact names that tie on their forms go by whether their accents agree with what's typed, and then a current one comes first. After that, and among the rest, the better match comes first, then the name whose plain form is shorter, and then a current one. A member that has had its own id as an exact name keeps its place among those.
+- A member's current name is the one that's valid now, whatever the chosen moment. Failing that it's the latest to have started, or the first if none has. A version that's never valid only counts if the member has no other kind.
+- Beneath a hit is the best of the member's other matching names, even if the current name matches too. Two names that differ only in their marks count as one. A name that starts after now is shown as "will be".
+- That name is dated by the latest stretch of versions that had it, including any gaps between them. A version that's never valid only counts if the name has no other kind.
 - Typing selects the best hit and leaves the moment alone.
-- While a slow search runs, the list says "Searching…", no member is selected and the mouse does nothing. Another letter starts it again. That, Esc and Ctrl-C wait only for the part that's under way, though that's all of it if nearly all the names are ASCII of up to 200 characters. Enter, Ctrl-Y, ↓, Page Down and a step by version wait until it's finished, and so does any key after those.
-- A step by day, month or year keeps the time. One into a shorter month lands on its last day. A step with nowhere to go does nothing.
-- "Now" is the whole second at which the program starts. It's in UTC for a timed file with zones, and otherwise in the user's time zone. If the grain is a day, only its date counts.
-- The table and the line beneath a hit drop a time's fraction, and don't round it. In a timed file, a name beneath a hit is cut short to leave room for its times.
+- During a slow search no member is selected, and the mouse does nothing. A letter, Esc and Ctrl-C wait only for the slice of it that's under way, though that's all of it if nearly all the names are ASCII of up to 200 characters. Page Down and a step by version need the hits, and any key waits its turn behind one that does.
+
+### The moment and the screen
+- "Now" is the whole second at which the program starts. In a file of dates it's today in the user's time zone, even if the file has zones.
+- A step into a shorter month lands on its last day. A step with nowhere to go does nothing.
 - The other keys on the day shown are those of the member's versions that are valid at some time on that day, but not at the chosen moment. In a timed file their line is left blank if there are none, so that nothing jumps.
-- The table of versions is left out on a screen of fewer than 18 rows. With fewer than 10, a timed file also loses the rule above the answer.
-- With five rows or fewer, or a long key on a very small screen, the answer line is hidden or cut short, and so is the line under it. Enter still returns the key.
+- A hit's id is cut short at 24 columns, and a typed one is picked out even if a name matches too. In a timed file, the name beneath a hit is cut short to leave room for its times. Those times and the table's drop a fraction without rounding it.
+- A screen of fewer than 18 rows has no table of versions. With fewer than 10, a timed file also loses the rule above the answer. With five or fewer, or a long key on a very small screen, the answer line and the one under it are hidden or cut short, but Enter still returns the key.
