@@ -587,3 +587,103 @@ test "Null is blank in a key, a member or an end, but is still a name" with scen
     expect searched("1,C1,Null,2010-01-01,Null", "") == (["Null C1"], "1\n")
   })
 }
+
+const example: Str = embed "../example/customers.csv"
+
+test "the example in README.md runs as it's shown" with scenarios {
+  on_machine(() => {
+    write_file("customers.csv", example)
+    app = start_command(
+      "customers.csv --date 2016-03-01",
+      has_piped_output: true,
+      has_terminal: true,
+    )
+    press(app, "", "Esc quit")
+    press(app, "acme", "Key for C-100 on 2016-03-01: 1005")
+    expect hit_lines(app)
+      == ["Zenith Group C-100", "was Acme Tools, 2009-03-01 to 2014-06-30", "Acme Bakery C-500"]
+    expect printed_by_enter(app) == "1005\n"
+  })
+}
+
+test "the typed apostrophe counts for more than the typed accents, beneath a hit too"
+    with scenarios {
+  on_machine(() => {
+    rows = """
+      1,C1,L’Été,2010-01-01,2012-01-01
+      2,C1,L'Ete,2012-01-01,2014-01-01
+      3,C1,Elm,2014-01-01,
+      4,C2,L’Été,2010-01-01,
+      """
+    expect searched(rows, "l'été")
+      == (["Elm C1", "was L'Ete, 2012-01-01 to 2013-12-31", "L’Été C2"], "3\n")
+    expect searched(rows, "l’ete")
+      == (["L’Été C2", "Elm C1", "was L’Été, 2010-01-01 to 2011-12-31"], "4\n")
+  })
+}
+
+test "a long dash counts as a plain one in a name, but not in an id" with scenarios {
+  on_machine(() => {
+    rows = "1,A-1,Birch,2010-01-01,\n2,C2,A–1,2010-01-01,\n3,C3,A-1 Depot,2010-01-01,"
+    expect searched(rows, "A-1") == (["A–1 C2", "Birch A-1", "A-1 Depot C3"], "2\n")
+    expect searched(rows, "A–1") == (["A–1 C2", "A-1 Depot C3"], "2\n")
+  })
+}
+
+test "two names that differ only in a mark are dated as one" with scenarios {
+  on_machine(() => {
+    rows = """
+      1,C1,Ac\u{200e}me,2010-01-01,2012-01-01
+      2,C1,Acme,2012-01-01,2015-01-01
+      3,C1,Birch,2015-01-01,
+      """
+    expect searched(rows, "acme", "--date 2011-01-01")
+      == (["Birch C1", "was Acme, 2010-01-01 to 2014-12-31"], "1\n")
+  })
+}
+
+test "an old name's dates span a gap, which still has no key" with scenarios {
+  on_machine(() => {
+    write_file(
+      "t.csv",
+      header + """
+        1,C1,Acme,2010-01-01,2011-01-01
+        2,C1,Acme,2014-01-01,2016-01-01
+        3,C1,Birch,2016-01-01,
+        """,
+    )
+    app = open("t.csv --date 2012-06-01")
+    press(app, "acme", "was Acme, 2010-01-01 to 2015-12-31")
+    expect screen(app).contains("No version of C1 covers 2012-06-01.")
+    press(app, "\t\t\t\x1b[C", "Key for C1 on 2014-01-01: 2")
+  })
+}
+
+test "two stray quotes merge rows, even in a file of tabs" with scenarios {
+  on_machine(() => {
+    rows = "1,C1,\"Big Acme,2010-01-01,\n2,C2,Pipe 12\",2012-01-01,"
+    write_file("t.csv", (header + rows).replace(",", "\t"))
+    app = start_command("t.csv", has_piped_output: true, has_terminal: true)
+    press(app, "", "1 of 1 member")
+    expect line_under(app, "Versions").starts_with("▶ from 2012-01-01")
+    expect line_under(app, "▶") == "" and screen(app).contains("Key for C1")
+    expect printed_by_enter(app) == "1\n"
+  })
+}
+
+test "of several overlaps, the one that begins earliest is named" with scenarios {
+  on_machine(() => {
+    write_file(
+      "t.csv",
+      header + """
+        1,C1,Acme,2015-01-01,
+        2,C1,Birch,2018-01-01,
+        3,C2,Cedar,2010-01-01,
+        4,C2,Elm,2012-01-01,
+        """,
+    )
+    expect refusal("t.csv")
+      == "old-names: t.csv: member C2 has versions that overlap on 2012-01-01: "
+        + "row 4 (key 3, from 2010-01-01) and row 5 (key 4, from 2012-01-01)\n"
+  })
+}

@@ -246,6 +246,13 @@ test "a small screen keeps the hit and the key, and a tiny one does no harm" {
   _ = tiny.press("tools{down}{left}")
 }
 
+test "a screen of four rows has no room for the answer line, but Enter still accepts the key" {
+  var screen = Screen.new(Dimension.of(versions([("1", "C1", "Acme", "2010-01-01", "")])), (80, 4))
+  expect not screen.press("").text().contains("Key for")
+  _ = screen.press("\r")
+  expect screen.app.is_accepted and screen.app.picker.answer()?.key == "1"
+}
+
 fn timed_screen(
   rows: [(Str, Str, Str, Str, Str)],
   moment: Str,
