@@ -8,7 +8,7 @@ import ./history_meaning {
 import ./instant { Instant, nanos_per_day }
 import ./interval { Interval }
 import ./sheet { Cells, Sheet, is_blank, is_csv, rows_in }
-import ./spaces { is_only_padding, trim_spaces }
+import ./spaces { is_only_padding, trim_padding }
 import ./stamp { Stamp, is_on_last_date }
 import ./timing { Grain, Survey, Timing }
 import ./version { Version }
@@ -234,7 +234,7 @@ fn has_repeat(header: [Text]) -> Bool {
   false
 }
 
-fn heading(cell: Str) -> Text { trim_spaces(cell).lower_ascii() }
+fn heading(cell: Str) -> Text { trim_padding(cell).lower_ascii() }
 
 fn parse_row(
   row: Size,
@@ -279,8 +279,8 @@ fn parse_row(
     }
   }
 
-  key = trim_spaces(cells[columns.key])
-  member = trim_spaces(cells[columns.member])
+  key = trim_padding(cells[columns.key])
+  member = trim_padding(cells[columns.member])
   if is_only_padding(key) or has_no_value(key) {
     fail Problem.bad_row(row, "{layout.key} is blank")
   }
@@ -294,9 +294,9 @@ fn parse_row(
     fail Problem.bad_row(row, "{layout.key} has a control character")
   }
 
-  (from, to) = (trim_spaces(cells[columns.valid_from]), trim_spaces(cells[columns.valid_to]))
+  (from, to) = (trim_padding(cells[columns.valid_from]), trim_padding(cells[columns.valid_to]))
   valid = parse_interval(row, from, to, layout, edit survey)
-  Version { row, key, member, name: trim_spaces(cells[columns.name]), valid }
+  Version { row, key, member, name: trim_padding(cells[columns.name]), valid }
 }
 
 // Adds a start and an end to the survey, and reads them by the grain that it then has.

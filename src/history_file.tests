@@ -292,7 +292,7 @@ test "a file reads the same with any separator, whatever its cells and blank row
 
 type Padding = List<u8> where it.size <= 3
 
-fn spaces_in(padding: Padding) -> Text {
+fn padding_text(padding: Padding) -> Text {
   padding.map(choice => "{samples.padding[choice % samples.padding.size]}").join("")
 }
 
@@ -303,7 +303,7 @@ test "no spaces or marks around a heading or a cell change what a file says" (
 ) {
   [version] = sketched([sketch]) else panic("a sketch is one version")
   rows = [headings, cells_of(version)].map(row => {
-    row.map(cell => "\"{spaces_in(before)}{cell}{spaces_in(after)}\"").join(",")
+    row.map(cell => "\"{padding_text(before)}{cell}{padding_text(after)}\"").join(",")
   })
 
   expect versions_in(rows.join("\n"), Layout {}) == [version]

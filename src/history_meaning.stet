@@ -8,7 +8,7 @@ import ./stamp_meaning { since_1970, time_in, whole_day, written_in }
 import ./timing { Grain, Survey, Timing }
 import ./version { Version }
 
-// The five cells that are read from a row, without the spaces around them.
+// The five cells that are read from a row, without the padding around them.
 pub spec data Entry { key: List<u8>, member: List<u8>, name: List<u8>, period: Period }
 
 pub spec data Period { from: List<u8>, to: List<u8> }
@@ -26,25 +26,25 @@ pub spec fn is_padding_char(code: Int) -> Bool {
 // A cell as it's written, less only the spaces and marks around it.
 pub spec fn trimmed(cell: [u8]) -> [u8] {
   opaque
-  without_last_spaces(without_first_spaces(cell))
+  without_last_padding(without_first_padding(cell))
 }
 
-pub spec fn without_first_spaces(cell: [u8]) -> [u8] {
+pub spec fn without_first_padding(cell: [u8]) -> [u8] {
   decreases cell.size
 
-  if not is_space_at(cell, 0) { return cell }
-  without_first_spaces(cell[utf8_width(cell[0])..])
+  if not is_padding_at(cell, 0) { return cell }
+  without_first_padding(cell[utf8_width(cell[0])..])
 }
 
-pub spec fn without_last_spaces(cell: [u8]) -> [u8] {
+pub spec fn without_last_padding(cell: [u8]) -> [u8] {
   decreases cell.size
 
   // Any other byte continues a character.
   last = cell.find_last_where(byte => byte < 0x80 or byte >= 0xc0) else return cell
-  if is_space_at(cell, last) { without_last_spaces(cell[..last]) } else { cell }
+  if is_padding_at(cell, last) { without_last_padding(cell[..last]) } else { cell }
 }
 
-spec fn is_space_at(cell: [u8], at: Int) -> Bool {
+spec fn is_padding_at(cell: [u8], at: Int) -> Bool {
   0 <= at < cell.size and utf8_whole(cell, at) and is_padding_char(utf8_point(cell, at))
 }
 

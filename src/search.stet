@@ -12,7 +12,7 @@ import ./interval { Interval }
 import ./ranking {
   Scores, StepSize, Workload, are_scores_of, rank_by_scores, score_more, usual_step,
 }
-import ./spaces { is_only_padding, trim_spaces, with_single_spaces, without_marks }
+import ./spaces { is_only_padding, trim_padding, with_single_spaces, without_marks }
 import ./version { Version }
 
 pub type Index {
@@ -314,7 +314,7 @@ pub fn Index.member_with_id(self, typed: Str) -> Id<Member>? {
     every version in @dimension.versions.values { version.member != trimmed(typed) }
   }
 
-  @dimension.find_member(trim_spaces(typed))
+  @dimension.find_member(trim_padding(typed))
 }
 
 // Returns the members that have a matching name, each ranked by its best, and how many of them have

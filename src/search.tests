@@ -286,7 +286,7 @@ test "and it selects that member, ahead of one whose name has more" (name: Name,
 // Only an exact name comes ahead of another member's id, so that shows whether an old name is one.
 fn is_found_exactly(name: Str, typed: Str) -> Bool {
   index = index_of([
-    ("1", trim_spaces(typed), "", "2010-01-01", ""),
+    ("1", trim_padding(typed), "", "2010-01-01", ""),
     ("2", " owner", name, "2010-01-01", "2020-01-01"),
     ("3", " owner", "", "2020-01-01", ""),
   ])

@@ -1,7 +1,7 @@
 // Spaces of every kind, and invisible marks. `trim`, `words` and the matcher only know ASCII's
 // spaces, but text that people type or paste has others, which look just the same.
 import unicode
-import ./history_meaning { is_padding_char, trimmed, without_first_spaces, without_last_spaces }
+import ./history_meaning { is_padding_char, trimmed, without_first_padding, without_last_padding }
 
 // This counts the spaces that have no width too, as `Str.is_blank` does.
 fn is_space(char: Char) -> Bool {
@@ -17,6 +17,7 @@ fn is_mark(char: Char) -> Bool {
     | '\u{2066}'..='\u{2069}'
 }
 
+// Spaces and marks are both *padding*, which is ignored around a cell or an id.
 pub fn is_padding(char: Char) -> Bool {
   claim result == is_padding_char(Int(char))
 
@@ -27,23 +28,22 @@ pub fn is_padding(char: Char) -> Bool {
 pub fn is_only_padding(text: Str) -> Bool {
   claim result == (trimmed(text) == "")
 
-  trim_spaces(text).is_empty()
+  trim_padding(text).is_empty()
 }
 
-// This trims marks too. `unicode.trim_where` would do the same, but it claims nothing about its
-// result.
-pub fn trim_spaces(text: Str) -> Str {
+// `unicode.trim_where` would do the same, but it claims nothing about its result.
+pub fn trim_padding(text: Str) -> Str {
   claim result == trimmed(text)
 
-  trim_last_spaces(trim_first_spaces(text))
+  trim_last_padding(trim_first_padding(text))
 }
 
-fn trim_first_spaces(text: Str) -> Str {
-  claim result == without_first_spaces(text)
+fn trim_first_padding(text: Str) -> Str {
+  claim result == without_first_padding(text)
 
   var kept = text, rest = text
   while rest.next_char() is some(char) and is_padding(char) {
-    invariant rest == kept and without_first_spaces(kept) == without_first_spaces(text)
+    invariant rest == kept and without_first_padding(kept) == without_first_padding(text)
 
     kept = rest
   }
@@ -51,12 +51,12 @@ fn trim_first_spaces(text: Str) -> Str {
   kept
 }
 
-fn trim_last_spaces(text: Str) -> Str {
-  claim result == without_last_spaces(text)
+fn trim_last_padding(text: Str) -> Str {
+  claim result == without_last_padding(text)
 
   var kept = text, rest = text
   while rest.next_back() is some(char) and is_padding(char) {
-    invariant rest == kept and without_last_spaces(kept) == without_last_spaces(text)
+    invariant rest == kept and without_last_padding(kept) == without_last_padding(text)
 
     kept = rest
   }
