@@ -1,3 +1,5 @@
+import unicode
+
 fn exactness(typed: Str, name: Str) -> Exactness { FullName(typed).exactness(name) }
 
 test exactness {

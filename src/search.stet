@@ -1,18 +1,17 @@
 // Finds members by their current and other names, and by their ids.
 import idmap { Id }
 import text_search
-import unicode
 import extra/fuzzy
 import ./instant { Instant }
 import ./dimension { Dimension, Member }
 import ./exact { Exactness, FullName }
-import ./forms { with_plain_forms }
+import ./forms { query_form, searchable_form, searchable_origins }
 import ./history_meaning { trimmed }
 import ./interval { Interval }
 import ./ranking {
   Scores, StepSize, Workload, are_scores_of, rank_by_scores, score_more, usual_step,
 }
-import ./spaces { is_only_padding, trim_padding, with_single_spaces, without_marks }
+import ./spaces { is_only_padding, trim_padding, without_marks }
 import ./version { Version }
 
 pub type Index {
@@ -21,7 +20,7 @@ pub type Index {
   pub readonly now: Instant,
   // Every member's current name in alphabetical order, and then all their other names. The matcher
   // breaks its last ties by position, so a current name comes ahead of the same name in the past.
-  // Each is in its `searchable` form.
+  // Each is in its searchable form.
   names: List<Text>,
   // How those are written, by their positions, where that's different.
   written: Map<Size, Text>,
@@ -42,10 +41,10 @@ pub spec fn has_had(dimension: Dimension, member: Id<Member>, name: [u8]) -> Boo
   }
 }
 
-// Whether `searched` is the `searchable` form of a name that the member has had.
-spec fn may_list(dimension: Dimension, member: Id<Member>, searched: [u8]) -> Bool {
+// Whether `searched` is the searchable form of a name that the member has had.
+spec fn may_list(dimension: Dimension, member: Id<Member>, searchable: [u8]) -> Bool {
   any version in dimension.versions.values {
-    dimension.is_version_of(version, member) and searchable(version.name) == searched
+    dimension.is_version_of(version, member) and searchable_form(version.name) == searchable
   }
 }
 
@@ -61,7 +60,7 @@ spec fn lists_names_of(
 ) -> Bool {
   every version in dimension.versions.values {
     if dimension.is_version_of(version, member) {
-      is_listed(member, searchable(version.name), names, owners)
+      is_listed(member, searchable_form(version.name), names, owners)
     }
   }
 }
@@ -83,7 +82,7 @@ pub fn Index.new(take dimension: Dimension, now: Instant, step: StepSize = usual
   var owners = dimension.members.by_id.ids()
   owners.sort_by(member => text_search.fold(current_version(dimension, member, now).name))
 
-  var names = owners.map(member => searchable(current_version(dimension, member, now).name))
+  var names = owners.map(member => searchable_form(current_version(dimension, member, now).name))
   var written = Map<Size, Text>()
 
   // The lists only grow, so a name stays listed once its member is done.
@@ -108,14 +107,14 @@ pub fn Index.new(take dimension: Dimension, now: Instant, step: StepSize = usual
         lists_names_of(members[done], dimension, names, owners)
       }
 
-      invariant every name in seen { is_listed(member, searchable(name), names, owners) }
+      invariant every name in seen { is_listed(member, searchable_form(name), names, owners) }
       invariant every done in 0..count { seen.has(history[done].name) }
 
       if seen.has(version.name) { continue }
       seen.add(version.name)
-      searched = searchable(version.name)
-      if searched != version.name { written[names.size] = version.name }
-      names.push(searched)
+      searchable = searchable_form(version.name)
+      if searchable != version.name { written[names.size] = version.name }
+      names.push(searchable)
       owners.push(member)
     }
   }
@@ -124,53 +123,26 @@ pub fn Index.new(take dimension: Dimension, now: Instant, step: StepSize = usual
   Index { dimension, now, names, written, owners, workload }
 }
 
-// Case never matters, since people remember a name but not how the warehouse capitalizes it.
-fn query(typed: Str) -> fuzzy.Query {
-  fuzzy.query(
-    unicode.lower_simple(converted(with_single_spaces(without_marks(typed)), is_folded: true))
-  )
-}
+fn query(typed: Str) -> fuzzy.Query { fuzzy.query(query_form(typed)) }
 
-// Returns a name as the matcher is given it.
-fn searchable(name: Str) -> Text {
-  letters = without_marks(name)
-  if letters.is_ascii() { return letters }
+// Returns where each character that matched starts in the name as it's written.
+pub fn match_offsets(typed: Str, written: Str) -> List<Size> {
+  searchable = searchable_form(written)
+  offsets = query(typed).match_offsets(searchable)
+  if searchable == written { return offsets }
 
-  converted(letters, is_folded: needs_folding(letters))
-}
-
-// The matcher ignores case a letter at a time, so it can't tell that ß is SS. A name with such a
-// letter is folded for it. Any other keeps its capitals, which the ranking can use.
-fn needs_folding(name: Str) -> Bool { unicode.fold_full(name) != unicode.lower_simple(name) }
-
-fn converted(text: Str, is_folded: Bool) -> Text {
-  with_plain_forms(if is_folded { unicode.fold_full(text) } else { text })
-}
-
-// Returns where each character that matched starts in the name.
-pub fn match_offsets(typed: Str, name: Str) -> List<Size> {
-  searched = searchable(name)
-  offsets = query(typed).match_offsets(searched)
-  if searched == name { return offsets }
-
-  // For each byte of `searched`, the character that it came from.
-  var origins = List<Size>()
-  is_folded = needs_folding(name)
-  for (origin, char) in unicode.char_indices(name) {
-    origins.grow_by(converted(without_marks("{char}"), is_folded).size, origin)
-  }
-
+  origins = searchable_origins(written)
   offsets.map(offset => origins[offset])
 }
 
-spec fn has_score(typed: Str, searched: Str) -> Bool {
+spec fn has_score(typed: Str, searchable: Str) -> Bool {
   opaque
-  query(typed).score(searched) is not none
+  query(typed).score(searchable) is not none
 }
 
 pub spec fn matches(typed: Str, name: Str) -> Bool {
   opaque
-  has_score(typed, searchable(name))
+  has_score(typed, searchable_form(name))
 }
 
 // What extra/fuzzy documents but doesn't claim: given room for every name, its ranking has just the
@@ -208,13 +180,13 @@ pub spec fn Index.all_match(self, typed: Str, hits: [Id<Member>]) -> Bool {
   every member in hits { @has_had_match(member, typed) or @has_id(member, typed) }
 }
 
-spec fn is_exact(typed: Str, searched: Str) -> Bool {
+spec fn is_exact(typed: Str, searchable: Str) -> Bool {
   opaque
-  FullName(typed).exactness(searched) is not :inexact
+  FullName(typed).exactness(searchable) is not :inexact
 }
 
 spec fn matches_exactly(typed: Str, name: Str) -> Bool {
-  matches(typed, name) and is_exact(typed, searchable(name))
+  matches(typed, name) and is_exact(typed, searchable_form(name))
 }
 
 spec fn Index.has_had_exactly(self, member: Id<Member>, typed: Str) -> Bool {
@@ -456,7 +428,7 @@ pub fn Index.hit(self, member: Id<Member>, typed: Str) -> Hit {
   }
 
   // It's exact if any such name is.
-  claim if result.other is some(other) and not is_exact(typed, searchable(other.name)) {
+  claim if result.other is some(other) and not is_exact(typed, searchable_form(other.name)) {
     every version in @dimension.versions.values {
       if @dimension.is_version_of(version, member)
           and not is_same_name(version.name, result.current.name) {
@@ -480,11 +452,11 @@ pub fn Index.hit(self, member: Id<Member>, typed: Str) -> Hit {
     }
 
     invariant if best is some(best_rank) and other is some(chosen) {
-      best_rank.1 == -Int(full_name.exactness(searchable(chosen.name)))
-        and (not best_rank.0 or is_exact(typed, searchable(chosen.name)))
+      best_rank.1 == -Int(full_name.exactness(searchable_form(chosen.name)))
+        and (not best_rank.0 or is_exact(typed, searchable_form(chosen.name)))
     }
 
-    invariant if other is some(chosen) and not is_exact(typed, searchable(chosen.name)) {
+    invariant if other is some(chosen) and not is_exact(typed, searchable_form(chosen.name)) {
       every done in 0..at {
         is_same_name(stretches[done].name, current.name)
           or not matches_exactly(typed, stretches[done].name)
@@ -496,11 +468,11 @@ pub fn Index.hit(self, member: Id<Member>, typed: Str) -> Hit {
     // As in the ranking, an exact name is best, and a tie goes to the shorter name. After that it
     // goes to the one that's listed last, so a name that was valid comes ahead of one that never
     // was.
-    searched = searchable(stretch.name)
-    score = wanted.score(searched) else continue
-    exactness = full_name.exactness(searched)
+    searchable = searchable_form(stretch.name)
+    score = wanted.score(searchable) else continue
+    exactness = full_name.exactness(searchable)
     has_forms = exactness is not :inexact and full_name.has_forms_of(stretch.name)
-    rank = (has_forms, -Int(exactness), score, -searched.size)
+    rank = (has_forms, -Int(exactness), score, -searchable.size)
     if best is some(best_rank) and rank < best_rank { continue }
     (best, other) = (rank, stretch)
   }

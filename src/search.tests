@@ -1,3 +1,4 @@
+import unicode
 import ./samples { Sketch, customers, day, member_of, nth_day, sketched, versions, without_clashes }
 import ./interval
 
@@ -309,7 +310,7 @@ test "just the listed characters count as plain punctuation or digits" {
   for (char, plain) in samples.lookalikes { expect is_found_exactly("x{char}y", "x{plain}y") }
 
   signs = List.filled_by(94, at => u8('!' + at)).filter(byte => not byte.is_letter())
-  all_signs = searchable(signs.utf8_lossy())
+  all_signs = searchable_form(signs.utf8_lossy())
   for code in 0x80..0x1_0000 {
     char = Char.of(u32(code)) else continue
 
@@ -331,7 +332,7 @@ test "every kind of space that's typed counts as a plain one" {
 test "every character matches itself, whatever its case or accent" {
   for code in 0..0x2_0000 {
     char = Char.of(u32(code)) else continue
-    expect query("A{char}b").score(searchable("A{char}b")) is not none
+    expect query("A{char}b").score(searchable_form("A{char}b")) is not none
   }
 }
 
@@ -362,10 +363,10 @@ test "an exact name may differ in just the case and accents that the search igno
       (one, other) = ("x{char}", "x{form}")
       if one == other { continue }
 
-      is_same = query(one).score(searchable(other)) is not none
-        and query(other).score(searchable(one)) is not none
+      is_same = query(one).score(searchable_form(other)) is not none
+        and query(other).score(searchable_form(one)) is not none
       for (typed, name) in [(one, other), (other, one)] {
-        expect (FullName(typed).exactness(searchable(name)) is not :inexact) == is_same
+        expect (FullName(typed).exactness(searchable_form(name)) is not :inexact) == is_same
       }
     }
   }
@@ -494,9 +495,9 @@ fn Spelled.place(self, typed: Spelled, is_current: Bool) -> (Int, Int, Int, Bool
       + Int(not is_current)
   }
 
-  searched = searchable(Spelled { ..self, form: :plain }.text())
-  score = try query(Spelled { ..typed, form: :plain }.text()).score(searched)
-  (tier, -score, searched.size, not is_current)
+  searchable = searchable_form(Spelled { ..self, form: :plain }.text())
+  score = try query(Spelled { ..typed, form: :plain }.text()).score(searchable)
+  (tier, -score, searchable.size, not is_current)
 }
 
 type Renames = List<(samples.Few, Spelled)> where it.size <= 12
