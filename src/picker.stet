@@ -4,6 +4,7 @@ import ./instant { Instant }
 import ./dimension { Member }
 import ./ranking { Scores }
 import ./search { Index }
+import ./search_meaning { all_match, finds_id, has_exact_first, has_id_next, misses_nobody }
 import ./steps { Direction, Step }
 import ./timing { Timing }
 import ./version { Version }
@@ -27,12 +28,13 @@ pub type Picker {
   claim if @scores is some(so_far) { @hits.is_empty() and @index.has_scores(@typed, so_far) }
   // The hits are the members that have had a name like what's typed now, or have that as their id.
   claim if @scores is none and @index.is_ranked_in_full(@typed) {
-    @index.misses_nobody(@typed, @hits) and @index.all_match(@typed, @hits)
+    misses_nobody(@index.dimension, @typed, @hits) and all_match(@index.dimension, @typed, @hits)
   }
-  claim if @scores is none { @index.finds_id(@typed, @hits) }
+  claim if @scores is none { finds_id(@index.dimension, @typed, @hits) }
   // Those that have had just that name come first, and then the one with that id.
   claim if @scores is none and @index.is_ranked_in_full(@typed) {
-    @index.has_exact_first(@typed, @hits) and @index.has_id_next(@typed, @hits)
+    has_exact_first(@index.dimension, @typed, @hits)
+      and has_id_next(@index.dimension, @typed, @hits)
   }
   claim @selected < @hits.size or @hits.is_empty()
 

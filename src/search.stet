@@ -11,6 +11,10 @@ import ./interval { Interval }
 import ./ranking {
   Scores, StepSize, Workload, are_scores_of, rank_by_scores, score_more, usual_step,
 }
+import ./search_meaning {
+  all_match, finds_id, has_exact_first, has_had, has_had_exactly, has_had_match, has_id,
+  has_id_next, has_score, is_current, is_exact, matches, matches_exactly, misses_nobody,
+}
 import ./spaces { is_only_padding, trim_padding, without_marks }
 import ./version { Version }
 
@@ -34,12 +38,6 @@ pub type Index {
   claim every member: Id<Member> { lists_names_of(member, @dimension, @names, @owners) }
   // No name is listed for a member that never had it.
   claim every at in 0..@names.size { may_list(@dimension, @owners[at], @names[at]) }
-
-pub spec fn has_had(dimension: Dimension, member: Id<Member>, name: [u8]) -> Bool {
-  any version in dimension.versions.values {
-    dimension.is_version_of(version, member) and version.name == name
-  }
-}
 
 // Whether `searched` is the searchable form of a name that the member has had.
 spec fn may_list(dimension: Dimension, member: Id<Member>, searchable: [u8]) -> Bool {
@@ -123,7 +121,7 @@ pub fn Index.new(take dimension: Dimension, now: Instant, step: StepSize = usual
   Index { dimension, now, names, written, owners, workload }
 }
 
-fn query(typed: Str) -> fuzzy.Query { fuzzy.query(query_form(typed)) }
+pub fn query(typed: Str) -> fuzzy.Query { fuzzy.query(query_form(typed)) }
 
 // Returns where each character that matched starts in the name as it's written.
 pub fn match_offsets(typed: Str, written: Str) -> List<Size> {
@@ -135,92 +133,12 @@ pub fn match_offsets(typed: Str, written: Str) -> List<Size> {
   offsets.map(offset => origins[offset])
 }
 
-spec fn has_score(typed: Str, searchable: Str) -> Bool {
-  opaque
-  query(typed).score(searchable) is not none
-}
-
-pub spec fn matches(typed: Str, name: Str) -> Bool {
-  opaque
-  has_score(typed, searchable_form(name))
-}
-
 // What extra/fuzzy documents but doesn't claim: given room for every name, its ranking has just the
 // names that have a score.
 pub spec fn Index.is_ranked_in_full(self, typed: Str) -> Bool {
   opaque
   ranking = query(typed).best_match_indexes(@names, @names.size)
   every at in 0..@names.size { ranking.has(at) == has_score(typed, @names[at]) }
-}
-
-// Whether `hits` has each member that has ever had a matching name.
-pub spec fn Index.misses_nobody(self, typed: Str, hits: [Id<Member>]) -> Bool {
-  every member: Id<Member> {
-    every version in @dimension.versions.values {
-      if @dimension.is_version_of(version, member) and matches(typed, version.name) {
-        hits.has(member)
-      }
-    }
-  }
-}
-
-spec fn Index.has_had_match(self, member: Id<Member>, typed: Str) -> Bool {
-  any version in @dimension.versions.values {
-    @dimension.is_version_of(version, member) and matches(typed, version.name)
-  }
-}
-
-// Whether what's typed is this member's natural key, which the analyst knows as its id.
-pub spec fn Index.has_id(self, member: Id<Member>, typed: Str) -> Bool {
-  @dimension.members.get(member) is some(found) and found.natural_key == trimmed(typed)
-}
-
-// Whether each of `hits` has had a matching name, or has the id that's typed.
-pub spec fn Index.all_match(self, typed: Str, hits: [Id<Member>]) -> Bool {
-  every member in hits { @has_had_match(member, typed) or @has_id(member, typed) }
-}
-
-spec fn is_exact(typed: Str, searchable: Str) -> Bool {
-  opaque
-  FullName(typed).exactness(searchable) is not :inexact
-}
-
-spec fn matches_exactly(typed: Str, name: Str) -> Bool {
-  matches(typed, name) and is_exact(typed, searchable_form(name))
-}
-
-spec fn Index.has_had_exactly(self, member: Id<Member>, typed: Str) -> Bool {
-  opaque
-  any version in @dimension.versions.values {
-    @dimension.is_version_of(version, member) and matches_exactly(typed, version.name)
-  }
-}
-
-// Whether the members that have had an exact name come before all the other hits.
-pub spec fn Index.has_exact_first(self, typed: Str, hits: [Id<Member>]) -> Bool {
-  every j in 0..hits.size {
-    every i in 0..j {
-      if @has_had_exactly(hits[j], typed) { @has_had_exactly(hits[i], typed) }
-    }
-  }
-}
-
-// Whether `hits` has the member of each row that has what's typed as its id.
-pub spec fn Index.finds_id(self, typed: Str, hits: [Id<Member>]) -> Bool {
-  every version in @dimension.versions.values {
-    if version.member == trimmed(typed) {
-      any member in hits { @dimension.is_version_of(version, member) }
-    }
-  }
-}
-
-// Whether only members that have had an exact name come before the one whose id is typed.
-pub spec fn Index.has_id_next(self, typed: Str, hits: [Id<Member>]) -> Bool {
-  every j in 0..hits.size {
-    every i in 0..j {
-      if @has_id(hits[j], typed) { @has_had_exactly(hits[i], typed) }
-    }
-  }
 }
 
 // Whether a search is over soon enough to be done after every key.
@@ -247,11 +165,11 @@ pub fn Index.search(self, typed: Str, scores: Scores = []) -> List<Id<Member>> {
   proved require @has_scores(typed, scores)
   claim every member in result { @dimension.members.has(member) }
   claim result.all_distinct(member => @dimension.members.at(member).natural_key)
-  claim if @is_ranked_in_full(typed) { @misses_nobody(typed, result) }
-  claim if @is_ranked_in_full(typed) { @all_match(typed, result) }
-  claim if @is_ranked_in_full(typed) { @has_exact_first(typed, result) }
-  claim @finds_id(typed, result)
-  claim if @is_ranked_in_full(typed) { @has_id_next(typed, result) }
+  claim if @is_ranked_in_full(typed) { misses_nobody(@dimension, typed, result) }
+  claim if @is_ranked_in_full(typed) { all_match(@dimension, typed, result) }
+  claim if @is_ranked_in_full(typed) { has_exact_first(@dimension, typed, result) }
+  claim finds_id(@dimension, typed, result)
+  claim if @is_ranked_in_full(typed) { has_id_next(@dimension, typed, result) }
 
   // An id adds or moves its own member, and no other.
   spec by_name = @search_names(typed, scores).0
@@ -281,7 +199,7 @@ fn placed_at(hits: [Id<Member>], place: Size, member: Id<Member>) -> List<Id<Mem
 }
 
 pub fn Index.member_with_id(self, typed: Str) -> Id<Member>? {
-  claim every member: Id<Member> { (result == member) == @has_id(member, typed) }
+  claim every member: Id<Member> { (result == member) == has_id(@dimension, member, typed) }
   claim if result is none {
     every version in @dimension.versions.values { version.member != trimmed(typed) }
   }
@@ -296,10 +214,11 @@ fn Index.search_names(self, typed: Str, scores: Scores) -> (List<Id<Member>>, Si
   claim every member in result.0 { @dimension.members.has(member) }
   claim result.0.all_distinct(member => @dimension.members.at(member).natural_key)
   claim result.1 <= result.0.size
-  claim if @is_ranked_in_full(typed) { @misses_nobody(typed, result.0) }
+  claim if @is_ranked_in_full(typed) { misses_nobody(@dimension, typed, result.0) }
   claim if @is_ranked_in_full(typed) {
     every at, member in result.0 {
-      @has_had_match(member, typed) and @has_had_exactly(member, typed) == (at < result.1)
+      has_had_match(@dimension, member, typed)
+        and has_had_exactly(@dimension, member, typed) == (at < result.1)
     }
   }
 
@@ -313,7 +232,9 @@ fn Index.search_names(self, typed: Str, scores: Scores) -> (List<Id<Member>>, Si
 
   // So it's enough to list the owners of those names first.
   prove if @is_ranked_in_full(typed) {
-    every member: Id<Member> { @has_had_exactly(member, typed) == @owns_any(member, exact) }
+    every member: Id<Member> {
+      has_had_exactly(@dimension, member, typed) == @owns_any(member, exact)
+    }
   }
 
   @owners_of(exact, matching)
@@ -521,30 +442,6 @@ fn join_runs(versions: [read Version]) -> List<OtherName> {
 // Returns the interval from the start of these consecutive versions to their end.
 fn span(run: [read Version]) -> Interval {
   Interval { start: run[0].valid.start, end: run[run.size - 1].valid.end }
-}
-
-// Whether `version` has as good a right as `other` to be current, if neither is valid now. One
-// that's ever valid comes ahead of one that isn't, then the latest to have started, and then the
-// next to start.
-spec fn is_as_current(version: Version, other: Version, now: Instant) -> Bool {
-  (start, other_start) = (version.valid.start, other.valid.start)
-  if version.valid.is_empty() != other.valid.is_empty() { return other.valid.is_empty() }
-  if other_start <= now { other_start <= start <= now } else { start <= other_start }
-}
-
-// Whether a member goes by this version's name now.
-pub spec fn is_current(
-  version: Version,
-  dimension: Dimension,
-  member: Id<Member>,
-  now: Instant,
-) -> Bool {
-  dimension.is_version_of(version, member)
-    and (version.valid.contains(now) or every other in dimension.versions.values {
-      if dimension.is_version_of(other, member) {
-        not other.valid.contains(now) and is_as_current(version, other, now)
-      }
-    })
 }
 
 // A member that has ended goes by its last name, and one that hasn't begun by its first.

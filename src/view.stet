@@ -3,6 +3,7 @@ import extra/term_ui as ui
 import extra/tui { Run, Style, StyledRange }
 import ./picker { Picker }
 import ./search { OtherName }
+import ./search_meaning { is_current }
 import ./steps { Step }
 import ./timing { Timing }
 import ./version { Version }
@@ -283,7 +284,7 @@ fn show_hit(picker: Picker, position: Size) {
   spec index = picker.index
   claim heading.calls.size == 1
   claim before heading(version, _, _) {
-    search.is_current(version, index.dimension, picker.hits[position], index.now)
+    is_current(version, index.dimension, picker.hits[position], index.now)
   }
 
   member = picker.hits[position]
