@@ -4,10 +4,10 @@ import text_search
 import extra/fuzzy
 import ./instant { Instant }
 import ./dimension { Dimension, Member }
+import ./current { current_version }
 import ./exact { Exactness, FullName }
 import ./forms { query_form, searchable_form, searchable_origins }
 import ./history_meaning { trimmed }
-import ./interval { Interval }
 import ./ranking {
   Scores, StepSize, Workload, are_scores_of, rank_by_scores, score_more, usual_step,
 }
@@ -15,7 +15,8 @@ import ./search_meaning {
   all_match, finds_id, has_exact_first, has_had, has_had_exactly, has_had_match, has_id,
   has_id_next, has_score, is_current, is_exact, matches, matches_exactly, misses_nobody,
 }
-import ./spaces { is_only_padding, trim_padding, without_marks }
+import ./spaces { is_only_padding, trim_padding }
+import ./stretches { Stretch, is_same_name, name_stretches }
 import ./version { Version }
 
 pub type Index {
@@ -67,11 +68,8 @@ spec fn lists_names_of(
 pub data Hit {
   current: read Version,
   // The best match among the member's other names, if any of those match.
-  other: OtherName?,
+  other: Stretch?,
 }
-
-// A name often lasts for several versions, and `used` covers all of those.
-pub data OtherName { name: Text, used: Interval }
 
 // A test can pass a smaller `step`, to have a few names treated as a million would be.
 pub fn Index.new(take dimension: Dimension, now: Instant, step: StepSize = usual_step) -> Index {
@@ -362,13 +360,14 @@ pub fn Index.hit(self, member: Id<Member>, typed: Str) -> Hit {
   if is_only_padding(typed) { return Hit { current, other: none } }
 
   (wanted, full_name) = (query(typed), FullName(typed))
-  stretches = name_stretches(@dimension.history(member))
-  var best: (Bool, Int, Int, Int)? = none, other: OtherName? = none
-  for at, stretch in stretches {
+  candidates = name_stretches(@dimension.history(member))
+  var best: (Bool, Int, Int, Int)? = none, other: Stretch? = none
+  for at, stretch in candidates {
     invariant (best is none) == (other is none)
     invariant if other is none {
       every done in 0..at {
-        is_same_name(stretches[done].name, current.name) or not matches(typed, stretches[done].name)
+        is_same_name(candidates[done].name, current.name)
+          or not matches(typed, candidates[done].name)
       }
     }
 
@@ -379,8 +378,8 @@ pub fn Index.hit(self, member: Id<Member>, typed: Str) -> Hit {
 
     invariant if other is some(chosen) and not is_exact(typed, searchable_form(chosen.name)) {
       every done in 0..at {
-        is_same_name(stretches[done].name, current.name)
-          or not matches_exactly(typed, stretches[done].name)
+        is_same_name(candidates[done].name, current.name)
+          or not matches_exactly(typed, candidates[done].name)
       }
     }
 
@@ -399,70 +398,4 @@ pub fn Index.hit(self, member: Id<Member>, typed: Str) -> Hit {
   }
 
   Hit { current, other }
-}
-
-fn is_same_name(one: Str, other: Str) -> Bool { without_marks(one) == without_marks(other) }
-
-// Returns each stretch of time for which the member had one name, the earliest first. Versions that
-// are never valid have no part in those, and are listed by themselves ahead of them.
-fn name_stretches(history: [read Version]) -> List<OtherName> {
-  claim every stretch in result {
-    any version in history { version.name == stretch.name }
-  }
-
-  claim every version in history {
-    any stretch in result { is_same_name(stretch.name, version.name) }
-  }
-
-  replaced = history.filter(version => version.valid.is_empty())
-  replaced.map(version => OtherName { name: version.name, used: version.valid })
-    + join_runs(history.filter(version => not version.valid.is_empty()))
-}
-
-// Joins the consecutive versions that have the same name.
-fn join_runs(versions: [read Version]) -> List<OtherName> {
-  claim every version in versions {
-    any stretch in result { is_same_name(stretch.name, version.name) }
-  }
-
-  runs = versions.chunks_by(version => without_marks(version.name))
-
-  // Together these make it enough to take the first name of each run.
-  prove every run in runs {
-    every version in run { is_same_name(run[0].name, version.name) }
-  }
-
-  prove every version in versions {
-    any run in runs { run.has(version) }
-  }
-
-  runs.map(run => OtherName { name: run[0].name, used: span(run) })
-}
-
-// Returns the interval from the start of these consecutive versions to their end.
-fn span(run: [read Version]) -> Interval {
-  Interval { start: run[0].valid.start, end: run[run.size - 1].valid.end }
-}
-
-// A member that has ended goes by its last name, and one that hasn't begun by its first.
-fn current_version(dimension: Dimension, member: Id<Member>, now: Instant) -> read Version {
-  require dimension.members.has(member)
-  claim is_current(result, dimension, member, now)
-
-  // Nobody is listed under a name that was never valid, unless they had no other.
-  claim every version in dimension.versions.values {
-    if dimension.is_version_of(version, member) and result.valid.is_empty() {
-      version.valid.is_empty()
-    }
-  }
-
-  if dimension.version_at(member, now) is some(version) { return version }
-
-  history = dimension.history(member)
-  was_ever_valid = history.any(version => not version.valid.is_empty())
-  candidates = history.filter(version => not (was_ever_valid and version.valid.is_empty()))
-  started = candidates.filter(version => version.valid.start <= now)
-  started.max_by(version => version.valid.start)
-    else candidates.min_by(version => version.valid.start)
-    else panic("a member has at least one version")
 }

@@ -1,6 +1,6 @@
 import unicode
 import ./samples { Sketch, customers, day, member_of, nth_day, sketched, versions, without_clashes }
-import ./interval
+import ./interval { Interval }
 
 fn index_of(rows: [(Str, Str, Str, Str, Str)]) -> Index {
   Index.new(Dimension.of(versions(rows)), day("2024-06-01"))
@@ -201,7 +201,7 @@ test "an old name is dated by all the versions in a row that had it" {
     ("5", "A", "Birch", "2020-01-01", ""),
   ])
   expect index.hit(member_of(index.dimension, "A"), "acme").other
-    == OtherName { name: "Acme", used: samples.between("2010-01-01", "2015-01-01") }
+    == Stretch { name: "Acme", used: samples.between("2010-01-01", "2015-01-01") }
 }
 
 test "a version with no days doesn't change the dates of an old name" {
@@ -214,7 +214,7 @@ test "a version with no days doesn't change the dates of an old name" {
     ("5", "A", "Cedar", "2020-01-01", ""),
   ])
   expect index.hit(member_of(index.dimension, "A"), "acme").other
-    == OtherName { name: "Acme", used: samples.between("2010-01-01", "2020-01-01") }
+    == Stretch { name: "Acme", used: samples.between("2010-01-01", "2020-01-01") }
 }
 
 test "a planned name can be found, but isn't current yet" {

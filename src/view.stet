@@ -2,9 +2,10 @@
 import extra/term_ui as ui
 import extra/tui { Run, Style, StyledRange }
 import ./picker { Picker }
-import ./search { OtherName }
+import ./search
 import ./search_meaning { is_current }
 import ./steps { Step }
+import ./stretches { Stretch }
 import ./timing { Timing }
 import ./version { Version }
 
@@ -295,7 +296,7 @@ fn show_hit(picker: Picker, position: Size) {
   if hit.other is some(other) { other_name_line(other, picker) }
 }
 
-fn other_name_line(other: OtherName, picker: Picker) {
+fn other_name_line(other: Stretch, picker: Picker) {
   verb = if other.used.start > picker.index.now { "will be" } else { "was" }
   named = [Run { text: "  {verb} ", style: muted }] + name_runs(other.name, picker.typed)
   used = ", {other.used.text(picker.timing)}"
