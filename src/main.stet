@@ -13,9 +13,9 @@ import zone
 import extra/term_ui as ui
 import ./dimension { Dimension }
 import ./history_file { History, Layout }
+import ./index { Index }
 import ./instant { Instant, nanos_per_second }
 import ./picker { Picker }
-import ./search { Index }
 import ./stamp { Stamp }
 import ./timing { StartTime, Timing }
 import ./view { App, Clipboard }

@@ -1,9 +1,10 @@
 // What the analyst has chosen so far. This module knows nothing about the screen.
 import idmap { Id }
+import ./index { Index }
 import ./instant { Instant }
 import ./dimension { Member }
 import ./ranking { Scores }
-import ./search { Index }
+import ./search
 import ./search_meaning { all_match, finds_id, has_exact_first, has_id_next, misses_nobody }
 import ./steps { Direction, Step }
 import ./timing { Timing }
@@ -25,14 +26,16 @@ pub type Picker {
   // No member is listed twice.
   claim @hits.all_distinct(member => @index.dimension.members.at(member).natural_key)
   // Nothing is left over from an earlier search, so nor is its key.
-  claim if @scores is some(so_far) { @hits.is_empty() and @index.has_scores(@typed, so_far) }
+  claim if @scores is some(so_far) {
+    @hits.is_empty() and search.has_scores(@index, @typed, so_far)
+  }
   // The hits are the members that have had a name like what's typed now, or have that as their id.
-  claim if @scores is none and @index.is_ranked_in_full(@typed) {
+  claim if @scores is none and search.is_ranked_in_full(@index, @typed) {
     misses_nobody(@index.dimension, @typed, @hits) and all_match(@index.dimension, @typed, @hits)
   }
   claim if @scores is none { finds_id(@index.dimension, @typed, @hits) }
   // Those that have had just that name come first, and then the one with that id.
-  claim if @scores is none and @index.is_ranked_in_full(@typed) {
+  claim if @scores is none and search.is_ranked_in_full(@index, @typed) {
     has_exact_first(@index.dimension, @typed, @hits)
       and has_id_next(@index.dimension, @typed, @hits)
   }
@@ -41,7 +44,7 @@ pub type Picker {
 pub fn Picker.new(take index: Index, timing: Timing, moment: Instant) -> Picker {
   claim identical(result.index, old index) and result.timing == timing and result.moment == moment
 
-  hits = index.search("")
+  hits = search.find(index, "")
   Picker { index, timing, hits, moment }
 }
 
@@ -54,7 +57,7 @@ pub fn Picker.search_for(edit self, typed: Str) {
   @scores = some([])
   @hits = []
   @selected = 0
-  if @index.is_quick(typed) { @finish_search() }
+  if search.is_quick(@index, typed) { @finish_search() }
 }
 
 pub fn Picker.is_searching(self) -> Bool { @scores is not none }
@@ -63,7 +66,7 @@ pub fn Picker.continue_search(edit self) {
   claim @typed == old @typed and @moment == old @moment
 
   edit scores = @scores else return
-  if not @index.score_ahead(@typed, edit scores) { @finish_search() }
+  if not search.score_ahead(@index, @typed, edit scores) { @finish_search() }
 }
 
 // Whether this is `before`, but for any search that it had under way, whose best hit is selected.
@@ -80,7 +83,7 @@ pub fn Picker.finish_search(edit self) {
   claim @is_finished_from(old self)
 
   scores = @scores else return
-  @hits = @index.search(@typed, scores)
+  @hits = search.find(@index, @typed, scores)
   @scores = none
   @selected = 0
 }

@@ -1,4 +1,9 @@
+import text_search
 import unicode
+import ./dimension { Dimension }
+import ./hit { Hit }
+import ./stretches { Stretch }
+import ./version { Version }
 import ./samples { Sketch, customers, day, member_of, nth_day, sketched, versions, without_clashes }
 import ./interval { Interval }
 
@@ -8,14 +13,14 @@ fn index_of(rows: [(Str, Str, Str, Str, Str)]) -> Index {
 
 // Describes each hit by its current name, and any other name that matched.
 fn found(index: Index, typed: Str) -> List<Text> {
-  index.search(typed).map(member => {
-    hit = index.hit(member, typed)
+  find(index, typed).map(member => {
+    hit = Hit(index, member, typed)
     if hit.other is some(other) { "{hit.current.name} < {other.name}" } else { hit.current.name }
   })
 }
 
 fn members_found(index: Index, typed: Str) -> List<Text> {
-  index.search(typed).map(member => copy index.dimension.members.at(member).natural_key)
+  find(index, typed).map(member => copy index.dimension.members.at(member).natural_key)
 }
 
 fn customers_found(typed: Str) -> List<Text> {
@@ -117,7 +122,7 @@ test "the name beneath a hit is the exact one, if the member has had it" {
     ("3", "P1", "Slate", "2014-01-01", ""),
   ])
   expect found(index, "tile 20 x 20") == ["Slate < Tile 20 x 20"]
-  expect index.hit(member_of(index.dimension, "P1"), "tile 20 x 20").other?.used
+  expect Hit(index, member_of(index.dimension, "P1"), "tile 20 x 20").other?.used
     == samples.between("2010-01-01", "2012-01-01")
 }
 
@@ -200,7 +205,7 @@ test "an old name is dated by all the versions in a row that had it" {
     ("4", "A", "Acme International", "2015-01-01", "2020-01-01"),
     ("5", "A", "Birch", "2020-01-01", ""),
   ])
-  expect index.hit(member_of(index.dimension, "A"), "acme").other
+  expect Hit(index, member_of(index.dimension, "A"), "acme").other
     == Stretch { name: "Acme", used: samples.between("2010-01-01", "2015-01-01") }
 }
 
@@ -213,7 +218,7 @@ test "a version with no days doesn't change the dates of an old name" {
     ("4", "A", "Acme", "2012-01-01", "2020-01-01"),
     ("5", "A", "Cedar", "2020-01-01", ""),
   ])
-  expect index.hit(member_of(index.dimension, "A"), "acme").other
+  expect Hit(index, member_of(index.dimension, "A"), "acme").other
     == Stretch { name: "Acme", used: samples.between("2010-01-01", "2020-01-01") }
 }
 
@@ -257,7 +262,7 @@ test "a large dimension loses no member and repeats none" {
     valid: interval.Interval { start: nth_day(at), end: nth_day(at + 1) },
   })
 
-  members = Index.new(Dimension.of(rows), nth_day(0)).search("shop")
+  members = find(Index.new(Dimension.of(rows), nth_day(0)), "shop")
   expect members.size == 300 and Set.of(members).size == 300
 }
 
@@ -269,7 +274,7 @@ test "typing any name in full finds the member that had it" (old_name: Name, new
     ("1", "A", old_name, "2010-01-01", "2020-01-01"),
     ("2", "A", new_name, "2020-01-01", ""),
   ])
-  expect index.search(each(old_name, new_name)) == [member_of(index.dimension, "A")]
+  expect find(index, each(old_name, new_name)) == [member_of(index.dimension, "A")]
 }
 
 test "and it selects that member, ahead of one whose name has more" (name: Name, more: Name) {
@@ -346,7 +351,7 @@ test "a name is found in any case, whichever case it's stored in" {
 
     forms = Set.of([written, upper, lower, unicode.nfd(written)]).keys()
     index = index_of(forms.map(name => (name[..], name[..], name[..], "2010-01-01", "")))
-    for typed in forms { expect index.search(typed).size == forms.size }
+    for typed in forms { expect find(index, typed).size == forms.size }
   }
 }
 
@@ -385,7 +390,7 @@ test "in a large dimension, any kind of old name finds just the members that had
 
   index = Index.new(Dimension.of(rows), nth_day(1))
   name = each(old_names)
-  expect index.search(name)
+  expect find(index, name)
       .map(member => copy index.dimension.members.at(member).natural_key)
       .sorted()
     == rows.filter(row => row.name == name).map(row => copy row.member).sorted()
@@ -404,7 +409,7 @@ test "the hits are the members that a scan of the rows finds, best first" (
   }
 
   index = Index.new(Dimension.of(rows), nth_day(today))
-  hits = index.search(typed).map(member => index.hit(member, typed))
+  hits = find(index, typed).map(member => Hit(index, member, typed))
   expect hits.map(hit => copy hit.current.member).sorted() == best_scores.keys().sorted()
   expect hits.map(hit => -best_scores[hit.current.member]).is_sorted()
 
@@ -423,8 +428,8 @@ test "an old name is dated by a whole stretch of days on which the member had it
   sketches = without_clashes(drawn.map(sketch => Sketch { ..sketch, member: 0 }))
   index = Index.new(Dimension.of(sketched(sketches)), nth_day(today))
   typed = each(samples.names)
-  member = index.search(typed).first() else return
-  other = index.hit(member, typed).other else return
+  member = find(index, typed).first() else return
+  other = Hit(index, member, typed).other else return
 
   // The member's name on each day that a row covers. The last day comes after every end.
   var days = List<(Int, Str)>()
@@ -517,12 +522,12 @@ fn check_order(renames: Renames, typed: Spelled, today: Int) {
   rows = renamed(renames)
   index = Index.new(Dimension.of(rows), nth_day(today))
   place_of = List.filled_by(rows.size, at => {
-    current = index.hit(member_of(index.dimension, rows[at].member), "").current
+    current = Hit(index, member_of(index.dimension, rows[at].member), "").current
     renames[at].1.place(typed, is_current: rows[at].name == current.name)
   })
 
   matching = List.filled_by(rows.size, at => at).filter(at => place_of[at] is not none)
-  hits = index.search(typed.text()).map(member => index.hit(member, typed.text()))
+  hits = find(index, typed.text()).map(member => Hit(index, member, typed.text()))
   expect Set.of(hits.map(hit => copy hit.current.member))
     == Set.of(matching.map(at => copy rows[at].member))
 
@@ -573,7 +578,7 @@ test "scoring each name by itself gives the order that the matcher does" (
 
   whole = Index.new(Dimension.of(rows), nth_day(0))
   shared_out = Index.new(Dimension.of(rows), nth_day(0), step: 1)
-  expect shared_out.scores_each_name("a") and not whole.scores_each_name("a")
+  expect scores_each_name(shared_out, "a") and not scores_each_name(whole, "a")
   for typed in ["", "\u{301}", "2", "as", drawn.text()] {
     expect members_found(shared_out, typed) == members_found(whole, typed)
   }
@@ -604,8 +609,8 @@ fn seen_of(
   today: Int,
 ) -> List<(Text, List<Char>, List<Char>, Interval?)> {
   index = Index.new(Dimension.of(copy rows), nth_day(today))
-  index.search(typed).map(member => {
-    hit = index.hit(member, typed)
+  find(index, typed).map(member => {
+    hit = Hit(index, member, typed)
     beneath = hit.other?.name else ""
     picked_out = letters_picked_out(typed, hit.current.name) + letters_picked_out(typed, beneath)
     (copy hit.current.key, unmarked(beneath.char_list()), picked_out, hit.other?.used)
@@ -640,7 +645,7 @@ test "an id brings its member in just after the exact names, and moves nobody el
   rows = renamed(renames)
   by_name = Index.new(Dimension.of(rows), nth_day(today))
   owner = rows.first()?.member else return
-  owner_key = by_name.hit(member_of(by_name.dimension, owner), "").current.key
+  owner_key = Hit(by_name, member_of(by_name.dimension, owner), "").current.key
   for typed in [drawn] + renames.map(((_, name)) => name) {
     id = typed.text().trim_prefix(typed.spacing.around).trim_suffix(typed.spacing.around)
     with_id = rows.map(row => if row.member == owner { Version { ..row, member: id } } else { row })
@@ -658,7 +663,7 @@ test "an id brings its member in just after the exact names, and moves nobody el
 }
 
 fn keys_found(index: Index, typed: Str) -> List<Text> {
-  index.search(typed).map(member => copy index.hit(member, typed).current.key)
+  find(index, typed).map(member => copy Hit(index, member, typed).current.key)
 }
 
 test "each of 400 products that are named by their sizes is selected by its own name" {

@@ -1,6 +1,7 @@
 // What the screen shows, and what each key does.
 import extra/term_ui as ui
 import extra/tui { Run, Style, StyledRange }
+import ./hit { Hit }
 import ./picker { Picker }
 import ./search
 import ./search_meaning { is_current }
@@ -289,8 +290,8 @@ fn show_hit(picker: Picker, position: Size) {
   }
 
   member = picker.hits[position]
-  hit = picker.index.hit(member, picker.typed)
-  is_id_typed = picker.index.member_with_id(picker.typed) == member
+  hit = Hit(picker.index, member, picker.typed)
+  is_id_typed = search.member_with_id(picker.index, picker.typed) == member
   heading(hit.current, picker.typed, is_id_typed)
 
   if hit.other is some(other) { other_name_line(other, picker) }

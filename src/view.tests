@@ -8,7 +8,7 @@ import ./samples {
 import ./history_file { History, Layout }
 import ./interval
 import ./ranking
-import ./search { Index }
+import ./index { Index }
 import ./stamp
 
 const up = "\x1b[A"
