@@ -22,6 +22,11 @@ pub type Dimension {
     if @members.has(id) { @members.find(@members.at(id).natural_key) == id }
   }
 
+// So what's claimed above of each id holds for each version that was loaded.
+proof fn each_has_an_id(versions: IdMap<Version>) {
+  claim every at in 0..versions.size() { versions.at(versions.id_at(at)) == versions.values[at] }
+}
+
 // The rows may be in any order.
 pub fn Dimension.of(take rows: List<Version>) -> Dimension fails Overlap {
   claim succeeds == has_no_overlap(old rows)
@@ -71,15 +76,28 @@ pub fn Dimension.find_member(self, natural_key: Str) -> Id<Member>? {
     every version in @versions.values { version.member != natural_key }
   }
 
-  // Every stored version has an id, and so is linked to its member.
-  prove every at in 0..@versions.size() {
-    @versions.at(@versions.id_at(at)) == @versions.values[at]
-  }
-
+  proof each_has_an_id(@versions)
   @members.find(natural_key)
 }
 
-// Returns the member's versions, the earliest first.
+// Returns the ids of the member's versions, the earliest first.
+pub fn Dimension.version_ids(self, member: Id<Member>) -> [Id<Version>] {
+  require @members.has(member)
+  claim every id in result {
+    @versions.has(id) and @is_version_of(@versions.at(id), member)
+  }
+
+  claim every version in @versions.values {
+    if @is_version_of(version, member) {
+      any id in result { @versions.at(id) == version }
+    }
+  }
+
+  proof each_has_an_id(@versions)
+  @histories.members_of(member)
+}
+
+// Returns those versions themselves.
 pub fn Dimension.history(self, member: Id<Member>) -> List<read Version> {
   require @members.has(member)
   claim every version in result { @is_version_of(version, member) }
@@ -87,12 +105,7 @@ pub fn Dimension.history(self, member: Id<Member>) -> List<read Version> {
     if @is_version_of(version, member) { result.has(version) }
   }
 
-  // Every stored version has an id, and so is in its member's history.
-  prove every at in 0..@versions.size() {
-    @versions.at(@versions.id_at(at)) == @versions.values[at]
-  }
-
-  @histories.members_of(member).map(id => @versions.at(id))
+  @version_ids(member).map(id => @versions.at(id))
 }
 
 // Returns the member's version that's valid at the moment, and never a neighbor.
@@ -109,12 +122,7 @@ pub fn Dimension.version_at(self, member: Id<Member>, moment: Instant) -> read V
     }
   }
 
-  // Every stored version has an id, and so is in its member's history.
-  prove every at in 0..@versions.size() {
-    @versions.at(@versions.id_at(at)) == @versions.values[at]
-  }
-
-  for id in @histories.members_of(member) {
+  for id in @version_ids(member) {
     if @versions.at(id).valid.contains(moment) { return @versions.at(id) }
   }
 
