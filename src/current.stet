@@ -6,24 +6,26 @@ import ./search_meaning { is_current }
 import ./version { Version }
 
 // A member that has ended goes by its last name, and one that hasn't begun by its first.
-pub fn current_version(dimension: Dimension, member: Id<Member>, now: Instant) -> read Version {
+pub fn current_version(dimension: Dimension, member: Id<Member>, now: Instant) -> Id<Version> {
   require dimension.members.has(member)
-  claim is_current(result, dimension, member, now)
+  claim dimension.versions.has(result)
+    and is_current(dimension.versions.at(result), dimension, member, now)
 
   // Nobody is listed under a name that was never valid, unless they had no other.
   claim every version in dimension.versions.values {
-    if dimension.is_version_of(version, member) and result.valid.is_empty() {
+    if dimension.is_version_of(version, member) and dimension.versions.at(result).valid.is_empty() {
       version.valid.is_empty()
     }
   }
 
-  if dimension.version_at(member, now) is some(version) { return version }
+  versions = dimension.versions
+  ids = dimension.version_ids(member)
+  if ids.first_where(id => versions.at(id).valid.contains(now)) is some(id) { return id }
 
-  history = dimension.history(member)
-  was_ever_valid = history.any(version => not version.valid.is_empty())
-  candidates = history.filter(version => not (was_ever_valid and version.valid.is_empty()))
-  started = candidates.filter(version => version.valid.start <= now)
-  started.max_by(version => version.valid.start)
-    else candidates.min_by(version => version.valid.start)
+  was_ever_valid = ids.any(id => not versions.at(id).valid.is_empty())
+  candidates = ids.filter(id => not (was_ever_valid and versions.at(id).valid.is_empty()))
+  started = candidates.filter(id => versions.at(id).valid.start <= now)
+  started.max_by(id => versions.at(id).valid.start)
+    else candidates.min_by(id => versions.at(id).valid.start)
     else panic("a member has at least one version")
 }

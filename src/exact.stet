@@ -1,11 +1,18 @@
 // Whether a name is the very one that was typed. The matcher can't tell, since it scores each word
 // by itself.
-import ./forms { Spelling, is_accent }
+import ./forms { Name, Spelling, is_accent }
 import ./spaces { is_only_padding, is_padding }
 
 // An exact name differs from what's typed only in case, accents, spacing or the forms of its
-// characters. The best comes first.
-pub type Exactness = same_accents | other_accents | inexact
+// characters. The hits, and the names that could go beneath one, both come in this order.
+pub type Exactness = as_typed | other_accents | other_forms | other_forms_and_accents | inexact
+
+table exactness_with(has_typed_forms: Bool, has_typed_accents: Bool) -> Exactness {
+  true  | true  => :as_typed
+  true  | false => :other_accents
+  false | true  => :other_forms
+  false | false => :other_forms_and_accents
+}
 
 // What's typed, prepared for comparing with many names.
 pub type FullName { is_blank: Bool, letters: Text, accents: Text, forms: Text, length: Size }
@@ -23,33 +30,27 @@ pub fn FullName.new(typed: Str) -> FullName {
   }
 }
 
-pub fn FullName.exactness(self, name: Str) -> Exactness {
-  if @rules_out(name) { return :inexact }
+pub fn FullName.exactness(self, name: Name) -> Exactness {
+  claim if @rules_out(name.searchable) { result is :inexact }
 
-  spelling = Spelling(name)
-  if spelling.letters_and_accents() == @accents { return :same_accents }
-  if spelling.letters() == @letters { :other_accents } else { :inexact }
+  if @rules_out(name.searchable) { return :inexact }
+
+  spelling = Spelling(name.written)
+  if spelling.letters() != @letters { return :inexact }
+  exactness_with(spelling.letters_and_forms() == @forms, spelling.letters_and_accents() == @accents)
 }
-
-// Whether an exact name, as it's written, has its characters in the forms that were typed.
-pub fn FullName.has_forms_of(self, name: Str) -> Bool {
-  Spelling(name).letters_and_forms() == @forms
-}
-
-// The same, for any exact name that has only plain forms.
-pub fn FullName.has_plain_forms(self) -> Bool { @forms == @letters }
 
 // A quick test that spares most names the comparison. Nearly all that match end in another letter
 // than what's typed, or are longer.
-pub fn FullName.rules_out(self, name: Str) -> Bool {
+pub fn FullName.rules_out(self, searchable: Str) -> Bool {
   if @is_blank { return true }
-  if name.bytes.last() is some(last) and last is '!'..='~' {
+  if searchable.bytes.last() is some(last) and last is '!'..='~' {
     if @letters.bytes.last() != last.lower_ascii() { return true }
   }
 
   // Folding or decomposing a name never makes it shorter.
   var length = 0
-  for char in name.chars {
+  for char in searchable.chars {
     length += Int(adds_length(char))
     if length > @length { return true }
   }

@@ -1,15 +1,18 @@
 import unicode
+import ./forms { searchable_form }
 
-fn exactness(typed: Str, name: Str) -> Exactness { FullName(typed).exactness(name) }
+fn exactness(typed: Str, written: Str) -> Exactness {
+  FullName(typed).exactness(Name { written, searchable: searchable_form(written) })
+}
 
 test exactness {
-  "acme tools", "ACME Tools"                   => :same_accents
-  " acme \u{3000}tools\u{a0}", "Acme\t\nTools" => :same_accents
-  "WEISS", "Weiß"                              => :same_accents
-  "οδος", "ΟΔΟΣ"                               => :same_accents
-  "MÜLLER", "Mu\u{308}ller"                    => :same_accents
-  "김철수", unicode.nfd("김철수")              => :same_accents
-  "o'neil", "O’Neil"                           => :same_accents
+  "acme tools", "ACME Tools"                   => :as_typed
+  " acme \u{3000}tools\u{a0}", "Acme\t\nTools" => :as_typed
+  "WEISS", "Weiß"                              => :as_typed
+  "οδος", "ΟΔΟΣ"                               => :as_typed
+  "MÜLLER", "Mu\u{308}ller"                    => :as_typed
+  "김철수", unicode.nfd("김철수")              => :as_typed
+  "o'neil", "O’Neil"                           => :other_forms
   "muller", "Müller"                           => :other_accents
   "mùller", "Müller"                           => :other_accents
   "lodz", "Łódź"                               => :other_accents
@@ -23,9 +26,10 @@ test exactness {
 }
 
 test "the forms that were typed count in their places, whatever the case and accents" {
-  typed = FullName("ａ l’ete d'or")
-  expect typed.has_forms_of("Ａ  L’Été d'Or")
-  expect not typed.has_forms_of(each("A l’ete d'or", "ａ l'ete d’or", "ａ l‘ete d'or"))
+  typed = "ａ l’ete d'or"
+  expect exactness(typed, "Ａ  L’Été d'Or") == :other_accents
+  expect exactness(typed, each("A l’ete d'or", "ａ l'ete d’or", "ａ l‘ete d'or")) == :other_forms
+  expect exactness(typed, "A L’Été d'Or") == :other_forms_and_accents
 }
 
 test "with nothing typed, not even a blank name is exact" {

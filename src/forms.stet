@@ -7,6 +7,8 @@
 import unicode
 import ./spaces { with_single_spaces, without_marks }
 
+pub data Name { written: Str, searchable: Str }
+
 // Returns a name without its marks, and with its characters in their plain forms.
 pub fn searchable_form(written: Str) -> Text {
   unmarked = without_marks(written)

@@ -2,8 +2,8 @@
 import idmap { Id }
 import ./current { current_version }
 import ./dimension { Member }
-import ./exact { FullName }
-import ./forms { searchable_form }
+import ./exact { Exactness, FullName }
+import ./forms { Name, searchable_form }
 import ./history_meaning { trimmed }
 import ./index { Index }
 import ./search { query }
@@ -42,7 +42,7 @@ pub fn Hit.new(index: Index, member: Id<Member>, typed: Str) -> Hit {
   }
 
   // It's exact if any such name is.
-  claim if result.other is some(other) and not is_exact(typed, searchable_form(other.name)) {
+  claim if result.other is some(other) and not is_exact(typed, other.name) {
     every version in index.dimension.versions.values {
       if index.dimension.is_version_of(version, member)
           and not is_same_name(version.name, result.current.name) {
@@ -51,46 +51,37 @@ pub fn Hit.new(index: Index, member: Id<Member>, typed: Str) -> Hit {
     }
   }
 
-  current = current_version(index.dimension, member, index.now)
+  current = index.dimension.versions.at(current_version(index.dimension, member, index.now))
   if is_only_padding(typed) { return Hit { current, other: none } }
 
-  (wanted, full_name) = (query(typed), FullName(typed))
-  candidates = name_stretches(index.dimension.history(member))
-  var best: (Bool, Int, Int, Int)? = none, other: Stretch? = none
-  for at, stretch in candidates {
-    invariant (best is none) == (other is none)
-    invariant if other is none {
-      every done in 0..at {
-        is_same_name(candidates[done].name, current.name)
-          or not matches(typed, candidates[done].name)
-      }
-    }
+  var others = name_stretches(index.dimension.history(member))
+  others.retain(stretch => not is_same_name(stretch.name, current.name))
+  Hit { current, other: best_match(others, typed) }
+}
 
-    invariant if best is some(best_rank) and other is some(chosen) {
-      best_rank.1 == -Int(full_name.exactness(searchable_form(chosen.name)))
-        and (not best_rank.0 or is_exact(typed, searchable_form(chosen.name)))
-    }
+// A stretch whose name matches, and how well. `size` is that of the name's searchable form.
+data Candidate { stretch: read Stretch, exactness: Exactness, score: Int, size: Size }
 
-    invariant if other is some(chosen) and not is_exact(typed, searchable_form(chosen.name)) {
-      every done in 0..at {
-        is_same_name(candidates[done].name, current.name)
-          or not matches_exactly(typed, candidates[done].name)
-      }
-    }
-
-    if is_same_name(stretch.name, current.name) { continue }
-
-    // As in the ranking, an exact name is best, and a tie goes to the shorter name. After that it
-    // goes to the one that's listed last, so a name that was valid comes ahead of one that never
-    // was.
-    searchable = searchable_form(stretch.name)
-    score = wanted.score(searchable) else continue
-    exactness = full_name.exactness(searchable)
-    has_forms = exactness is not :inexact and full_name.has_forms_of(stretch.name)
-    rank = (has_forms, -Int(exactness), score, -searchable.size)
-    if best is some(best_rank) and rank < best_rank { continue }
-    (best, other) = (rank, stretch)
+// As among the hits, the most exact name is best, then the better match, and then the shorter name.
+// A tie goes to the one that's listed last, so a name that was valid beats one that never was.
+fn best_match(stretches: [Stretch], typed: Str) -> Stretch? {
+  claim if result is some(best) { stretches.has(best) and matches(typed, best.name) }
+  claim if result is none {
+    every stretch in stretches { not matches(typed, stretch.name) }
   }
 
-  Hit { current, other }
+  claim if result is some(best) and not is_exact(typed, best.name) {
+    every stretch in stretches { not matches_exactly(typed, stretch.name) }
+  }
+
+  (wanted, full_name) = (query(typed), FullName(typed))
+  var candidates = List<Candidate>()
+  for stretch in reverse stretches {
+    searchable = searchable_form(stretch.name)
+    score = wanted.score(searchable) else continue
+    exactness = full_name.exactness(Name { written: stretch.name, searchable })
+    candidates.push(Candidate { stretch, exactness, score, size: searchable.size })
+  }
+
+  candidates.min_by(found => (Int(found.exactness), -found.score, found.size))?.stretch
 }

@@ -29,15 +29,17 @@ pub fn match_offsets(typed: Str, written: Str) -> List<Size> {
 // names that have a score.
 pub spec fn is_ranked_in_full(index: Index, typed: Str) -> Bool {
   opaque
-  ranking = query(typed).best_match_indexes(index.names, index.names.size)
-  every at in 0..index.names.size { ranking.has(at) == has_score(typed, index.names[at]) }
+  ranking = query(typed).best_match_indexes(index.searchable_names, index.searchable_names.size)
+  every at in 0..index.searchable_names.size {
+    ranking.has(at) == has_score(typed, index.searchable_names[at])
+  }
 }
 
 // Whether a search is over soon enough to be done after every key.
 pub fn is_quick(index: Index, typed: Str) -> Bool { index.workload.step_count(typed) <= 1 }
 
 pub spec fn has_scores(index: Index, typed: Str, scores: [Int?]) -> Bool {
-  scores.is_empty() or are_scores_of(scores, query(typed), index.names)
+  scores.is_empty() or are_scores_of(scores, query(typed), index.searchable_names)
 }
 
 // Does a step of a search's work ahead of `find`. Returns false if there's no more of that kind.
@@ -45,13 +47,15 @@ pub fn score_ahead(index: Index, typed: Str, edit scores: Scores) -> Bool {
   proved require has_scores(index, typed, scores)
   claim has_scores(index, typed, scores)
 
-  if not scores_each_name(index, typed) or scores.size == index.names.size { return false }
+  if not scores_each_name(index, typed) or scores.size == index.searchable_names.size {
+    return false
+  }
 
   score_more(
     edit scores,
     query(typed),
-    index.names,
-    index.workload.names_per_step(typed, index.names.size),
+    index.searchable_names,
+    index.workload.names_per_step(typed, index.searchable_names.size),
   )
   true
 }
@@ -120,9 +124,9 @@ fn search_names(index: Index, typed: Str, scores: Scores) -> (List<Id<Member>>, 
   }
 
   matching = if scores_each_name(index, typed) {
-    rank_by_scores(scores, query(typed), index.names)
+    rank_by_scores(scores, query(typed), index.searchable_names)
   } else {
-    rank_names(index.names, typed)
+    rank_names(index.searchable_names, typed)
   }
 
   exact = exact_names(index, matching, typed)
@@ -143,7 +147,7 @@ fn scores_each_name(index: Index, typed: Str) -> Bool {
 }
 
 spec fn owns_any(index: Index, member: Id<Member>, positions: [Size]) -> Bool {
-  any at in 0..index.owners.size { positions.has(at) and index.owners[at] == member }
+  any at in 0..index.listings.size { positions.has(at) and index.listings[at].member == member }
 }
 
 // Returns the members that own the names at `first` and then at `rest`, in that order but only
@@ -166,7 +170,7 @@ fn owners_of(index: Index, first: [Size], rest: [Size]) -> (List<Id<Member>>, Si
       owns_any(index, member, first) or (rank > first.size and owns_any(index, member, rest))
     }
 
-    member = index.owners[position]
+    member = index.listings[position].member
     if seen.has(member) { continue }
     seen.add(member)
     members.push(member)
@@ -184,41 +188,37 @@ fn rank_names(names: [Text], typed: Str) -> List<Size> {
   query(typed).best_match_indexes(names, names.size)
 }
 
-// Returns those of the positions that have an exact name. The typed forms come first, then the
-// typed accents, and then current names. Ties keep their order.
+data ExactName { position: Size, exactness: Exactness }
+
+// Returns those of the positions that have an exact name. The most exact come first, and then
+// current names. Ties keep their order.
 fn exact_names(index: Index, positions: [Size], typed: Str) -> List<Size> {
-  claim every at in 0..index.names.size {
-    result.has(at) == (positions.has(at) and is_exact(typed, index.names[at]))
+  claim every at in 0..index.listings.size {
+    result.has(at) == (positions.has(at) and is_exact(typed, index.name_at(at).written))
   }
 
   full_name = FullName(typed)
 
   // Any number of members may share a name, so each is only compared once.
-  var known = Map<Text, Exactness>(), known_forms = Map<Text, Bool>()
-  var found = List<(Int, Size)>()
-  current_count = index.dimension.members.by_id.size()
+  var known = Map<Text, Exactness>(), found = List<ExactName>()
   for count, position in positions {
-    invariant every name, exactness in known { exactness == full_name.exactness(name) }
-    invariant every at in 0..index.names.size {
-      found.any(entry => entry.1 == at)
-        == (positions[..count].has(at) and is_exact(typed, index.names[at]))
+    invariant every written, exactness in known {
+      (exactness is not :inexact) == is_exact(typed, written)
     }
 
-    name = index.names[position]
-    if full_name.rules_out(name) { continue }
-    exactness = known.get_or_insert_by(name, () => full_name.exactness(name))
-    if exactness is :inexact { continue }
-
-    has_forms = if index.written.get(position) is some(written) {
-      known_forms.get_or_insert_by(written, () => full_name.has_forms_of(written))
-    } else {
-      full_name.has_plain_forms()
+    invariant every at in 0..index.listings.size {
+      found.any(name => name.position == at)
+        == (positions[..count].has(at) and is_exact(typed, index.name_at(at).written))
     }
 
-    tier = 4 * Int(not has_forms) + 2 * Int(exactness) + Int(position >= current_count)
-    found.push((tier, position))
+    // This spares most names even being looked up.
+    if full_name.rules_out(index.searchable_names[position]) { continue }
+
+    name = index.name_at(position)
+    exactness = known.get_or_insert_by(name.written, () => full_name.exactness(name))
+    if exactness is not :inexact { found.push(ExactName { position, exactness }) }
   }
 
-  found.sort_by_int(((tier, _)) => tier)
-  found.map(((_, position)) => position)
+  found.sort_by(name => (Int(name.exactness), not index.has_current_name_at(name.position)))
+  found.map(name => name.position)
 }

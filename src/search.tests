@@ -371,7 +371,8 @@ test "an exact name may differ in just the case and accents that the search igno
       is_same = query(one).score(searchable_form(other)) is not none
         and query(other).score(searchable_form(one)) is not none
       for (typed, name) in [(one, other), (other, one)] {
-        expect (FullName(typed).exactness(searchable_form(name)) is not :inexact) == is_same
+        both_forms = forms.Name { written: name, searchable: searchable_form(name) }
+        expect (FullName(typed).exactness(both_forms) is not :inexact) == is_same
       }
     }
   }

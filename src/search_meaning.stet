@@ -3,15 +3,35 @@
 import idmap { Id }
 import ./dimension { Dimension, Member }
 import ./exact { FullName }
-import ./forms { searchable_form }
+import ./forms { Name, searchable_form }
 import ./history_meaning { trimmed }
+import ./index { Listing }
 import ./instant { Instant }
 import ./search { query }
 import ./version { Version }
 
-pub spec fn has_had(dimension: Dimension, member: Id<Member>, name: [u8]) -> Bool {
+pub spec fn has_had(dimension: Dimension, member: Id<Member>, written: [u8]) -> Bool {
   any version in dimension.versions.values {
-    dimension.is_version_of(version, member) and version.name == name
+    dimension.is_version_of(version, member) and version.name == written
+  }
+}
+
+// Whether the listing's version is one of its member's.
+pub spec fn is_true_listing(dimension: Dimension, listing: Listing) -> Bool {
+  dimension.versions.has(listing.version)
+    and dimension.is_version_of(dimension.versions.at(listing.version), listing.member)
+}
+
+// Whether each name that a member has had is listed for it.
+pub spec fn lists_names_of(dimension: Dimension, member: Id<Member>, listings: [Listing]) -> Bool {
+  every version in dimension.versions.values {
+    if dimension.is_version_of(version, member) {
+      any listing in listings {
+        listing.member == member
+          and dimension.versions.has(listing.version)
+          and dimension.versions.at(listing.version).name == version.name
+      }
+    }
   }
 }
 
@@ -20,18 +40,18 @@ pub spec fn has_score(typed: Str, searchable: Str) -> Bool {
   query(typed).score(searchable) is not none
 }
 
-pub spec fn matches(typed: Str, name: Str) -> Bool {
+pub spec fn matches(typed: Str, written: Str) -> Bool {
   opaque
-  has_score(typed, searchable_form(name))
+  has_score(typed, searchable_form(written))
 }
 
-pub spec fn is_exact(typed: Str, searchable: Str) -> Bool {
+pub spec fn is_exact(typed: Str, written: Str) -> Bool {
   opaque
-  FullName(typed).exactness(searchable) is not :inexact
+  FullName(typed).exactness(Name { written, searchable: searchable_form(written) }) is not :inexact
 }
 
-pub spec fn matches_exactly(typed: Str, name: Str) -> Bool {
-  matches(typed, name) and is_exact(typed, searchable_form(name))
+pub spec fn matches_exactly(typed: Str, written: Str) -> Bool {
+  matches(typed, written) and is_exact(typed, written)
 }
 
 // Whether `hits` has each member that has ever had a matching name.
