@@ -73,14 +73,14 @@ pub fn find(index: Index, typed: Str, scores: Scores = []) -> List<Id<Member>> {
   claim if is_ranked_in_full(index, typed) { has_id_next(index.dimension, typed, result) }
 
   // An id adds or moves its own member, and no other.
-  spec by_name = search_names(index, typed, scores).0
+  spec by_name = search_names(index, typed, scores).members
   claim if member_with_id(index, typed) is some(owner) {
     result.filter(other => other != owner) == by_name.filter(other => other != owner)
   } else {
     result == by_name
   }
 
-  (hits, exact_count) = search_names(index, typed, scores)
+  RankedMembers { members: hits, exact_count } = search_names(index, typed, scores)
   member = member_with_id(index, typed) else return hits
   if hits[..exact_count].has(member) { hits } else { placed_at(hits, exact_count, member) }
 }
@@ -108,18 +108,20 @@ pub fn member_with_id(index: Index, typed: Str) -> Id<Member>? {
   index.dimension.find_member(trim_padding(typed))
 }
 
-// Returns the members that have a matching name, each ranked by its best, and how many of them have
-// had an exact one.
-fn search_names(index: Index, typed: Str, scores: Scores) -> (List<Id<Member>>, Size) {
+// The members that have had an exact name are the first `exact_count`.
+data RankedMembers { members: List<Id<Member>>, exact_count: Size }
+
+// Returns the members that have a matching name, each ranked by its best.
+fn search_names(index: Index, typed: Str, scores: Scores) -> RankedMembers {
   proved require has_scores(index, typed, scores)
-  claim every member in result.0 { index.dimension.members.has(member) }
-  claim result.0.all_distinct(member => index.dimension.members.at(member).natural_key)
-  claim result.1 <= result.0.size
-  claim if is_ranked_in_full(index, typed) { misses_nobody(index.dimension, typed, result.0) }
+  claim every member in result.members { index.dimension.members.has(member) }
+  claim result.members.all_distinct(member => index.dimension.members.at(member).natural_key)
+  claim result.exact_count <= result.members.size
+  claim if is_ranked_in_full(index, typed) { misses_nobody(index.dimension, typed, result.members) }
   claim if is_ranked_in_full(index, typed) {
-    every at, member in result.0 {
+    every at, member in result.members {
       has_had_match(index.dimension, member, typed)
-        and has_had_exactly(index.dimension, member, typed) == (at < result.1)
+        and has_had_exactly(index.dimension, member, typed) == (at < result.exact_count)
     }
   }
 
@@ -150,34 +152,36 @@ spec fn owns_any(index: Index, member: Id<Member>, positions: [Size]) -> Bool {
   any at in 0..index.listings.size { positions.has(at) and index.listings[at].member == member }
 }
 
-// Returns the members that own the names at `first` and then at `rest`, in that order but only
-// once, and how many of them own one at `first`.
-fn owners_of(index: Index, first: [Size], rest: [Size]) -> (List<Id<Member>>, Size) {
-  claim every member in result.0 { index.dimension.members.has(member) }
-  claim result.0.all_distinct(member => index.dimension.members.at(member).natural_key)
+// Returns the members that own the names at `exact` and then at `rest`, in that order but only
+// once.
+fn owners_of(index: Index, exact: [Size], rest: [Size]) -> RankedMembers {
+  claim every member in result.members { index.dimension.members.has(member) }
+  claim result.members.all_distinct(member => index.dimension.members.at(member).natural_key)
   claim every member: Id<Member> {
-    result.0.has(member) == (owns_any(index, member, first) or owns_any(index, member, rest))
+    result.members.has(member) == (owns_any(index, member, exact) or owns_any(index, member, rest))
   }
 
-  claim result.1 <= result.0.size
-  claim every at, member in result.0 { owns_any(index, member, first) == (at < result.1) }
+  claim result.exact_count <= result.members.size
+  claim every at, member in result.members {
+    owns_any(index, member, exact) == (at < result.exact_count)
+  }
 
-  var members = List<Id<Member>>(), seen = Set<Id<Member>>(), first_count: Size = 0
-  ranking = first + rest
+  var members = List<Id<Member>>(), seen = Set<Id<Member>>(), exact_count: Size = 0
+  ranking = exact + rest
   for rank, position in ranking {
     invariant every member in seen { members.has(member) }
     invariant every member in members {
-      owns_any(index, member, first) or (rank > first.size and owns_any(index, member, rest))
+      owns_any(index, member, exact) or (rank > exact.size and owns_any(index, member, rest))
     }
 
     member = index.listings[position].member
     if seen.has(member) { continue }
     seen.add(member)
     members.push(member)
-    if rank < first.size { first_count = members.size }
+    if rank < exact.size { exact_count = members.size }
   }
 
-  (members, first_count)
+  RankedMembers { members, exact_count }
 }
 
 // Returns the positions of the names that match, the best first.
