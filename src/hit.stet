@@ -6,7 +6,7 @@ import ./exact { Exactness, FullName }
 import ./forms { Name, searchable_form }
 import ./history_meaning { trimmed }
 import ./index { Index }
-import ./search { query }
+import ./matcher { query }
 import ./search_meaning { has_had, is_current, is_exact, matches, matches_exactly }
 import ./spaces { is_only_padding }
 import ./stretches { Stretch, is_same_name, name_stretches }

@@ -5,9 +5,9 @@ import ./current { current_version }
 import ./dimension { Dimension, Member }
 import ./forms { Name, searchable_form }
 import ./instant { Instant }
-import ./ranking { StepSize, Workload, usual_step }
 import ./search_meaning { is_true_listing, lists_names_of }
 import ./version { Version }
+import ./workload { SliceWork, Workload, usual_slice_work }
 
 // One of a member's names. It's told by a version that has it.
 pub data Listing { member: Id<Member>, version: Id<Version> }
@@ -32,14 +32,18 @@ pub type Index {
     @searchable_names[at] == searchable_form(@dimension.versions.at(listing.version).name)
   }
 
-// A test can pass a smaller `step`, to have a few names treated as a million would be.
-pub fn Index.new(take dimension: Dimension, now: Instant, step: StepSize = usual_step) -> Index {
+// A test can pass a smaller `slice_work`, to have a few names treated as a million would be.
+pub fn Index.new(
+  take dimension: Dimension,
+  now: Instant,
+  slice_work: SliceWork = usual_slice_work,
+) -> Index {
   claim identical(result.dimension, old dimension) and result.now == now
 
   listings = list_names(dimension, now)
   searchable_names =
     listings.map(listing => searchable_form(dimension.versions.at(listing.version).name))
-  workload = Workload.of(searchable_names, step)
+  workload = Workload.of(searchable_names, slice_work)
   Index { dimension, now, listings, searchable_names, workload }
 }
 

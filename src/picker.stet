@@ -3,19 +3,23 @@ import idmap { Id }
 import ./index { Index }
 import ./instant { Instant }
 import ./dimension { Member }
-import ./ranking { Scores }
+import ./matcher { Plan }
 import ./search
-import ./search_meaning { all_match, finds_id, has_exact_first, has_id_next, misses_nobody }
+import ./search_meaning {
+  all_match, finds_id, has_exact_first, has_id_next, is_ranked_in_full, misses_nobody,
+}
 import ./steps { Direction, Step }
 import ./timing { Timing }
 import ./version { Version }
+
+// How far the search for what's typed has got. A plan keeps any work that has been done for it.
+type Progress = under_way(Plan) | finished
 
 pub type Picker {
   pub readonly index: Index,
   pub readonly timing: Timing,
   pub readonly typed: Text = "",
-  // How far the search for that has got, if it isn't finished.
-  scores: Scores? = none,
+  progress: Progress = :finished,
   pub readonly hits: List<Id<Member>>,
   // A position in `hits`.
   pub readonly selected: Size = 0,
@@ -26,16 +30,16 @@ pub type Picker {
   // No member is listed twice.
   claim @hits.all_distinct(member => @index.dimension.members.at(member).natural_key)
   // Nothing is left over from an earlier search, so nor is its key.
-  claim if @scores is some(so_far) {
-    @hits.is_empty() and search.has_scores(@index, @typed, so_far)
+  claim if @progress is :under_way(plan) {
+    @hits.is_empty() and plan.is_for(@typed, @index.searchable_names)
   }
   // The hits are the members that have had a name like what's typed now, or have that as their id.
-  claim if @scores is none and search.is_ranked_in_full(@index, @typed) {
+  claim if @progress is :finished and is_ranked_in_full(@typed, @index.searchable_names) {
     misses_nobody(@index.dimension, @typed, @hits) and all_match(@index.dimension, @typed, @hits)
   }
-  claim if @scores is none { finds_id(@index.dimension, @typed, @hits) }
+  claim if @progress is :finished { finds_id(@index.dimension, @typed, @hits) }
   // Those that have had just that name come first, and then the one with that id.
-  claim if @scores is none and search.is_ranked_in_full(@index, @typed) {
+  claim if @progress is :finished and is_ranked_in_full(@typed, @index.searchable_names) {
     has_exact_first(@index.dimension, @typed, @hits)
       and has_id_next(@index.dimension, @typed, @hits)
   }
@@ -53,26 +57,31 @@ pub fn Picker.new(take index: Index, timing: Timing, moment: Instant) -> Picker 
 pub fn Picker.search_for(edit self, typed: Str) {
   claim @typed == typed and @selected == 0 and @moment == old @moment
 
+  plan = @index.workload.plan(typed)
   @typed = typed
-  @scores = some([])
+  @progress = :under_way(plan)
   @hits = []
   @selected = 0
-  if search.is_quick(@index, typed) { @finish_search() }
+  if plan is :at_once { @finish_search() }
 }
 
-pub fn Picker.is_searching(self) -> Bool { @scores is not none }
+pub fn Picker.is_searching(self) -> Bool { @progress is :under_way(_) }
 
+// Scores the next slice of a search, or finishes it if there's none.
 pub fn Picker.continue_search(edit self) {
   claim @typed == old @typed and @moment == old @moment
 
-  edit scores = @scores else return
-  if not search.score_ahead(@index, @typed, edit scores) { @finish_search() }
+  if edit @progress is :under_way(plan) and plan.score_slice(@typed, @index.searchable_names) {
+    return
+  }
+
+  @finish_search()
 }
 
 // Whether this is `before`, but for any search that it had under way, whose best hit is selected.
 pub spec fn Picker.is_finished_from(self, before: Picker) -> Bool {
   if not before.is_searching() { return identical(self, before) }
-  @scores is none
+  @progress is :finished
     and @selected == 0
     and identical(@index, before.index)
     and (@timing, @moment, @step) == (before.timing, before.moment, before.step)
@@ -82,9 +91,9 @@ pub spec fn Picker.is_finished_from(self, before: Picker) -> Bool {
 pub fn Picker.finish_search(edit self) {
   claim @is_finished_from(old self)
 
-  scores = @scores else return
-  @hits = search.find(@index, @typed, scores)
-  @scores = none
+  :under_way(plan) = @progress else return
+  @hits = search.find(@index, @typed, plan)
+  @progress = :finished
   @selected = 0
 }
 

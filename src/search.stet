@@ -1,86 +1,38 @@
 // Finds members by their current and other names, and by their ids, and puts them in order.
 import idmap { Id }
-import extra/fuzzy
 import ./dimension { Member }
 import ./exact { Exactness, FullName }
-import ./forms { query_form, searchable_form, searchable_origins }
 import ./history_meaning { trimmed }
 import ./index { Index }
-import ./ranking { Scores, are_scores_of, rank_by_scores, score_more }
+import ./matcher { Plan }
 import ./search_meaning {
   all_match, finds_id, has_exact_first, has_had_exactly, has_had_match, has_id, has_id_next,
-  has_score, is_exact, misses_nobody,
+  is_exact, is_ranked_in_full, misses_nobody,
 }
 import ./spaces { trim_padding }
 
-pub fn query(typed: Str) -> fuzzy.Query { fuzzy.query(query_form(typed)) }
-
-// Returns where each character that matched starts in the name as it's written.
-pub fn match_offsets(typed: Str, written: Str) -> List<Size> {
-  searchable = searchable_form(written)
-  offsets = query(typed).match_offsets(searchable)
-  if searchable == written { return offsets }
-
-  origins = searchable_origins(written)
-  offsets.map(offset => origins[offset])
-}
-
-// What extra/fuzzy documents but doesn't claim: given room for every name, its ranking has just the
-// names that have a score.
-pub spec fn is_ranked_in_full(index: Index, typed: Str) -> Bool {
-  opaque
-  ranking = query(typed).best_match_indexes(index.searchable_names, index.searchable_names.size)
-  every at in 0..index.searchable_names.size {
-    ranking.has(at) == has_score(typed, index.searchable_names[at])
-  }
-}
-
-// Whether a search is over soon enough to be done after every key.
-pub fn is_quick(index: Index, typed: Str) -> Bool { index.workload.step_count(typed) <= 1 }
-
-pub spec fn has_scores(index: Index, typed: Str, scores: [Int?]) -> Bool {
-  scores.is_empty() or are_scores_of(scores, query(typed), index.searchable_names)
-}
-
-// Does a step of a search's work ahead of `find`. Returns false if there's no more of that kind.
-pub fn score_ahead(index: Index, typed: Str, edit scores: Scores) -> Bool {
-  proved require has_scores(index, typed, scores)
-  claim has_scores(index, typed, scores)
-
-  if not scores_each_name(index, typed) or scores.size == index.searchable_names.size {
-    return false
-  }
-
-  score_more(
-    edit scores,
-    query(typed),
-    index.searchable_names,
-    index.workload.names_per_step(typed, index.searchable_names.size),
-  )
-  true
-}
-
 // Returns the members that have had an exact name, then the one whose id is typed, and then the
 // rest of those that have had a matching name.
-pub fn find(index: Index, typed: Str, scores: Scores = []) -> List<Id<Member>> {
-  proved require has_scores(index, typed, scores)
+pub fn find(index: Index, typed: Str, plan: Plan = :at_once) -> List<Id<Member>> {
+  proved require plan.is_for(typed, index.searchable_names)
+  spec is_matcher_right = is_ranked_in_full(typed, index.searchable_names)
   claim every member in result { index.dimension.members.has(member) }
   claim result.all_distinct(member => index.dimension.members.at(member).natural_key)
-  claim if is_ranked_in_full(index, typed) { misses_nobody(index.dimension, typed, result) }
-  claim if is_ranked_in_full(index, typed) { all_match(index.dimension, typed, result) }
-  claim if is_ranked_in_full(index, typed) { has_exact_first(index.dimension, typed, result) }
+  claim if is_matcher_right { misses_nobody(index.dimension, typed, result) }
+  claim if is_matcher_right { all_match(index.dimension, typed, result) }
+  claim if is_matcher_right { has_exact_first(index.dimension, typed, result) }
   claim finds_id(index.dimension, typed, result)
-  claim if is_ranked_in_full(index, typed) { has_id_next(index.dimension, typed, result) }
+  claim if is_matcher_right { has_id_next(index.dimension, typed, result) }
 
   // An id adds or moves its own member, and no other.
-  spec by_name = search_names(index, typed, scores).members
+  spec by_name = search_names(index, typed, plan).members
   claim if member_with_id(index, typed) is some(owner) {
     result.filter(other => other != owner) == by_name.filter(other => other != owner)
   } else {
     result == by_name
   }
 
-  RankedMembers { members: hits, exact_count } = search_names(index, typed, scores)
+  RankedMembers { members: hits, exact_count } = search_names(index, typed, plan)
   member = member_with_id(index, typed) else return hits
   if hits[..exact_count].has(member) { hits } else { placed_at(hits, exact_count, member) }
 }
@@ -112,40 +64,31 @@ pub fn member_with_id(index: Index, typed: Str) -> Id<Member>? {
 data RankedMembers { members: List<Id<Member>>, exact_count: Size }
 
 // Returns the members that have a matching name, each ranked by its best.
-fn search_names(index: Index, typed: Str, scores: Scores) -> RankedMembers {
-  proved require has_scores(index, typed, scores)
+fn search_names(index: Index, typed: Str, plan: Plan) -> RankedMembers {
+  proved require plan.is_for(typed, index.searchable_names)
+  spec is_matcher_right = is_ranked_in_full(typed, index.searchable_names)
   claim every member in result.members { index.dimension.members.has(member) }
   claim result.members.all_distinct(member => index.dimension.members.at(member).natural_key)
   claim result.exact_count <= result.members.size
-  claim if is_ranked_in_full(index, typed) { misses_nobody(index.dimension, typed, result.members) }
-  claim if is_ranked_in_full(index, typed) {
+  claim if is_matcher_right { misses_nobody(index.dimension, typed, result.members) }
+  claim if is_matcher_right {
     every at, member in result.members {
       has_had_match(index.dimension, member, typed)
         and has_had_exactly(index.dimension, member, typed) == (at < result.exact_count)
     }
   }
 
-  matching = if scores_each_name(index, typed) {
-    rank_by_scores(scores, query(typed), index.searchable_names)
-  } else {
-    rank_names(index.searchable_names, typed)
-  }
-
+  matching = plan.finish(typed, index.searchable_names)
   exact = exact_names(index, matching, typed)
 
   // So it's enough to list the owners of those names first.
-  prove if is_ranked_in_full(index, typed) {
+  prove if is_matcher_right {
     every member: Id<Member> {
       has_had_exactly(index.dimension, member, typed) == owns_any(index, member, exact)
     }
   }
 
   owners_of(index, exact, matching)
-}
-
-// What matches even a blank name is nothing typed, for which the names keep their order.
-fn scores_each_name(index: Index, typed: Str) -> Bool {
-  index.workload.is_worth_sharing(typed) and query(typed).score("") is none
 }
 
 spec fn owns_any(index: Index, member: Id<Member>, positions: [Size]) -> Bool {
@@ -182,14 +125,6 @@ fn owners_of(index: Index, exact: [Size], rest: [Size]) -> RankedMembers {
   }
 
   RankedMembers { members, exact_count }
-}
-
-// Returns the positions of the names that match, the best first.
-fn rank_names(names: [Text], typed: Str) -> List<Size> {
-  // This is what `is_ranked_in_full` assumes.
-  tested claim every at in 0..names.size { result.has(at) == has_score(typed, names[at]) }
-
-  query(typed).best_match_indexes(names, names.size)
 }
 
 data ExactName { position: Size, exactness: Exactness }

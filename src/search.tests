@@ -1,7 +1,10 @@
 import text_search
 import unicode
+import extra/fuzzy
 import ./dimension { Dimension }
+import ./forms { searchable_form }
 import ./hit { Hit }
+import ./matcher { match_offsets, query }
 import ./stretches { Stretch }
 import ./version { Version }
 import ./samples { Sketch, customers, day, member_of, nth_day, sketched, versions, without_clashes }
@@ -20,7 +23,8 @@ fn found(index: Index, typed: Str) -> List<Text> {
 }
 
 fn members_found(index: Index, typed: Str) -> List<Text> {
-  find(index, typed).map(member => copy index.dimension.members.at(member).natural_key)
+  find(index, typed, index.workload.plan(typed))
+    .map(member => copy index.dimension.members.at(member).natural_key)
 }
 
 fn customers_found(typed: Str) -> List<Text> {
@@ -578,8 +582,8 @@ test "scoring each name by itself gives the order that the matcher does" (
   })
 
   whole = Index.new(Dimension.of(rows), nth_day(0))
-  shared_out = Index.new(Dimension.of(rows), nth_day(0), step: 1)
-  expect scores_each_name(shared_out, "a") and not scores_each_name(whole, "a")
+  shared_out = Index.new(Dimension.of(rows), nth_day(0), slice_work: 1)
+  expect shared_out.workload.plan("a") is :in_slices(_) and whole.workload.plan("a") is :at_once
   for typed in ["", "\u{301}", "2", "as", drawn.text()] {
     expect members_found(shared_out, typed) == members_found(whole, typed)
   }

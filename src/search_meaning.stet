@@ -1,13 +1,14 @@
 // What a search should find, for the claims about it. The matcher and exact.stet are taken at their
 // word on which names match, and which of those are exact.
 import idmap { Id }
+import extra/fuzzy
 import ./dimension { Dimension, Member }
 import ./exact { FullName }
 import ./forms { Name, searchable_form }
 import ./history_meaning { trimmed }
 import ./index { Listing }
 import ./instant { Instant }
-import ./search { query }
+import ./matcher { query }
 import ./version { Version }
 
 pub spec fn has_had(dimension: Dimension, member: Id<Member>, written: [u8]) -> Bool {
@@ -38,6 +39,20 @@ pub spec fn lists_names_of(dimension: Dimension, member: Id<Member>, listings: [
 pub spec fn has_score(typed: Str, searchable: Str) -> Bool {
   opaque
   query(typed).score(searchable) is not none
+}
+
+// Whether these are the scores of the first names.
+pub spec fn are_scores_of(scores: [Int?], wanted: fuzzy.Query, searchable_names: [Text]) -> Bool {
+  scores.size <= searchable_names.size
+    and every at in 0..scores.size { scores[at] == wanted.score(searchable_names[at]) }
+}
+
+// What extra/fuzzy documents but doesn't claim: given room for every name, its ranking has just the
+// names that have a score.
+pub spec fn is_ranked_in_full(typed: Str, searchable_names: [Text]) -> Bool {
+  opaque
+  ranking = query(typed).best_match_indexes(searchable_names, searchable_names.size)
+  every at in 0..searchable_names.size { ranking.has(at) == has_score(typed, searchable_names[at]) }
 }
 
 pub spec fn matches(typed: Str, written: Str) -> Bool {

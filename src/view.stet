@@ -2,6 +2,7 @@
 import extra/term_ui as ui
 import extra/tui { Run, Style, StyledRange }
 import ./hit { Hit }
+import ./matcher
 import ./picker { Picker }
 import ./search
 import ./search_meaning { is_current }
@@ -14,8 +15,8 @@ const help = "↑↓ member  ←→ date  Tab step  Ctrl-Y copy  Enter return ke
 
 const history_rows = 5
 
-// Any pause at all lets the keys that are waiting go ahead of a search's next step.
-const pause_between_steps = 1ms
+// Any pause at all lets the keys that are waiting go ahead of a search's next slice.
+const pause_between_slices = 1ms
 
 // The table's first column has room for the mark and the longest interval.
 const days_width = 32
@@ -55,7 +56,7 @@ pub fn show(edit app: App) {
     and app.picker.timing == old app.picker.timing
 
   ui.intercept_keys(event => handle_key(edit app, event))
-  if app.picker.is_searching() and ui.every("search", pause_between_steps) {
+  if app.picker.is_searching() and ui.every("search", pause_between_slices) {
     app.picker.continue_search()
   }
 
@@ -366,6 +367,6 @@ fn history_row(version: Version, timing: Timing, is_answer: Bool) {
 fn name_runs(name: Str, typed: Str) -> List<Run> {
   if name.is_empty() { return [Run { text: "(no name)", style: muted }] }
 
-  offsets = search.match_offsets(typed, name)
+  offsets = matcher.match_offsets(typed, name)
   tui.styled_runs(name, offsets.map(start => StyledRange { start, end: start + 1, style: matched }))
 }

@@ -7,7 +7,7 @@ import ./samples {
 }
 import ./history_file { History, Layout }
 import ./interval
-import ./ranking
+import ./workload
 import ./index { Index }
 import ./stamp
 
@@ -575,7 +575,7 @@ test "the table needs a screen of 18 rows" {
 // Up to 30 members, some with an old name. The matcher is slow on "Caméo", and fast on "Cameo".
 type Crowd = List<(samples.Few, samples.Few?)> where it.size <= 30
 
-fn crowd_screen(crowd: Crowd, is_ascii: Bool, rows: Int, step: Int) -> Screen {
+fn crowd_screen(crowd: Crowd, is_ascii: Bool, rows: Int, slice_work: Int) -> Screen {
   names = ["Acme", "Acme Corp", if is_ascii { "Cameo" } else { "Caméo" }, "Zap"]
   var history = List<Version>()
   for member, (name, old_name) in crowd {
@@ -595,7 +595,7 @@ fn crowd_screen(crowd: Crowd, is_ascii: Bool, rows: Int, step: Int) -> Screen {
     }
   }
 
-  index = Index.new(Dimension.of(history), nth_day(6), step)
+  index = Index.new(Dimension.of(history), nth_day(6), slice_work)
   Screen {
     app: App { picker: Picker.new(index, dates, nth_day(3)) },
     session: ui.Session.new((72, rows)),
@@ -603,7 +603,7 @@ fn crowd_screen(crowd: Crowd, is_ascii: Bool, rows: Int, step: Int) -> Screen {
 }
 
 fn Screen.wait(edit self) -> tui.Frame {
-  @session.advance(pause_between_steps)
+  @session.advance(pause_between_slices)
   @press("")
 }
 
@@ -613,7 +613,7 @@ fn Screen.wait_for_hits(edit self) -> tui.Frame {
 }
 
 test "a slow search shows no hit or key until it's done, and Esc doesn't wait for it" {
-  var screen = crowd_screen([(0, none), (2, none), (3, none)], each(true, false), 12, step: 1)
+  var screen = crowd_screen([(0, none), (2, none), (3, none)], each(true, false), 12, slice_work: 1)
   expect rows_of(screen.press("z"))[..4] == [
     "Name z … of 3 members",
     "Date ← 2020-02-27 → by [day] month year version",
@@ -638,14 +638,14 @@ const hasty_keys = ["a", "c", "e", "M1", backspace, left, right, "\t", "\t\t\t",
   + field_keys
   + list_keys
 
-// Sends each key, and gives the search so many steps before the next. Returns what was copied, the
+// Sends each key, and gives the search so many slices before the next. Returns what was copied, the
 // last screen, and the key that Enter then accepted.
 fn outcome(take screen: Screen, presses: [(Str, Int)]) -> (List<Text>, List<Text>, Text?) {
   copied_before = Clipboard.texts.size
   _ = screen.press("")
-  for (keys, steps) in presses {
+  for (keys, slices) in presses {
     screen.session.send_keys(keys)
-    for _ in 0..steps { _ = screen.wait() }
+    for _ in 0..slices { _ = screen.wait() }
   }
 
   // The list guesses its scroll bar's length from all that it has drawn, even for other searches.
@@ -662,17 +662,17 @@ test "however fast keys come, they do what they would if each search were over a
   rows: samples.Offset,
   haste: Haste,
 ) {
-  presses = haste.map(((choice, steps)) => (hasty_keys[choice % hasty_keys.size], Int(steps)))
-  hasty = crowd_screen(crowd, is_ascii, 2 * rows + 2, step: 400)
-  patient = crowd_screen(crowd, is_ascii, 2 * rows + 2, ranking.usual_step)
+  presses = haste.map(((choice, slices)) => (hasty_keys[choice % hasty_keys.size], Int(slices)))
+  hasty = crowd_screen(crowd, is_ascii, 2 * rows + 2, slice_work: 400)
+  patient = crowd_screen(crowd, is_ascii, 2 * rows + 2, workload.usual_slice_work)
   expect outcome(hasty, presses) == outcome(patient, presses)
 }
 
 fn check_burst(keys: Str, member_count: Int, rows: Int) {
   few: Crowd = [(0, 1), (3, none), (1, none)]
   crowd: Crowd = List.filled_by(member_count, at => few[at % 3])
-  expect outcome(crowd_screen(crowd, true, rows, step: 1), [(keys, 0)])
-    == outcome(crowd_screen(crowd, true, rows, ranking.usual_step), [(keys, 0)])
+  expect outcome(crowd_screen(crowd, true, rows, slice_work: 1), [(keys, 0)])
+    == outcome(crowd_screen(crowd, true, rows, workload.usual_slice_work), [(keys, 0)])
 }
 
 test "so does each key that comes straight after a letter, whatever the step" {
