@@ -6,7 +6,7 @@ import ./matcher
 import ./picker { Picker }
 import ./search
 import ./search_meaning { is_current }
-import ./steps { Step }
+import ./steps { Direction, Step }
 import ./stretches { Stretch }
 import ./timing { Timing }
 import ./version { Version }
@@ -43,7 +43,7 @@ pub data App {
   picker: Picker,
   // What came of the last key. It takes the place of the help until the next key or selection.
   notice: Run? = none,
-  // Whether Page Down came before the hits were listed, and has only gone one hit so far.
+  // Whether `stand_in_for_list` has yet to finish a Page Down.
   is_page_due: Bool = false,
   // Whether the analyst left by accepting the key on the screen.
   is_accepted: Bool = false,
@@ -55,12 +55,12 @@ pub fn show(edit app: App) {
   claim identical(app.picker.index, old app.picker.index)
     and app.picker.timing == old app.picker.timing
 
+  stand_in_for_list(edit app.picker, edit app.is_page_due)
   ui.intercept_keys(event => handle_key(edit app, event))
   if app.picker.is_searching() and ui.every("search", pause_between_slices) {
     app.picker.continue_search()
   }
 
-  if app.is_page_due { finish_page_down(edit app) }
   ui.with_size((_, rows) => layout(edit app, rows))
 }
 
@@ -96,21 +96,18 @@ fn handle_key(edit app: App, event: tui.Event) -> Bool {
   claim if accept called { app.picker.is_finished_from(old app.picker) }
 
   app.notice = none
-  app.is_page_due = false
-  was_searching = app.picker.is_searching()
-  if needs_hits(event, app.picker.step) { app.picker.finish_search() }
-
   match event {
-    // The list isn't there to take these until it has been drawn.
-    :key(:down | :page_down, :plain) if was_searching => {
-      if app.picker.hits.size > 1 { app.picker.select(1) }
-      app.is_page_due = event is :key(:page_down, _)
-    }
-    :key(:left, :plain) => app.picker.move_moment(:earlier)
-    :key(:right, :plain) => app.picker.move_moment(:later)
+    :key(:left, :plain) => move_moment(edit app.picker, :earlier)
+    :key(:right, :plain) => move_moment(edit app.picker, :later)
     :key(:tab, :plain) => app.picker.step = app.picker.step.next
-    :key(:char('y'), :ctrl) => app.notice = copy_key(app.picker)
-    :key(:enter, :plain) => accept(edit app)
+    :key(:char('y'), :ctrl) => {
+      app.picker.finish_search()
+      app.notice = copy_key(app.picker)
+    }
+    :key(:enter, :plain) => {
+      app.picker.finish_search()
+      accept(edit app)
+    }
     :key(:escape, :plain) => ui.quit()
     else => return false
   }
@@ -118,22 +115,37 @@ fn handle_key(edit app: App, event: tui.Event) -> Bool {
   true
 }
 
-// Whether what a key does depends on the hits, or on which of them is selected.
-fn needs_hits(event: tui.Event, step: Step) -> Bool {
-  match event {
-    :key(:down | :page_down | :enter, :plain) | :key(:char('y'), :ctrl) => true
-    :key(:left | :right, :plain) => step is :version
-    else => false
-  }
+// A step by version depends on the selected member, but the others needn't wait for a search.
+fn move_moment(edit picker: Picker, direction: Direction) {
+  if picker.step is :version { picker.finish_search() }
+  picker.move_moment(direction)
 }
 
-// Page Down goes to the last hit in view, which is only known once the list has been laid out.
-fn finish_page_down(edit app: App) {
-  (_, end) = ui.visible_items("hits")
-  if end == 0 { return }
+// Down and Page Down belong to the list, which can't take them until a search has finished and it
+// has been drawn. So this does what it would have done. It has to see each key first, since any
+// other cancels a page that's due.
+fn stand_in_for_list(edit picker: Picker, edit is_page_due: Bool) {
+  claim identical(picker.index, old picker.index) and picker.timing == old picker.timing
 
-  app.picker.select(end - 1)
-  app.is_page_due = false
+  ui.intercept_keys(event => {
+    is_page_due = false
+    if not (picker.is_searching() and event is :key(:down | :page_down, :plain)) { return false }
+
+    // Either key goes at least one hit.
+    picker.finish_search()
+    if picker.hits.size > 1 { picker.select(1) }
+    is_page_due = event is :key(:page_down, _)
+    true
+  })
+
+  // Page Down goes on to the last hit in view, once there is one.
+  if is_page_due {
+    (_, end) = ui.visible_items("hits")
+    if end == 0 { return }
+
+    picker.select(end - 1)
+    is_page_due = false
+  }
 }
 
 // Returns what to tell the analyst.
