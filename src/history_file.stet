@@ -1,9 +1,9 @@
 // Reads a dimension's history from CSV.
 import csv
 import ./history_meaning {
-  Period, follows, shows, sums_up, all_fall_on, are_as_written, column_of, entry_at, entry_in,
-  has_each_row, has_timing, has_value, inclusion, header_of, is_entry, is_missing, is_real,
-  is_table, means_no_end, repeats_a_heading,
+  Period, is_survey_with_row, is_mix_of_zones, is_survey_of_rows, all_fall_on, are_as_written,
+  column_of, entry_at, entry_in, has_each_row, has_timing, has_value, inclusion, header_of,
+  is_entry, is_missing, is_real, is_table, means_no_end, repeats_a_heading,
 }
 import ./instant { Instant, nanos_per_day }
 import ./interval { Interval }
@@ -128,7 +128,7 @@ fn parse_from_grain(text: Str, layout: Layout, coarsest: Grain) -> History
       are_as_written(versions, rows, layout, coarsest)
     }
 
-    invariant sums_up(survey, rows, layout, sheet.row_number, coarsest)
+    invariant is_survey_of_rows(survey, rows, layout, sheet.row_number, coarsest)
     invariant survey.first_with_zone is none or survey.first_without_zone is none
     invariant has_each_row(versions, rows, sheet.row_number)
     invariant every earlier in versions {
@@ -252,7 +252,7 @@ fn parse_row(
   }
 
   claim if fails Problem(problem) {
-    shows(survey, problem) or (problem is :bad_row(number, _) and number == row)
+    is_mix_of_zones(problem, survey) or (problem is :bad_row(number, _) and number == row)
   }
 
   claim every header: List<Text> {
@@ -264,7 +264,7 @@ fn parse_row(
 
   claim every header: List<Text> {
     if columns.fit(header, layout) and not (fails Problem(:bad_row(_, _))) {
-      follows(survey, old survey, row, entry_in(cells, header, layout).period)
+      is_survey_with_row(survey, old survey, row, entry_in(cells, header, layout).period)
     }
   }
 
@@ -309,10 +309,13 @@ fn parse_interval(row: Size, from: Str, to: Str, layout: Layout, edit survey: Su
   }
 
   claim if fails Problem(problem) {
-    shows(survey, problem) or (problem is :bad_row(number, _) and number == row)
+    is_mix_of_zones(problem, survey) or (problem is :bad_row(number, _) and number == row)
   }
 
-  claim if not (fails Problem(:bad_row(_, _))) { follows(survey, old survey, row, period) }
+  claim if not (fails Problem(:bad_row(_, _))) {
+    is_survey_with_row(survey, old survey, row, period)
+  }
+
   claim if fails Problem(:bad_row(_, _)) {
     every unit: Grain {
       if unit.nanos <= old survey.grain.nanos and period.falls_on(unit) {

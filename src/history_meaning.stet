@@ -96,14 +96,16 @@ pub spec fn Period.falls_on(self, unit: Grain) -> Bool {
   falls_on(@from, unit) and (means_no_end(@to) or falls_on(@to, unit))
 }
 
-spec fn is_of_kind(cell: [u8], has_zone: Bool) -> Bool {
-  written_in(cell) is some(written) and (written.form is :with_zone) == has_zone
+// Whether a start or an end has a zone.
+pub type Zoning = zoned | unzoned
+
+spec fn has_zoning(cell: [u8], zoning: Zoning) -> Bool {
+  written_in(cell) is some(written) and (written.form is :with_zone) == (zoning is :zoned)
 }
 
-// Whether it has a start or an end that has a zone, or else one that has none.
-pub spec fn Period.has_kind(self, has_zone: Bool) -> Bool {
+pub spec fn Period.has_start_or_end(self, zoning: Zoning) -> Bool {
   opaque
-  is_of_kind(@from, has_zone) or (not means_no_end(@to) and is_of_kind(@to, has_zone))
+  has_zoning(@from, zoning) or (not means_no_end(@to) and has_zoning(@to, zoning))
 }
 
 // How much longer a version lasts than an end with a time says, if at all.
@@ -211,16 +213,22 @@ pub spec fn all_fall_on(unit: Grain, rows: [Cells], layout: Layout, last: Int) -
   }
 }
 
-spec fn has_kind(number: Int, has_zone: Bool, rows: [Cells], layout: Layout) -> Bool {
-  is_entry(number, rows) and entry_at(number, rows, layout).period.has_kind(has_zone)
+spec fn is_row_with(number: Int, zoning: Zoning, rows: [Cells], layout: Layout) -> Bool {
+  is_entry(number, rows) and entry_at(number, rows, layout).period.has_start_or_end(zoning)
 }
 
-// Whether `first` is the first row of a kind, up to the one numbered `last`. None says there's
-// none.
-spec fn is_first(first: Size?, has_zone: Bool, rows: [Cells], layout: Layout, last: Int) -> Bool {
-  (first is not some(found) or (found <= last and has_kind(found, has_zone, rows, layout)))
+// Whether `first` is the first row with such a start or end, up to the one numbered `last`. None
+// says there's none.
+spec fn is_first_row_with(
+  first: Size?,
+  zoning: Zoning,
+  rows: [Cells],
+  layout: Layout,
+  last: Int,
+) -> Bool {
+  (first is not some(found) or (found <= last and is_row_with(found, zoning, rows, layout)))
     and every number in 1..=last {
-      if has_kind(number, has_zone, rows, layout) { first is some(found) and found <= number }
+      if is_row_with(number, zoning, rows, layout) { first is some(found) and found <= number }
     }
 }
 
@@ -230,20 +238,26 @@ pub spec fn has_timing(timing: Timing, rows: [Cells], layout: Layout) -> Bool {
   (every unit: Grain {
     all_fall_on(unit, rows, layout, rows.size) == (unit.nanos <= timing.grain.nanos)
   })
-    and is_first(none, not timing.has_zones, rows, layout, rows.size)
-    and timing.has_zones == not is_first(none, true, rows, layout, rows.size)
+    and is_first_row_with(
+      none,
+      if timing.has_zones { :unzoned } else { :zoned },
+      rows,
+      layout,
+      rows.size,
+    )
+    and timing.has_zones == not is_first_row_with(none, :zoned, rows, layout, rows.size)
 }
 
 // Whether a survey that began at `coarsest` is right for the rows up to the one numbered `last`.
-pub spec fn sums_up(
+pub spec fn is_survey_of_rows(
   survey: Survey,
   rows: [Cells],
   layout: Layout,
   last: Int,
   coarsest: Grain,
 ) -> Bool {
-  is_first(survey.first_with_zone, true, rows, layout, last)
-    and is_first(survey.first_without_zone, false, rows, layout, last)
+  is_first_row_with(survey.first_with_zone, :zoned, rows, layout, last)
+    and is_first_row_with(survey.first_without_zone, :unzoned, rows, layout, last)
     and every unit: Grain {
       (unit.nanos <= survey.grain.nanos)
         == (unit.nanos <= coarsest.nanos and all_fall_on(unit, rows, layout, last))
@@ -251,11 +265,11 @@ pub spec fn sums_up(
 }
 
 // Whether a survey is the one `before`, with one more row.
-pub spec fn follows(survey: Survey, before: Survey, row: Size, period: Period) -> Bool {
+pub spec fn is_survey_with_row(survey: Survey, before: Survey, row: Size, period: Period) -> Bool {
   survey.first_with_zone
-      == (before.first_with_zone else if period.has_kind(true) { row } else { none })
+      == (before.first_with_zone else if period.has_start_or_end(:zoned) { row } else { none })
     and survey.first_without_zone
-      == (before.first_without_zone else if period.has_kind(false) { row } else { none })
+      == (before.first_without_zone else if period.has_start_or_end(:unzoned) { row } else { none })
     and every unit: Grain {
       (unit.nanos <= survey.grain.nanos)
         == (unit.nanos <= before.grain.nanos and period.falls_on(unit))
@@ -263,7 +277,7 @@ pub spec fn follows(survey: Survey, before: Survey, row: Size, period: Period) -
 }
 
 // Whether the problem is that zones are mixed, in the rows that the survey found.
-pub spec fn shows(survey: Survey, problem: Problem) -> Bool {
+pub spec fn is_mix_of_zones(problem: Problem, survey: Survey) -> Bool {
   problem is :mixed_zones(with_zone, without_zone)
     and survey.first_with_zone == with_zone
     and survey.first_without_zone == without_zone
@@ -279,8 +293,9 @@ pub spec fn is_real(problem: Problem, rows: [Cells], layout: Layout) -> Bool {
         not entry_at(number, rows, layout).is_valid(inclusion(layout, unit))
       }
     }
-    :mixed_zones(with_zone, without_zone) => is_first(with_zone, true, rows, layout, with_zone)
-      and is_first(without_zone, false, rows, layout, without_zone)
+    :mixed_zones(with_zone, without_zone) => is_first_row_with(
+      with_zone, :zoned, rows, layout, with_zone,
+    ) and is_first_row_with(without_zone, :unzoned, rows, layout, without_zone)
     :repeated_key(key, first, second) => first < second
       and is_entry(first, rows)
       and entry_at(first, rows, layout).key == key
