@@ -8,7 +8,7 @@ import ./history_meaning {
 import ./instant { Instant, nanos_per_day }
 import ./interval { Interval }
 import ./sheet { Cells, Sheet, is_blank, is_csv, rows_in }
-import ./spaces { is_only_padding, trim_padding }
+import ./spaces { trim_padding }
 import ./stamp { Stamp, is_on_last_date }
 import ./timing { Grain, Survey, Timing }
 import ./version { Version }
@@ -44,7 +44,7 @@ pub Problem is Shown {
   }
 }
 
-// The ways that warehouses write "no value".
+// Whether a trimmed cell is one of the ways that warehouses write "no value".
 fn has_no_value(cell: Str) -> Bool {
   cell == "" or cell.equals_no_case_ascii("null") or cell == `\N`
 }
@@ -281,13 +281,9 @@ fn parse_row(
 
   key = trim_padding(cells[columns.key])
   member = trim_padding(cells[columns.member])
-  if is_only_padding(key) or has_no_value(key) {
-    fail Problem.bad_row(row, "{layout.key} is blank")
-  }
+  if has_no_value(key) { fail Problem.bad_row(row, "{layout.key} is blank") }
 
-  if is_only_padding(member) or has_no_value(member) {
-    fail Problem.bad_row(row, "{layout.member} is blank")
-  }
+  if has_no_value(member) { fail Problem.bad_row(row, "{layout.member} is blank") }
 
   // A key is printed and pasted as it is, so it has to be just what the screen shows.
   if key.chars.any(char => char.is_unsafe_to_print()) {

@@ -48,6 +48,22 @@ spec fn is_padding_at(cell: [u8], at: Int) -> Bool {
   0 <= at < cell.size and utf8_whole(cell, at) and is_padding_char(utf8_point(cell, at))
 }
 
+pub proof fn trimming_again_changes_nothing(cell: [u8]) {
+  claim trimmed(trimmed(cell)) == trimmed(cell)
+
+  no_first_padding_is_left(cell)
+  no_last_padding_is_left(without_first_padding(cell))
+}
+
+proof fn no_first_padding_is_left(cell: [u8]) {
+  claim not is_padding_at(without_first_padding(cell), 0)
+}
+
+proof fn no_last_padding_is_left(cell: [u8]) {
+  claim without_last_padding(without_last_padding(cell)) == without_last_padding(cell)
+  claim without_last_padding(cell).is_prefix_of(cell)
+}
+
 spec fn heading_in(cell: [u8]) -> [u8] { trimmed(cell).lower_ascii() }
 
 pub spec fn column_of(heading: [u8], header: Cells) -> Int? {

@@ -1,7 +1,10 @@
 // Spaces of every kind, and invisible marks. `trim`, `words` and the matcher only know ASCII's
 // spaces, but text that people type or paste has others, which look just the same.
 import unicode
-import ./history_meaning { is_padding_char, trimmed, without_first_padding, without_last_padding }
+import ./history_meaning {
+  is_padding_char, trimmed, trimming_again_changes_nothing, without_first_padding,
+  without_last_padding,
+}
 
 // This counts the spaces that have no width too, as `Str.is_blank` does.
 fn is_space(char: Char) -> Bool {
@@ -35,6 +38,10 @@ pub fn is_only_padding(text: Str) -> Bool {
 pub fn trim_padding(text: Str) -> Str {
   claim result == trimmed(text)
 
+  // What's left is never just more padding, so a caller only has to ask whether it's empty.
+  claim trimmed(result) == result
+
+  proof trimming_again_changes_nothing(text)
   trim_last_padding(trim_first_padding(text))
 }
 
