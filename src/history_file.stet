@@ -1,16 +1,18 @@
 // Reads a dimension's history from CSV.
 import csv
+import ./columns { Columns, is_past_header, read_header, separator_in }
 import ./history_meaning {
-  Period, is_survey_with_row, is_mix_of_zones, is_survey_of_rows, all_fall_on, are_as_written,
-  column_of, entry_at, entry_in, has_each_row, has_timing, has_value, inclusion, header_of,
-  is_entry, is_missing, is_real, is_table, means_no_end, repeats_a_heading,
+  Period, all_fall_on, are_as_written, entry_in, has_each_row, has_timing, has_value,
+  has_version_per_row, inclusion, is_entry, is_mix_of_zones, is_real, is_survey_of_rows,
+  is_survey_with_row, is_table, means_no_end,
 }
 import ./instant { Instant, nanos_per_day }
 import ./interval { Interval }
-import ./sheet { Cells, Sheet, is_blank, is_csv, rows_in }
+import ./sheet { Sheet, is_csv, rows_in }
 import ./spaces { trim_padding }
 import ./stamp { Stamp, is_on_last_date }
 import ./timing { Grain, Survey, Timing }
+import ./unique_keys { UniqueKeys }
 import ./version { Version }
 
 // What a file calls its columns, and what its end dates mean.
@@ -73,18 +75,22 @@ pub fn parse(text: Str, layout: Layout) -> History fails Problem | csv.ParseErro
   claim if fails Problem(problem) { is_real(problem, rows, layout) }
   claim if fails csv.ParseError(_) { not (is_well_formed and is_table(rows)) }
 
-  history = parse_from_grain(text, layout, :day)
+  var sheet = Sheet.new(text, separator_in(text, layout))
+  columns = read_header(edit sheet, layout)
+  history = read_rows(copy sheet, columns, layout, :day)
   if not (layout.has_inclusive_end and history.timing.is_timed()) { return history }
 
   // An inclusive end depends on the grain, which wasn't known until the last row.
-  parse_from_grain(text, layout, history.timing.grain)
+  read_rows(sheet, columns, layout, history.timing.grain)
 }
 
-// Takes the grain to be `coarsest`, until a row shows that it's finer.
-fn parse_from_grain(text: Str, layout: Layout, coarsest: Grain) -> History
+// Reads the rows below the header. It takes the grain to be `coarsest`, until a row shows that it's
+// finer.
+fn read_rows(take sheet: Sheet, columns: Columns, layout: Layout, coarsest: Grain) -> History
     fails Problem | csv.ParseError {
-  spec rows = rows_in(text, separator_in(text, layout))
-  spec is_well_formed = is_csv(text, separator_in(text, layout))
+  spec rows = (old sheet).rows
+  spec is_well_formed = (old sheet).is_well_formed
+  proved require is_past_header(sheet, columns, layout)
   proved require every unit: Grain {
     if all_fall_on(unit, rows, layout, rows.size) { unit.nanos <= coarsest.nanos }
   }
@@ -95,146 +101,41 @@ fn parse_from_grain(text: Str, layout: Layout, coarsest: Grain) -> History
 
   // The rest are as for `parse`.
   claim if succeeds { has_timing(result.timing, rows, layout) }
-  claim if succeeds { has_each_row(result.versions, rows, rows.size) }
-  claim if succeeds { result.versions.all_distinct(version => version.row) }
-  claim if succeeds { result.versions.all_distinct(version => version.key) }
   claim if succeeds {
-    every version in result.versions { has_value(version.key) and has_value(version.member) }
+    has_version_per_row(result.versions, rows, layout, rows.size)
   }
 
+  claim if succeeds { result.versions.all_distinct(version => version.key) }
   claim if fails Problem(problem) { is_real(problem, rows, layout) }
   claim if fails csv.ParseError(_) { not (is_well_formed and is_table(rows)) }
 
-  var sheet = Sheet.new(text, separator_in(text, layout))
-  if not sheet.next() { fail Problem.missing_column(layout.key) }
-  if has_repeat(sheet.reader.row) {
-    fail csv.ParseError { line: sheet.reader.line, kind: :duplicate_column }
-  }
-
-  columns = find_columns(sheet.reader.row, layout)
-
-  // The first row that was read is the one that the claims call the header.
-  spec header = sheet.reader.row
   spec header_number = sheet.row_number
-  prove rows.find_where(row => not is_blank(row)) == header_number - 1
-  prove header == header_of(rows)
-
-  var versions = List<Version>(), row_of_key = Map<Text, Size>()
-  var survey = Survey { grain: coarsest }
+  var loaded = UniqueKeys.new(), survey = Survey { grain: coarsest }
   while sheet.next() {
-    invariant sheet.is_well_formed == is_well_formed
-    invariant sheet.rows == rows and header_number <= sheet.row_number
-    invariant if inclusion(layout, survey.grain) == inclusion(layout, coarsest) {
-      are_as_written(versions, rows, layout, coarsest)
-    }
+    // It's still the same file, below its header.
+    invariant sheet.rows == rows
+      and sheet.is_well_formed == is_well_formed
+      and header_number <= sheet.row_number
 
+    // The survey and the versions are right for the rows so far.
     invariant is_survey_of_rows(survey, rows, layout, sheet.row_number, coarsest)
     invariant survey.first_with_zone is none or survey.first_without_zone is none
-    invariant has_each_row(versions, rows, sheet.row_number)
-    invariant every earlier in versions {
-      earlier.row <= sheet.row_number and row_of_key.has(earlier.key)
+    invariant has_version_per_row(loaded.versions, rows, layout, sheet.row_number)
+    invariant if inclusion(layout, survey.grain) == inclusion(layout, coarsest) {
+      are_as_written(loaded.versions, rows, layout, coarsest)
     }
-
-    invariant every key, number in row_of_key {
-      number <= sheet.row_number
-        and is_entry(number, rows)
-        and entry_at(number, rows, layout).key == key
-    }
-
-    invariant every earlier in versions { has_value(earlier.key) and has_value(earlier.member) }
-    invariant versions.all_distinct(earlier => earlier.row)
-    invariant versions.all_distinct(earlier => earlier.key)
 
     if sheet.reader.row.size != columns.count {
       // This row is the one that keeps the file from being a table.
-      prove is_entry(sheet.row_number, rows) and rows[sheet.row_number - 1].size != header.size
+      prove is_entry(sheet.row_number, rows) and rows[sheet.row_number - 1].size != columns.count
       fail csv.ParseError { line: sheet.reader.line, kind: :wrong_cell_count }
     }
 
-    version = parse_row(sheet.row_number, sheet.reader.row, columns, layout, edit survey)
-    if row_of_key.get(version.key) is some(first_row) {
-      fail Problem.repeated_key(version.key, first_row, version.row)
-    }
-
-    row_of_key[version.key] = version.row
-    versions.push(version)
+    loaded.add(parse_row(sheet.row_number, sheet.reader.row, columns, layout, edit survey))
   }
 
-  History { versions, timing: survey.timing() }
+  History { versions: loaded.into_versions(), timing: survey.timing() }
 }
-
-// Returns the separator that finds the most of the layout's columns in the header. csv's guess goes
-// by the shape of the first rows, which can mislead it, so it only settles a tie.
-fn separator_in(text: Str, layout: Layout) -> csv.Separator {
-  separators: List<csv.Separator> = [csv.guess_separator(text), ',', ';', '\t', '|']
-  separators.max_by(separator => count_columns(text, separator, layout))
-    else panic("there are separators")
-}
-
-fn count_columns(text: Str, separator: csv.Separator, layout: Layout) -> Size {
-  var sheet = Sheet.new(text, separator)
-  has_header = sheet.next() catch _ { false }
-  if not has_header { return 0 }
-
-  found = sheet.reader.row.map(cell => heading(cell))
-  [layout.key, layout.member, layout.name, layout.valid_from, layout.valid_to].count(
-    wanted => found.has(heading(wanted))
-  )
-}
-
-// How many columns there are, and the positions of those that are read.
-type Columns { count: Size, key: Size, member: Size, name: Size, valid_from: Size, valid_to: Size }
-
-spec fn Columns.fit(self, header: Cells, layout: Layout) -> Bool {
-  column_of(layout.key, header) == @key
-    and column_of(layout.member, header) == @member
-    and column_of(layout.name, header) == @name
-    and column_of(layout.valid_from, header) == @valid_from
-    and column_of(layout.valid_to, header) == @valid_to
-}
-
-fn find_columns(header: [Text], layout: Layout) -> Columns {
-  claim if succeeds { result.fit(header, layout) }
-  claim if fails Problem(problem) {
-    problem is :missing_column(wanted) and is_missing(wanted, header, layout)
-  }
-
-  Columns {
-    count: header.size,
-    key: find_column(header, layout.key),
-    member: find_column(header, layout.member),
-    name: find_column(header, layout.name),
-    valid_from: find_column(header, layout.valid_from),
-    valid_to: find_column(header, layout.valid_to),
-  }
-}
-
-fn find_column(header: [Text], wanted: Str) -> Size {
-  claim if succeeds { column_of(wanted, header) == result }
-
-  header.find_where(cell => heading(cell) == heading(wanted))
-    else fail Problem.missing_column(wanted)
-}
-
-fn has_repeat(header: [Text]) -> Bool {
-  claim result == repeats_a_heading(header)
-
-  var seen = Set<Text>()
-  for at, cell in header {
-    invariant every done in 0..at { seen.has(heading(header[done])) }
-    invariant every text in seen {
-      any done in 0..at { heading(header[done]) == text }
-    }
-
-    text = heading(cell)
-    if not text.is_empty() and seen.has(text) { return true }
-    seen.add(text)
-  }
-
-  false
-}
-
-fn heading(cell: Str) -> Text { trim_padding(cell).lower_ascii() }
 
 fn parse_row(
   row: Size,

@@ -222,6 +222,25 @@ pub spec fn has_each_row(versions: [Version], rows: [Cells], last: Int) -> Bool 
   }
 }
 
+// Whether each of those has just one, with its key, and there are no others. No key or member is
+// blank.
+pub spec fn has_version_per_row(
+  versions: [Version],
+  rows: [Cells],
+  layout: Layout,
+  last: Int,
+) -> Bool {
+  has_each_row(versions, rows, last)
+    and versions.all_distinct(version => version.row)
+    and every version in versions {
+      version.row <= last
+        and is_entry(version.row, rows)
+        and version.key == entry_at(version.row, rows, layout).key
+        and has_value(version.key)
+        and has_value(version.member)
+    }
+}
+
 // Whether the starts and ends in the rows up to the one numbered `last` all fall on a unit.
 pub spec fn all_fall_on(unit: Grain, rows: [Cells], layout: Layout, last: Int) -> Bool {
   every number in 1..=last {
