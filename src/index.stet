@@ -62,27 +62,49 @@ fn list_names(dimension: Dimension, now: Instant) -> List<Listing> {
   claim every member: Id<Member> { lists_names_of(dimension, member, result) }
   claim every listing in result { is_true_listing(dimension, listing) }
 
-  var current = dimension.members.by_id.ids().map(member => {
-    Listing { member, version: current_version(dimension, member, now) }
-  })
+  var listings = current_names(dimension, now)
+  spec current = listings
+  for position in 0..listings.size {
+    invariant current.is_prefix_of(listings)
+    invariant every listing in listings { is_true_listing(dimension, listing) }
+    invariant every done in 0..position {
+      lists_names_of(dimension, current[done].member, listings)
+    }
 
-  current.sort_by(listing => text_search.fold(dimension.versions.at(listing.version).name))
-  current + current.flat_map(listing => other_names(dimension, listing))
+    add_other_names(edit listings, dimension, listings[position])
+  }
+
+  listings
 }
 
-// Returns the rest of a member's names, each only once.
-fn other_names(dimension: Dimension, current: Listing) -> List<Listing> {
-  proved require is_true_listing(dimension, current)
-  claim lists_names_of(dimension, current.member, [current] + result)
+fn current_names(dimension: Dimension, now: Instant) -> List<Listing> {
   claim every listing in result { is_true_listing(dimension, listing) }
+  claim every member: Id<Member> {
+    if dimension.members.has(member) {
+      any listing in result { listing.member == member }
+    }
+  }
 
-  var others = List<Listing>(), seen = Set.of([dimension.versions.at(current.version).name])
+  members = dimension.members.by_id.ids()
+  var listings =
+    members.map(member => Listing { member, version: current_version(dimension, member, now) })
+  listings.sort_by(listing => text_search.fold(dimension.versions.at(listing.version).name))
+  listings
+}
+
+// Lists the rest of a member's names, each only once.
+fn add_other_names(edit listings: List<Listing>, dimension: Dimension, current: Listing) {
+  proved require listings.has(current)
+  proved require every listing in listings { is_true_listing(dimension, listing) }
+  claim (old listings).is_prefix_of(listings)
+  claim lists_names_of(dimension, current.member, listings)
+  claim every listing in listings { is_true_listing(dimension, listing) }
+
+  var seen = Set.of([dimension.versions.at(current.version).name])
   for version in dimension.version_ids(current.member) {
     name = dimension.versions.at(version).name
     if seen.has(name) { continue }
     seen.add(name)
-    others.push(Listing { member: current.member, version })
+    listings.push(Listing { member: current.member, version })
   }
-
-  others
 }

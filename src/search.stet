@@ -158,6 +158,8 @@ fn exact_names(index: Index, positions: [Size], typed: Str) -> List<Size> {
     if exactness is not :inexact { found.push(ExactName { position, exactness }) }
   }
 
-  found.sort_by(name => (Int(name.exactness), not index.has_current_name_at(name.position)))
+  // A sort keeps the order of its ties, so the later one counts for more.
+  found.sort_by_int(name => Int(not index.has_current_name_at(name.position)))
+  found.sort_by_int(name => Int(name.exactness))
   found.map(name => name.position)
 }
