@@ -31,14 +31,14 @@ pub fn FullName.new(typed: Str) -> FullName {
 }
 
 pub fn FullName.exactness(self, name: Name) -> Exactness {
-  claim if @rules_out(name.searchable) { result is :inexact }
-
   if @rules_out(name.searchable) { return :inexact }
 
   spelling = Spelling(name.written)
-  if spelling.letters() != @letters { return :inexact }
+  if not @has_letters_of(spelling) { return :inexact }
   exactness_with(spelling.letters_and_forms() == @forms, spelling.letters_and_accents() == @accents)
 }
+
+pub fn FullName.has_letters_of(self, spelling: Spelling) -> Bool { spelling.letters() == @letters }
 
 // A quick test that spares most names the comparison. Nearly all that match end in another letter
 // than what's typed, or are longer.

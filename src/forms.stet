@@ -47,8 +47,10 @@ fn needs_folding(name: Str) -> Bool { unicode.fold_full(name) != unicode.lower_s
 // their own.
 pub type Spelling { text: Text }
 
-pub fn Spelling.new(written: Str) -> Spelling {
-  Spelling { text: with_single_spaces(unicode.nfd(unicode.fold_full(without_marks(written)))) }
+pub fn Spelling.new(written: Str) -> Spelling { Spelling.of_unmarked(without_marks(written)) }
+
+pub fn Spelling.of_unmarked(unmarked: Str) -> Spelling {
+  Spelling { text: with_single_spaces(unicode.nfd(unicode.fold_full(unmarked))) }
 }
 
 // This has neither the accents nor the forms that were written, and the next two each keep one.

@@ -2,13 +2,13 @@
 import csv
 import ./columns { Columns, is_past_header, read_header, separator_in }
 import ./history_meaning {
-  Period, all_fall_on, are_as_written, entry_in, has_each_row, has_timing, has_value,
-  has_version_per_row, inclusion, is_entry, is_mix_of_zones, is_real, is_survey_of_rows,
+  Period, all_fall_on, are_as_written, entry_at, entry_in, header_of, has_each_row, has_timing,
+  has_value, has_version_per_row, inclusion, is_entry, is_mix_of_zones, is_real, is_survey_of_rows,
   is_survey_with_row, is_table, means_no_end,
 }
 import ./instant { Instant, nanos_per_day }
 import ./interval { Interval }
-import ./sheet { Sheet, is_csv, rows_in }
+import ./sheet { Cells, Sheet, is_csv, rows_in }
 import ./spaces { trim_padding }
 import ./stamp { Stamp, is_on_last_date }
 import ./timing { Grain, Survey, Timing }
@@ -131,7 +131,14 @@ fn read_rows(take sheet: Sheet, columns: Columns, layout: Layout, coarsest: Grai
       fail csv.ParseError { line: sheet.reader.line, kind: :wrong_cell_count }
     }
 
-    loaded.add(parse_row(sheet.row_number, sheet.reader.row, columns, layout, edit survey))
+    spec entry = entry_at(sheet.row_number, rows, layout)
+    spec before = survey
+    prove is_entry(sheet.row_number, rows) and columns.fit(header_of(rows), layout)
+    prove entry == entry_in(sheet.reader.row, header_of(rows), layout)
+    version = parse_row(sheet.row_number, sheet.reader.row, columns, layout, edit survey)
+    prove is_survey_with_row(survey, before, sheet.row_number, entry.period)
+    prove version.key == entry.key
+    loaded.add(version)
   }
 
   History { versions: loaded.into_versions(), timing: survey.timing() }
@@ -156,20 +163,20 @@ fn parse_row(
     is_mix_of_zones(problem, survey) or (problem is :bad_row(number, _) and number == row)
   }
 
-  claim every header: List<Text> {
+  claim every header: Cells {
     if succeeds and columns.fit(header, layout) {
       entry_in(cells, header, layout).is_valid(inclusion(layout, survey.grain))
         and entry_in(cells, header, layout).describes(result, inclusion(layout, survey.grain))
     }
   }
 
-  claim every header: List<Text> {
+  claim every header: Cells {
     if columns.fit(header, layout) and not (fails Problem(:bad_row(_, _))) {
       is_survey_with_row(survey, old survey, row, entry_in(cells, header, layout).period)
     }
   }
 
-  claim every header: List<Text> {
+  claim every header: Cells {
     if columns.fit(header, layout) and fails Problem(:bad_row(_, _)) {
       every unit: Grain {
         if unit.nanos <= old survey.grain.nanos

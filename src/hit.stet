@@ -54,8 +54,32 @@ pub fn Hit.new(index: Index, member: Id<Member>, typed: Str) -> Hit {
   current = index.dimension.versions.at(current_version(index.dimension, member, index.now))
   if is_only_padding(typed) { return Hit { current, other: none } }
 
-  var others = name_stretches(index.dimension.history(member))
-  others.retain(stretch => not is_same_name(stretch.name, current.name))
+  stretches = name_stretches(index.dimension.history(member))
+  others = stretches.filter(stretch => not is_same_name(stretch.name, current.name))
+
+  prove every version in index.dimension.versions.values {
+    if index.dimension.is_version_of(version, member)
+        and not is_same_name(version.name, current.name) {
+      any stretch in others { is_same_name(stretch.name, version.name) }
+    }
+  }
+
+  prove every version in index.dimension.versions.values {
+    every stretch in others {
+      if is_same_name(stretch.name, version.name) {
+        matches(typed, stretch.name) == matches(typed, version.name)
+      }
+    }
+  }
+
+  prove every version in index.dimension.versions.values {
+    every stretch in others {
+      if is_same_name(stretch.name, version.name) {
+        is_exact(typed, stretch.name) == is_exact(typed, version.name)
+      }
+    }
+  }
+
   Hit { current, other: best_match(others, typed) }
 }
 
@@ -76,7 +100,19 @@ fn best_match(stretches: [Stretch], typed: Str) -> Stretch? {
 
   (wanted, full_name) = (query(typed), FullName(typed))
   var candidates = List<Candidate>()
-  for stretch in reverse stretches {
+  for at, stretch in reverse stretches {
+    invariant every found in candidates {
+      stretches.has(found.stretch)
+        and matches(typed, found.stretch.name)
+        and (found.exactness is not :inexact) == is_exact(typed, found.stretch.name)
+    }
+
+    invariant every done in at..stretches.size {
+      if matches(typed, stretches[done].name) {
+        any found in candidates { found.stretch == stretches[done] }
+      }
+    }
+
     searchable = searchable_form(stretch.name)
     score = wanted.score(searchable) else continue
     exactness = full_name.exactness(Name { written: stretch.name, searchable })

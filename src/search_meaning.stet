@@ -4,11 +4,12 @@ import idmap { Id }
 import extra/fuzzy
 import ./dimension { Dimension, Member }
 import ./exact { FullName }
-import ./forms { Name, searchable_form }
+import ./forms { Spelling, searchable_form }
 import ./history_meaning { trimmed }
 import ./index { Listing }
 import ./instant { Instant }
 import ./matcher { query }
+import ./spaces { without_marks }
 import ./version { Version }
 
 pub spec fn has_had(dimension: Dimension, member: Id<Member>, written: [u8]) -> Bool {
@@ -60,9 +61,16 @@ pub spec fn matches(typed: Str, written: Str) -> Bool {
   has_score(typed, searchable_form(written))
 }
 
+spec fn has_typed_letters(typed: Str, searchable: Str, unmarked: Str) -> Bool {
+  opaque
+  not FullName(typed).rules_out(searchable)
+    and FullName(typed).has_letters_of(Spelling.of_unmarked(unmarked))
+}
+
+// Two names that differ only in their marks are plainly both exact, or neither.
 pub spec fn is_exact(typed: Str, written: Str) -> Bool {
   opaque
-  FullName(typed).exactness(Name { written, searchable: searchable_form(written) }) is not :inexact
+  has_typed_letters(typed, searchable_form(written), without_marks(written))
 }
 
 pub spec fn matches_exactly(typed: Str, written: Str) -> Bool {
