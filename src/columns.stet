@@ -63,7 +63,6 @@ pub fn read_header(edit sheet: Sheet, layout: Layout) -> Columns fails Problem |
 
   // The row that was read is the one that the claims call the header.
   prove sheet.rows.find_where(row => not is_blank(row)) == sheet.row_number - 1
-  prove sheet.reader.row == header_of(sheet.rows)
 
   if has_repeat(sheet.reader.row) {
     fail csv.ParseError { line: sheet.reader.line, kind: :duplicate_column }

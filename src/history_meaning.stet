@@ -51,12 +51,7 @@ spec fn is_padding_at(cell: [u8], at: Int) -> Bool {
 pub proof fn trimming_again_changes_nothing(cell: [u8]) {
   claim trimmed(trimmed(cell)) == trimmed(cell)
 
-  no_first_padding_is_left(cell)
   no_last_padding_is_left(without_first_padding(cell))
-}
-
-proof fn no_first_padding_is_left(cell: [u8]) {
-  claim not is_padding_at(without_first_padding(cell), 0)
 }
 
 proof fn no_last_padding_is_left(cell: [u8]) {

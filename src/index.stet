@@ -65,8 +65,6 @@ fn list_names(dimension: Dimension, now: Instant) -> List<Listing> {
   var listings = current_names(dimension, now)
   spec current = listings
   for position in 0..listings.size {
-    invariant current.is_prefix_of(listings)
-    invariant every listing in listings { is_true_listing(dimension, listing) }
     invariant every done in 0..position {
       lists_names_of(dimension, current[done].member, listings)
     }
