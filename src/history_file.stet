@@ -2,13 +2,13 @@
 import csv
 import ./columns { Columns, is_past_header, read_header, separator_in }
 import ./history_meaning {
-  Period, all_fall_on, are_as_written, entry_at, entry_in, header_of, has_each_row, has_timing,
-  has_value, has_version_per_row, inclusion, is_entry, is_mix_of_zones, is_real, is_survey_of_rows,
+  Period, all_fall_on, are_as_written, entry_at, header_of, has_each_row, has_timing, has_value,
+  has_version_per_row, inclusion, is_entry, is_mix_of_zones, is_real, is_survey_of_rows,
   is_survey_with_row, is_table, means_no_end,
 }
 import ./instant { Instant, nanos_per_day }
 import ./interval { Interval }
-import ./sheet { Cells, Sheet, is_csv, rows_in }
+import ./sheet { Sheet, is_csv, rows_in }
 import ./spaces { trim_padding }
 import ./stamp { Stamp, is_on_last_date }
 import ./timing { Grain, Survey, Timing }
@@ -131,28 +131,28 @@ fn read_rows(take sheet: Sheet, columns: Columns, layout: Layout, coarsest: Grai
       fail csv.ParseError { line: sheet.reader.line, kind: :wrong_cell_count }
     }
 
-    spec entry = entry_at(sheet.row_number, rows, layout)
-    spec before = survey
-    prove is_entry(sheet.row_number, rows) and columns.fit(header_of(rows), layout)
-    prove entry == entry_in(sheet.reader.row, header_of(rows), layout)
-    version = parse_row(sheet.row_number, sheet.reader.row, columns, layout, edit survey)
-    prove is_survey_with_row(survey, before, sheet.row_number, entry.period)
-    prove version.key == entry.key
-    loaded.add(version)
+    loaded.add(parse_row(sheet, columns, layout, edit survey))
   }
 
   History { versions: loaded.into_versions(), timing: survey.timing() }
 }
 
-fn parse_row(
-  row: Size,
-  cells: [Text],
-  columns: Columns,
-  layout: Layout,
-  edit survey: Survey,
-) -> Version {
+// Reads the sheet's latest row, and adds its start and end to the survey.
+fn parse_row(sheet: Sheet, columns: Columns, layout: Layout, edit survey: Survey) -> Version {
+  proved require is_entry(sheet.row_number, sheet.rows)
+    and sheet.reader.row == sheet.rows[sheet.row_number - 1]
+  proved require columns.fit(header_of(sheet.rows), layout)
+  spec entry = entry_at(sheet.row_number, sheet.rows, layout)
   claim if succeeds {
-    result.row == row and has_value(result.key) and has_value(result.member)
+    result.row == sheet.row_number
+      and result.key == entry.key
+      and has_value(result.key)
+      and has_value(result.member)
+  }
+
+  claim if succeeds {
+    entry.is_valid(inclusion(layout, survey.grain))
+      and entry.describes(result, inclusion(layout, survey.grain))
   }
 
   claim if succeeds {
@@ -160,37 +160,27 @@ fn parse_row(
   }
 
   claim if fails Problem(problem) {
-    is_mix_of_zones(problem, survey) or (problem is :bad_row(number, _) and number == row)
+    is_mix_of_zones(problem, survey)
+      or (problem is :bad_row(number, _) and number == sheet.row_number)
   }
 
-  claim every header: Cells {
-    if succeeds and columns.fit(header, layout) {
-      entry_in(cells, header, layout).is_valid(inclusion(layout, survey.grain))
-        and entry_in(cells, header, layout).describes(result, inclusion(layout, survey.grain))
-    }
+  claim if not (fails Problem(:bad_row(_, _))) {
+    is_survey_with_row(survey, old survey, sheet.row_number, entry.period)
   }
 
-  claim every header: Cells {
-    if columns.fit(header, layout) and not (fails Problem(:bad_row(_, _))) {
-      is_survey_with_row(survey, old survey, row, entry_in(cells, header, layout).period)
-    }
-  }
-
-  claim every header: Cells {
-    if columns.fit(header, layout) and fails Problem(:bad_row(_, _)) {
-      every unit: Grain {
-        if unit.nanos <= old survey.grain.nanos
-            and entry_in(cells, header, layout).period.falls_on(unit) {
-          not entry_in(cells, header, layout).is_valid(inclusion(layout, unit))
-        }
+  claim if fails Problem(:bad_row(_, _)) {
+    every unit: Grain {
+      if unit.nanos <= old survey.grain.nanos and entry.period.falls_on(unit) {
+        not entry.is_valid(inclusion(layout, unit))
       }
     }
   }
 
+  row = sheet.row_number
+  cells = sheet.reader.row
   key = trim_padding(cells[columns.key])
   member = trim_padding(cells[columns.member])
   if has_no_value(key) { fail Problem.bad_row(row, "{layout.key} is blank") }
-
   if has_no_value(member) { fail Problem.bad_row(row, "{layout.member} is blank") }
 
   // A key is printed and pasted as it is, so it has to be just what the screen shows.

@@ -75,7 +75,7 @@ spec fn cell_under(heading: [u8], header: Cells, row: Cells) -> [u8] {
   if column < row.size { trimmed(row[column]) } else { [] }
 }
 
-pub spec fn entry_in(row: Cells, header: Cells, layout: Layout) -> Entry {
+spec fn entry_in(row: Cells, header: Cells, layout: Layout) -> Entry {
   opaque
   Entry {
     key: cell_under(layout.key, header, row),
@@ -108,7 +108,7 @@ pub spec fn Period.falls_on(self, unit: Grain) -> Bool {
 }
 
 // Whether a start or an end has a zone.
-pub type Zoning = zoned | unzoned
+pub spec type Zoning = zoned | unzoned
 
 spec fn has_zoning(cell: [u8], zoning: Zoning) -> Bool {
   written_in(cell) is some(written) and (written.form is :with_zone) == (zoning is :zoned)
