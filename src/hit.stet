@@ -54,9 +54,10 @@ pub fn Hit.new(index: Index, member: Id<Member>, typed: Str) -> Hit {
   current = index.dimension.versions.at(current_version(index.dimension, member, index.now))
   if is_only_padding(typed) { return Hit { current, other: none } }
 
-  stretches = name_stretches(index.dimension.history(member))
-  others = stretches.filter(stretch => not is_same_name(stretch.name, current.name))
+  var others = name_stretches(index.dimension.history(member))
+  others.retain(stretch => not is_same_name(stretch.name, current.name))
 
+  // Each other name has a stretch. That may have other marks, but they make no difference.
   prove every version in index.dimension.versions.values {
     if index.dimension.is_version_of(version, member)
         and not is_same_name(version.name, current.name) {
@@ -68,14 +69,7 @@ pub fn Hit.new(index: Index, member: Id<Member>, typed: Str) -> Hit {
     every stretch in others {
       if is_same_name(stretch.name, version.name) {
         matches(typed, stretch.name) == matches(typed, version.name)
-      }
-    }
-  }
-
-  prove every version in index.dimension.versions.values {
-    every stretch in others {
-      if is_same_name(stretch.name, version.name) {
-        is_exact(typed, stretch.name) == is_exact(typed, version.name)
+          and is_exact(typed, stretch.name) == is_exact(typed, version.name)
       }
     }
   }
