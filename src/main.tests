@@ -3,6 +3,7 @@ import exec { Script }
 import tasks
 import extra/tui
 import server/scenarios { HostProcess, becomes_true, run_command, start_command, write_file }
+import /test/key_codes { backspace, ctrl_c, ctrl_y, down, enter, escape, left, pasted, right, tab }
 
 const header = "surrogate_key,member_id,name,valid_from,valid_to\n"
 
@@ -57,7 +58,7 @@ fn printed_after(arguments: Str, keys: Str, expected: Str) -> Text {
 }
 
 fn printed_by_enter(app: HostProcess) -> Text {
-  app.type_text("\r")
+  app.type_text(enter)
   expect app.wait_for_exit(1s) == 0
   app.stdout()
 }
@@ -66,7 +67,7 @@ test "a member is found by its old name, and Esc leaves the screen" with scenari
   on_machine(() => {
     app = open("history.csv")
     press(app, "acme", "was Acme Tools")
-    app.type_text("\x1b")
+    app.type_text(escape)
     expect app.wait_for_exit(1s) == 1 and not screen(app).contains("Acme")
   })
 }
@@ -76,10 +77,10 @@ test "Enter prints the key that's shown, and nothing else goes to a pipe" with s
     app = start_command("history.csv --date 2015-07-01", has_piped_output: true, has_terminal: true)
     press(app, "", "Esc quit")
     press(app, "acme", "2015-07-01: 102")
-    press(app, "\x1b[D", "2015-06-30: 101")
+    press(app, left, "2015-06-30: 101")
 
     // A key that's typed after Enter mustn't change the answer.
-    app.type_text("\r\x1b[C")
+    app.type_text("{enter}{right}")
     expect app.wait_for_exit(1s) == 0 and app.stdout() == "101\n"
   })
 }
@@ -112,7 +113,7 @@ test "so does an old name, though another member's current name is like it" with
     )
     beneath = "was Smith & Smith, 2010-01-01 to 2014-12-31"
     expect printed_after("smiths.csv --date 2012-06-01", "smith & smith", beneath) == "2\n"
-    expect printed_after("smiths.csv", "smith & smith\x1b[B", "Key for C1") == "1\n"
+    expect printed_after("smiths.csv", "smith & smith{down}", "Key for C1") == "1\n"
   })
 }
 
@@ -120,7 +121,7 @@ test "no key is printed after Esc or Ctrl-C" with scenarios {
   on_machine(() => {
     app = start_command("history.csv --date 2015-07-01", has_piped_output: true, has_terminal: true)
     press(app, "", "2015-07-01: 201")
-    (key, exit_code) = each(("\x1b", 1), ("\x03", 130))
+    (key, exit_code) = each((escape, 1), (ctrl_c, 130))
     app.type_text(key)
     expect app.wait_for_exit(1s) == exit_code and app.stdout() == ""
   })
@@ -129,10 +130,10 @@ test "no key is printed after Esc or Ctrl-C" with scenarios {
 test "Ctrl-Y gives the key to the desktop's clipboard, if there is one" with scenarios {
   on_machine(() => {
     Exec.only_scripts = true
-    press(open("history.csv --date 2015-07-01"), "\x19", "Couldn't copy")
+    press(open("history.csv --date 2015-07-01"), ctrl_y, "Couldn't copy")
 
     Exec.register("xclip", Script { steps: [:read_to_end] })
-    press(open("DISPLAY=:0 history.csv --date 2015-07-01"), "\x19", "Copied 201.")
+    press(open("DISPLAY=:0 history.csv --date 2015-07-01"), ctrl_y, "Copied 201.")
     expect Exec.stdin_of(0) == "201"
   })
 }
@@ -151,7 +152,7 @@ test "the date starts as today in the user's time zone, or as --date says" with 
 test "Ctrl-C isn't a success" with scenarios {
   on_machine(() => {
     app = open("history.csv")
-    app.type_text("\x03")
+    app.type_text(ctrl_c)
     expect app.wait_for_exit(1s) == 130
   })
 }
@@ -246,10 +247,10 @@ test "a step by version lands on the exact moment, and a step by day keeps its t
   on_machine(() => {
     write_file("t.csv", renamed_twice_in_a_day)
     app = open("t.csv --date 2016-03-01")
-    press(app, "\t\t\t\x1b[C", "Key for C1 on 2016-03-01 09:00:00: 2")
-    press(app, "\x1b[C", "Key for C1 on 2016-03-01 14:30:00.25: 3")
-    press(app, "\x1b[C\t", "← 2016-03-01 14:30:00.25 →  by  [day]")
-    press(app, "\x1b[C", "Key for C1 on 2016-03-02 14:30:00.25: 3")
+    press(app, "{tab.repeat(3)}{right}", "Key for C1 on 2016-03-01 09:00:00: 2")
+    press(app, right, "Key for C1 on 2016-03-01 14:30:00.25: 3")
+    press(app, "{right}{tab}", "← 2016-03-01 14:30:00.25 →  by  [day]")
+    press(app, right, "Key for C1 on 2016-03-02 14:30:00.25: 3")
     expect line_under(app, "Key for") == ""
   })
 }
@@ -263,7 +264,7 @@ test "--date counts to the last decimal" with scenarios {
     app = open("t.csv --date 2010-01-01")
     press(app, "", "No version of C1 covers 2010-01-01 00:00:00.")
     expect line_under(app, "No version") == "C1 has 1 key at another time on this day."
-    press(app, "\r", "There's no key to return.")
+    press(app, enter, "There's no key to return.")
   })
 }
 
@@ -340,7 +341,7 @@ test "if every time is midnight, only the day counts, after any conversion" with
     expect line_under(app, "Key for").ends_with("Esc quit")
 
     // If 18:00 had been kept, this would only go back to the start of the same day.
-    press(app, "\x1b[C\t\t\t\x1b[D", "Key for C1 on 2010-01-01: 1")
+    press(app, "{right}{tab.repeat(3)}{left}", "Key for C1 on 2010-01-01: 1")
 
     write_file("z.csv", header + "1,C1,Acme,2014-07-01 00:00Z,")
     press(open("z.csv --date 2014-06-30T18:00-08"), "", "Key for C1 on 2014-07-01: 1")
@@ -425,7 +426,7 @@ test "an id selects its member, ahead of a name that has it" with scenarios {
     expect hit_lines(app) == ["Zenith Group C-100", "Depot C-100 North C-200"]
     expect screen(app).contains("Key for C-100 on 2012-01-01: 1")
 
-    (keys, printed) = each(("", "1\n"), ("\x1b[B", "4\n"))
+    (keys, printed) = each(("", "1\n"), (down, "4\n"))
     app.type_text(keys)
     expect printed_by_enter(app) == printed
   })
@@ -436,9 +437,9 @@ test "part of an id finds only names" with scenarios {
     press(app, "C-1001", "1 of 6 members")
     expect hit_lines(app) == ["Birch C-1001"]
     expect screen(app).contains("Key for C-1001 on 2012-01-01: 3")
-    press(app, "\x7f", "Key for C-100 on 2012-01-01: 1")
+    press(app, backspace, "Key for C-100 on 2012-01-01: 1")
     expect hit_lines(app) == ["Zenith Group C-100", "Depot C-100 North C-200"]
-    press(app, "\x7f", "1 of 6 members")
+    press(app, backspace, "1 of 6 members")
     expect hit_lines(app) == ["Depot C-100 North C-200"] and printed_by_enter(app) == "4\n"
   })
 }
@@ -469,8 +470,8 @@ test "a member that's found by its id has no key on a date that it doesn't cover
   with_ids_open(app => {
     press(app, "7", "No version of 7 covers 2012-01-01.")
     expect hit_lines(app) == ["Delta 7"]
-    press(app, "\r", "There's no key to return.")
-    press(app, "\x1b[D", "Key for 7 on 2011-12-31: 6")
+    press(app, enter, "There's no key to return.")
+    press(app, left, "Key for 7 on 2011-12-31: 6")
     expect printed_by_enter(app) == "6\n"
   })
 }
@@ -551,12 +552,10 @@ test "a name, Down and Enter in one burst print the second hit's key" with scena
     write_file("rows.csv", header + two_darcys)
     app = start_command("rows.csv", has_piped_output: true, has_terminal: true)
     press(app, "", "Esc quit")
-    app.type_text("D'Arcy\x1b[B\r")
+    app.type_text("D'Arcy{down}{enter}")
     expect app.wait_for_exit(1s) == 0 and app.stdout() == "1\n"
   })
 }
-
-fn pasted(text: Str) -> Text { "\x1b[200~{text}\x1b[201~" }
 
 test "an invisible mark isn't a letter of a name, or of what's pasted" with scenarios {
   on_machine(() => {
@@ -655,7 +654,7 @@ test "an old name's dates span a gap, which still has no key" with scenarios {
     app = open("t.csv --date 2012-06-01")
     press(app, "acme", "was Acme, 2010-01-01 to 2015-12-31")
     expect screen(app).contains("No version of C1 covers 2012-06-01.")
-    press(app, "\t\t\t\x1b[C", "Key for C1 on 2014-01-01: 2")
+    press(app, "{tab.repeat(3)}{right}", "Key for C1 on 2014-01-01: 2")
   })
 }
 

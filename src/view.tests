@@ -10,13 +10,11 @@ import ./interval
 import ./workload
 import ./index { Index }
 import ./stamp
-
-const up = "\x1b[A"
-const down = "\x1b[B"
-const right = "\x1b[C"
-const left = "\x1b[D"
-const ctrl_y = "\x19"
-const backspace = "\x7f"
+import /test/key_codes {
+  backspace, click_third_hit_row, ctrl_a, ctrl_j, ctrl_n, ctrl_page_down, ctrl_u, ctrl_y, down,
+  end_of_line, enter, escape, left, page_down, page_up, pasted, right, shift_down, tab, up,
+  wheel_down_on_hits,
+}
 
 type FakeClipboard { texts: List<Text> = [] }
 
@@ -126,7 +124,7 @@ test "a hit by its id still shows the names that match" {
 test "a long id is found when it's pasted, and picked out as far as it's shown" {
   id = "0123456789abcdef".repeat(4)
   var screen = Screen.new(Dimension.of(versions([("1", id, "Acme", "2010-01-01", "")])))
-  expect picked_out(screen.press("\x1b[200~{id}\r\n\x1b[201~")) == ["{id.first_bytes(23)}…"]
+  expect picked_out(screen.press(pasted("{id}\r\n"))) == ["{id.first_bytes(23)}…"]
 }
 
 test "it says so if nothing matches, and recovers" {
@@ -157,22 +155,24 @@ fn answer_after(keys: Str) -> Text {
 test "Left and Right move the date, by the step that Tab chooses" {
   expect answer_after("acme") == "Key for C1 on 2024-06-01: 103"
   expect answer_after("acme{left}") == "Key for C1 on 2024-05-31: 103"
-  expect answer_after("acme\t{right}") == "Key for C1 on 2024-07-01: 103"
-  expect answer_after("acme\t\t{left.repeat(6)}") == "Key for C1 on 2018-06-01: 102"
-  expect answer_after("acme\t\t\t{left.repeat(9)}") == "Key for C1 on 2010-01-01: 101"
-  expect answer_after("acme\t\t\t{left.repeat(3)}\t{left}") == "Key for C1 on 2015-06-30: 101"
+  expect answer_after("acme{tab}{right}") == "Key for C1 on 2024-07-01: 103"
+  expect answer_after("acme{tab.repeat(2)}{left.repeat(6)}") == "Key for C1 on 2018-06-01: 102"
+  expect answer_after("acme{tab.repeat(3)}{left.repeat(9)}") == "Key for C1 on 2010-01-01: 101"
+  expect answer_after("acme{tab.repeat(3)}{left.repeat(3)}{tab}{left}")
+    == "Key for C1 on 2015-06-30: 101"
 }
 
 test "the date stays as it is for another search or another member" {
-  expect answer_after("\t\t{left.repeat(7)}") == "Key for C2 on 2017-06-01: 201"
-  expect answer_after("\t\t{left.repeat(7)}{down}") == "Key for C3 on 2017-06-01: 301"
-  expect answer_after("\t\t{left.repeat(7)}zen") == "Key for C1 on 2017-06-01: 102"
+  expect answer_after("{tab.repeat(2)}{left.repeat(7)}") == "Key for C2 on 2017-06-01: 201"
+  expect answer_after("{tab.repeat(2)}{left.repeat(7)}{down}") == "Key for C3 on 2017-06-01: 301"
+  expect answer_after("{tab.repeat(2)}{left.repeat(7)}zen") == "Key for C1 on 2017-06-01: 102"
 }
 
 test "it says so if no version covers the date" {
-  expect answer_after("acme\t\t{left.repeat(5)}") == "No version of C1 covers 2019-06-01."
+  expect answer_after("acme{tab.repeat(2)}{left.repeat(5)}")
+    == "No version of C1 covers 2019-06-01."
   expect answer_after("cafe") == "No version of C3 covers 2024-06-01."
-  expect answer_after("qqq\t\t\t{left}") == "No member is selected."
+  expect answer_after("qqq{tab.repeat(3)}{left}") == "No member is selected."
 }
 
 test "a key that's longer than the screen is wide is shown whole" {
@@ -183,22 +183,22 @@ test "a key that's longer than the screen is wide is shown whole" {
 
 test "Enter does nothing but complain if there's no key" {
   var screen = Screen.new(customers())
-  expect rows_of(screen.press("{each("cafe", "qqq")}\r")).last() == "There's no key to return."
+  expect rows_of(screen.press("{each("cafe", "qqq")}{enter}")).last() == "There's no key to return."
   expect not screen.session.has_quit() and not screen.app.is_accepted
   expect screen.press(left).text().contains("Esc quit")
 }
 
 test "that complaint goes once a click has selected a member with a key" {
   var screen = Screen.new(customers())
-  expect rows_of(screen.press("{down}\r")).last() == "There's no key to return."
-  text = screen.press(Press.click_third_hit_row.keys).text()
+  expect rows_of(screen.press("{down}{enter}")).last() == "There's no key to return."
+  text = screen.press(click_third_hit_row).text()
   expect text.contains("Key for C1") and not text.contains("no key")
 }
 
 test "Ctrl-Y copies the key that's shown, once, and the picker stays open" {
   var screen = Screen.new(customers())
   expect rows_of(screen.press("acme{ctrl_y}")).last() == "Copied 103."
-  expect rows_of(screen.press("\t\t{left.repeat(6)}{ctrl_y}")).last() == "Copied 102."
+  expect rows_of(screen.press("{tab.repeat(2)}{left.repeat(6)}{ctrl_y}")).last() == "Copied 102."
   expect Clipboard.texts == ["103", "102"] and not screen.session.has_quit()
 }
 
@@ -217,19 +217,19 @@ test "a copy that failed isn't reported as done" {
 }
 
 test "the history marks the version that covers the date, and none in a gap" {
-  expect rows_of(frame_after("acme\t\t{left.repeat(6)}"))[4..8] == [
+  expect rows_of(frame_after("acme{tab.repeat(2)}{left.repeat(6)}"))[4..8] == [
     "Versions",
     "2010-01-01 to 2015-06-30 Acme Tools 101",
     "▶ 2015-07-01 to 2018-12-31 Acme Industries 102",
     "from 2020-01-01 Zenith Group 103",
   ]
-  expect not frame_after("acme\t\t{left.repeat(5)}").text().contains("▶")
+  expect not frame_after("acme{tab.repeat(2)}{left.repeat(5)}").text().contains("▶")
 }
 
 test "a long history scrolls with the date" {
   sketches = List.filled_by(12, start => Sketch { member: 0, name: 0, start, days: 1 })
   var screen = Screen.new(Dimension.of(sketched(sketches)))
-  expect rows_of(screen.press("\t\t\t{left}")).has("Versions 8 to 12 of 12")
+  expect rows_of(screen.press("{tab.repeat(3)}{left}")).has("Versions 8 to 12 of 12")
   for at in reverse 0..12 {
     expect rows_of(screen.press(left))
       .has("▶ {nth_day(at).date()} to {nth_day(at).date()} Acme k{at}")
@@ -249,7 +249,7 @@ test "a small screen keeps the hit and the key, and a tiny one does no harm" {
 test "a screen of four rows has no room for the answer line, but Enter still accepts the key" {
   var screen = Screen.new(Dimension.of(versions([("1", "C1", "Acme", "2010-01-01", "")])), (80, 4))
   expect not screen.press("").text().contains("Key for")
-  _ = screen.press("\r")
+  _ = screen.press(enter)
   expect screen.app.is_accepted and screen.app.picker.answer()?.key == "1"
 }
 
@@ -370,7 +370,7 @@ test "the line follows the selection, and nothing else moves as it comes and goe
 test "it's shown whole on a small screen, and doesn't affect Ctrl-Y or Enter" {
   var screen = timed_screen(busy_day, "2016-03-01", size: each((80, 6), (30, 9), (80, 24)))
   expect rows_of(screen.press("")).join(" ").contains("C1 has 2 keys at other times on this day.")
-  _ = screen.press("{ctrl_y}\r")
+  _ = screen.press("{ctrl_y}{enter}")
   expect Clipboard.texts == ["1"] and screen.app.is_accepted
 }
 
@@ -379,16 +379,16 @@ table Press           | keys: Str {
   letter_p            | "p"
   letter_z            | "z"
   an_id               | "M1"
-  erase               | "\x7f"
-  next_hit            | "\x1b[B"
-  previous_hit        | "\x1b[A"
-  next_page           | "\x1b[6~"
-  click_third_hit_row | "\x1b[<0;5;6M\x1b[<0;5;6m"
-  wheel_down          | "\x1b[<65;5;4M"
-  later               | "\x1b[C"
-  earlier             | "\x1b[D"
-  tab                 | "\t"
-  enter               | "\r"
+  erase               | backspace
+  next_hit            | down
+  previous_hit        | up
+  next_page           | page_down
+  click_third_hit_row | click_third_hit_row
+  wheel_down          | wheel_down_on_hits
+  later               | right
+  earlier             | left
+  tab                 | tab
+  enter               | enter
 }
 
 type Presses = List<Press> where it.size <= 24
@@ -511,7 +511,7 @@ fn check_presses(sketches: [Sketch], presses: [Press], tabs: Int, has_table: Boo
     session: ui.Session.new((72, if has_table { 24 } else { 16 })),
   }
 
-  var member = check_frame(screen.press("\t".repeat(tabs)), model, has_table)
+  var member = check_frame(screen.press(tab.repeat(tabs)), model, has_table)
   for press in presses {
     model.press(press, member)
     frame = screen.press(press.keys + ctrl_y)
@@ -622,19 +622,27 @@ test "a slow search shows no hit or key until it's done, and Esc doesn't wait fo
   ]
   expect rows_of(screen.wait_for_hits())[2..4] == ["Zap M2", "Key for M2 on 2020-02-27: k2"]
 
-  _ = screen.press("a\t{left}\x1b")
+  _ = screen.press("a{tab}{left}{escape}")
   expect screen.session.has_quit() and screen.app.picker.is_searching()
 }
 
-const page_down = "\x1b[6~"
+const field_keys: List<Text> = [ctrl_u, ctrl_a, pasted("ac"), end_of_line, ctrl_n, ctrl_j]
 
-// Ctrl-U, Ctrl-A, a paste, End, Ctrl-N and Ctrl-J.
-const field_keys: List<Str> = ["\x15", "\x01", "\x1b[200~ac\x1b[201~", "\x1b[F", "\x0e", "\n"]
+const list_keys: List<Text> = [up, down, page_down, page_up, shift_down, ctrl_page_down]
 
-// Page Up, Shift-Down and Ctrl-Page Down are among these.
-const list_keys: List<Str> = [up, down, page_down, "\x1b[5~", "\x1b[1;2B", "\x1b[6;5~"]
-
-const hasty_keys = ["a", "c", "e", "M1", backspace, left, right, "\t", "\t\t\t", ctrl_y, "\r"]
+const hasty_keys: List<Text> = [
+  "a",
+  "c",
+  "e",
+  "M1",
+  backspace,
+  left,
+  right,
+  tab,
+  tab.repeat(3),
+  ctrl_y,
+  enter,
+]
   + field_keys
   + list_keys
 
@@ -649,7 +657,7 @@ fn outcome(take screen: Screen, presses: [(Str, Int)]) -> (List<Text>, List<Text
   }
 
   // The list guesses its scroll bar's length from all that it has drawn, even for other searches.
-  shown = screen.press("\r").text().lines().map(line => copy line.trim_suffix("┃").trim_end())
+  shown = screen.press(enter).text().lines().map(line => copy line.trim_suffix("┃").trim_end())
   accepted = if screen.app.is_accepted { screen.app.picker.answer()?.key } else { none }
   (copy Clipboard.texts[copied_before..], shown, accepted)
 }
@@ -662,7 +670,7 @@ test "however fast keys come, they do what they would if each search were over a
   rows: samples.Offset,
   haste: Haste,
 ) {
-  presses = haste.map(((choice, slices)) => (hasty_keys[choice % hasty_keys.size], Int(slices)))
+  presses = haste.map(((choice, slices)) => (hasty_keys[choice % hasty_keys.size][..], Int(slices)))
   hasty = crowd_screen(crowd, is_ascii, 2 * rows + 2, slice_work: 400)
   patient = crowd_screen(crowd, is_ascii, 2 * rows + 2, workload.usual_slice_work)
   expect outcome(hasty, presses) == outcome(patient, presses)
@@ -676,7 +684,7 @@ fn check_burst(keys: Str, member_count: Int, rows: Int) {
 }
 
 test "so does each key that comes straight after a letter, whatever the step" {
-  check_burst("{"\t".repeat(each(0, 3))}{each("a", "q")}{each(hasty_keys)}", each(1, 30), rows: 24)
+  check_burst("{tab.repeat(each(0, 3))}{each("a", "q")}{each(hasty_keys)}", each(1, 30), rows: 24)
 }
 
 test "and so does Page Down, on a screen of any height" {

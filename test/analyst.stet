@@ -6,6 +6,7 @@ import random
 import settings
 import tasks
 import extra/tui
+import ./key_codes { ctrl_u, enter, left, tab }
 
 // Four rows for each member, the newest first. Each was renamed in 2005 and 2010, and has a gap in
 // 2015. `starts_at` follows each start date, and `ends_at` each end date.
@@ -51,10 +52,9 @@ pub fn find_a_key(member_count: Int, wanted: Int) {
   // Two steps back by version reach the start of the gap, and one more by day leaves it.
   play(member_count, wanted, [
     ("tools #{wanted}#", "was Acme Tools #{wanted}#, 2000-01-01 to 2004-12-31"),
-    ("\t\t\t\x1b[D\x1b[D", "No version of C{wanted} covers 2015-01-01."),
-    ("\t\x1b[D", "Key for C{wanted} on 2014-12-31: {wanted}3"),
-    // Ctrl-U empties the field.
-    ("\x15", "Key for C0 on 2014-12-31: 03"),
+    ("{tab.repeat(3)}{left}{left}", "No version of C{wanted} covers 2015-01-01."),
+    ("{tab}{left}", "Key for C{wanted} on 2014-12-31: {wanted}3"),
+    (ctrl_u, "Key for C0 on 2014-12-31: 03"),
     ("C{wanted}", "Key for C{wanted} on 2014-12-31: {wanted}3"),
   ])
 }
@@ -64,9 +64,9 @@ pub fn find_a_timed_key(member_count: Int, wanted: Int) {
   io.save("history.csv", history(member_count, " 09:30:00.250000+02:00", "T07:30:00.25Z"))
   play(member_count, wanted, [
     ("tools #{wanted}#", "#, 2000-01-01 07:30:00 until 2005-01-01 07:30:00"),
-    ("\t\t\t\x1b[D\x1b[D", "No version of C{wanted} covers 2015-01-01 07:30:00.25 UTC."),
+    ("{tab.repeat(3)}{left}{left}", "No version of C{wanted} covers 2015-01-01 07:30:00.25 UTC."),
     ("", "C{wanted} has 1 key at another time on this day."),
-    ("\t\x1b[D", "Key for C{wanted} on 2014-12-31 07:30:00.25 UTC: {wanted}3"),
+    ("{tab}{left}", "Key for C{wanted} on 2014-12-31 07:30:00.25 UTC: {wanted}3"),
   ])
 }
 
@@ -105,8 +105,8 @@ fn end_with(key: Str, child: exec.Child, edit screen: tui.Pane, exit_code: Int, 
     panic("it didn't exit with {exit_code}")
   }
 
-  left = screen.frame(0).text()
-  if left.trim() != printed { panic("it left {left} on the terminal") }
+  remains = screen.frame(0).text()
+  if remains.trim() != printed { panic("it left {remains} on the terminal") }
 }
 
 // Types each step's keys and waits for its text. Enter then has to print the member's third key.
@@ -118,7 +118,7 @@ fn play(member_count: Int, wanted: Int, steps: [(Str, Str)]) {
     wait_for(child, edit screen, text)
   }
 
-  end_with("\r", child, edit screen, exit_code: 0, printed: "{wanted}3")
+  end_with(enter, child, edit screen, exit_code: 0, printed: "{wanted}3")
 }
 
 const million = 1_000_000

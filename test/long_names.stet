@@ -1,5 +1,6 @@
 // Types at five keys a second, on a million names of about 230 characters.
 import ./analyst
+import ./key_codes { ctrl_c, enter }
 
 fn main() {
   if analyst.skip_unless_optimized() { return }
@@ -8,9 +9,9 @@ fn main() {
   analyst.type_ahead(
     "stainless steel water bottle 123456",
     200ms,
-    "\r",
+    enter,
     exit_code: 0,
     printed: "123456",
   )
-  analyst.type_ahead("stainless steel water", 200ms, "\x03", exit_code: 130)
+  analyst.type_ahead("stainless steel water", 200ms, ctrl_c, exit_code: 130)
 }

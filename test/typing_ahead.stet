@@ -1,10 +1,11 @@
 // Whatever a million names are like, keys that come faster than the screen can follow mustn't
 // leave Enter or Esc waiting behind a search for each one.
 import ./analyst
+import ./key_codes { enter, escape }
 
 fn type_at_once(search: Str) {
-  analyst.type_ahead("{search} 123456", 0s, "\r", exit_code: 0, printed: "123456")
-  analyst.type_ahead(search, 0s, "\x1b", exit_code: 1)
+  analyst.type_ahead("{search} 123456", 0s, enter, exit_code: 0, printed: "123456")
+  analyst.type_ahead(search, 0s, escape, exit_code: 1)
 }
 
 fn main() {
