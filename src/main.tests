@@ -7,15 +7,20 @@ import /test/key_codes { backspace, ctrl_c, ctrl_y, down, enter, escape, left, p
 
 const header = "surrogate_key,member_id,name,valid_from,valid_to\n"
 
-const history = """
-  surrogate_key,member_id,name,valid_from,valid_to
+const history = header + """
   101,C1,Acme Tools,2010-01-01,2015-07-01
   102,C1,Zenith Group,2015-07-01,
   201,C2,Blue Harbor,2012-03-01,2018-01-01
   """
 
 fn on_machine(scene: fn()) {
-  scenarios.run(main, autostart: false, files: [("history.csv", history.bytes)], scene)
+  files = [
+    ("history.csv", history.bytes),
+    ("ids.csv", with_ids.bytes),
+    ("timed.csv", renamed_twice_in_a_day.bytes),
+    ("customers.csv", example.bytes),
+  ]
+  scenarios.run(main, autostart: false, files: files, scene)
 }
 
 fn screen(app: HostProcess) -> Text {
@@ -30,8 +35,9 @@ fn press(app: HostProcess, keys: Str, expected: Str) {
   expect becomes_true(1s, () => screen(app).contains(expected))
 }
 
-fn open(arguments: Str) -> HostProcess {
-  app = start_command(arguments, has_terminal: true)
+// Starts the program, and waits for its screen. If it's piped, its output is only the key.
+fn open(arguments: Str, is_piped: Bool = false) -> HostProcess {
+  app = start_command(arguments, has_piped_output: is_piped, has_terminal: true)
   press(app, "", "Esc quit")
   app
 }
@@ -51,8 +57,7 @@ fn refusal(arguments: Str) -> Text {
 
 // Types the keys, waits for the screen to show the text, and returns what Enter prints.
 fn printed_after(arguments: Str, keys: Str, expected: Str) -> Text {
-  app = start_command(arguments, has_piped_output: true, has_terminal: true)
-  press(app, "", "Esc quit")
+  app = open(arguments, is_piped: true)
   press(app, keys, expected)
   printed_by_enter(app)
 }
@@ -74,8 +79,7 @@ test "a member is found by its old name, and Esc leaves the screen" with scenari
 
 test "Enter prints the key that's shown, and nothing else goes to a pipe" with scenarios {
   on_machine(() => {
-    app = start_command("history.csv --date 2015-07-01", has_piped_output: true, has_terminal: true)
-    press(app, "", "Esc quit")
+    app = open("history.csv --date 2015-07-01", is_piped: true)
     press(app, "acme", "2015-07-01: 102")
     press(app, left, "2015-06-30: 101")
 
@@ -119,7 +123,7 @@ test "so does an old name, though another member's current name is like it" with
 
 test "no key is printed after Esc or Ctrl-C" with scenarios {
   on_machine(() => {
-    app = start_command("history.csv --date 2015-07-01", has_piped_output: true, has_terminal: true)
+    app = open("history.csv --date 2015-07-01", is_piped: true)
     press(app, "", "2015-07-01: 201")
     (key, exit_code) = each((escape, 1), (ctrl_c, 130))
     app.type_text(key)
@@ -228,8 +232,7 @@ const zoned = header + """
 
 test "a bare --date is midnight, and an old name is shown with its times" with scenarios {
   on_machine(() => {
-    write_file("t.csv", renamed_twice_in_a_day)
-    app = open("t.csv --date 2016-03-01")
+    app = open("timed.csv --date 2016-03-01")
     press(app, "", "Key for C1 on 2016-03-01 00:00:00: 1")
     expect line_under(app, "Key for") == "C1 has 2 keys at other times on this day."
 
@@ -238,15 +241,14 @@ test "a bare --date is midnight, and an old name is shown with its times" with s
 
     // Cedar is there once as the hit, and once in the table.
     expect screen(app).contains("1 of 1 member") and screen(app).count("Cedar") == 2
-    expect printed_after("t.csv --date 2016-03-01", "birch", beneath) == "1\n"
+    expect printed_after("timed.csv --date 2016-03-01", "birch", beneath) == "1\n"
   })
 }
 
 test "a step by version lands on the exact moment, and a step by day keeps its time"
     with scenarios {
   on_machine(() => {
-    write_file("t.csv", renamed_twice_in_a_day)
-    app = open("t.csv --date 2016-03-01")
+    app = open("timed.csv --date 2016-03-01")
     press(app, "{tab.repeat(3)}{right}", "Key for C1 on 2016-03-01 09:00:00: 2")
     press(app, right, "Key for C1 on 2016-03-01 14:30:00.25: 3")
     press(app, "{right}{tab}", "← 2016-03-01 14:30:00.25 →  by  [day]")
@@ -257,11 +259,10 @@ test "a step by version lands on the exact moment, and a step by day keeps its t
 
 test "--date counts to the last decimal" with scenarios {
   on_machine(() => {
-    write_file("t.csv", renamed_twice_in_a_day)
-    expect printed_after(`t.csv --date "2016-03-01 14:30:00.249999999"`, "", "Key for") == "2\n"
-    expect printed_after("t.csv --date 2010-01-01T08:00", "", "Key for") == "1\n"
+    expect printed_after(`timed.csv --date "2016-03-01 14:30:00.249999999"`, "", "Key for") == "2\n"
+    expect printed_after("timed.csv --date 2010-01-01T08:00", "", "Key for") == "1\n"
 
-    app = open("t.csv --date 2010-01-01")
+    app = open("timed.csv --date 2010-01-01")
     press(app, "", "No version of C1 covers 2010-01-01 00:00:00.")
     expect line_under(app, "No version") == "C1 has 1 key at another time on this day."
     press(app, enter, "There's no key to return.")
@@ -270,8 +271,7 @@ test "--date counts to the last decimal" with scenarios {
 
 test "--date may have a zone only if the file has them" with scenarios {
   on_machine(() => {
-    write_file("t.csv", renamed_twice_in_a_day)
-    file = each("t.csv", "history.csv")
+    file = each("timed.csv", "history.csv")
     expect refusal("{file} --date 2010-01-01T08:00Z")
       == "old-names: --date has a zone, but {file} has none\n"
     expect refusal("{file} --date 2010-01-01T24:00").contains("--date must be a date such as")
@@ -403,15 +403,6 @@ const with_ids = header + """
   7,c-100,Elm,2010-01-01,
   """
 
-fn with_ids_open(scene: fn(HostProcess)) {
-  on_machine(() => {
-    write_file("ids.csv", with_ids)
-    app = start_command("ids.csv --date 2012-01-01", has_piped_output: true, has_terminal: true)
-    press(app, "", "or an id")
-    scene(app)
-  })
-}
-
 // Returns the lines between the first two rules, with single spaces between their words.
 fn hit_lines(app: HostProcess) -> List<Text> {
   shown = screen(app)
@@ -421,7 +412,9 @@ fn hit_lines(app: HostProcess) -> List<Text> {
 }
 
 test "an id selects its member, ahead of a name that has it" with scenarios {
-  with_ids_open(app => {
+  on_machine(() => {
+    app = open("ids.csv --date 2012-01-01", is_piped: true)
+    expect screen(app).contains("or an id")
     press(app, "C-100", "2 of 6 members")
     expect hit_lines(app) == ["Zenith Group C-100", "Depot C-100 North C-200"]
     expect screen(app).contains("Key for C-100 on 2012-01-01: 1")
@@ -433,7 +426,8 @@ test "an id selects its member, ahead of a name that has it" with scenarios {
 }
 
 test "part of an id finds only names" with scenarios {
-  with_ids_open(app => {
+  on_machine(() => {
+    app = open("ids.csv --date 2012-01-01", is_piped: true)
     press(app, "C-1001", "1 of 6 members")
     expect hit_lines(app) == ["Birch C-1001"]
     expect screen(app).contains("Key for C-1001 on 2012-01-01: 3")
@@ -445,7 +439,8 @@ test "part of an id finds only names" with scenarios {
 }
 
 test "an id's case counts" with scenarios {
-  with_ids_open(app => {
+  on_machine(() => {
+    app = open("ids.csv --date 2012-01-01", is_piped: true)
     press(app, "c-100", "2 of 6 members")
     expect hit_lines(app) == ["Elm c-100", "Depot C-100 North C-200"]
     expect printed_by_enter(app) == "7\n"
@@ -453,21 +448,24 @@ test "an id's case counts" with scenarios {
 }
 
 test "its leading zeros count too, but not the spaces around it" with scenarios {
-  with_ids_open(app => {
+  on_machine(() => {
+    app = open("ids.csv --date 2012-01-01", is_piped: true)
     press(app, " 007 ", "1 of 6 members")
     expect hit_lines(app) == ["Cedar 007"] and printed_by_enter(app) == "5\n"
   })
 }
 
 test "a surrogate key finds nobody" with scenarios {
-  with_ids_open(app => {
+  on_machine(() => {
+    app = open("ids.csv --date 2012-01-01", is_piped: true)
     press(app, "5", "0 of 6 members")
     expect hit_lines(app) == ["No member has had a name like that, or has that id."]
   })
 }
 
 test "a member that's found by its id has no key on a date that it doesn't cover" with scenarios {
-  with_ids_open(app => {
+  on_machine(() => {
+    app = open("ids.csv --date 2012-01-01", is_piped: true)
     press(app, "7", "No version of 7 covers 2012-01-01.")
     expect hit_lines(app) == ["Delta 7"]
     press(app, enter, "There's no key to return.")
@@ -492,20 +490,19 @@ test "a space inside an id counts, and a timed file answers for it as usual" wit
     expect line_under(spaced, "Key for S 12 on 2016-03-01 00:00:00: 1")
       == "S 12 has 1 key at another time on this day."
 
-    joined = start_command("t.csv --date 2016-03-01", has_piped_output: true, has_terminal: true)
-    press(joined, "", "Esc quit")
+    joined = open("t.csv --date 2016-03-01", is_piped: true)
     press(joined, "S12", "1 of 2 members")
     expect hit_lines(joined) == ["Cedar S12"] and printed_by_enter(joined) == "3\n"
   })
 }
 
-// Types the search in a new run, and returns the hits and what Enter prints.
+// Types the search in a new run on these rows, and returns the hits and what Enter prints.
 fn searched(rows: Str, keys: Str, options: Str = "") -> (List<Text>, Text) {
   write_file("rows.csv", header + rows)
-  app = start_command("rows.csv {options}", has_piped_output: true, has_terminal: true)
-  press(app, "", "Esc quit")
-  app.type_text(keys)
-  _ = tasks.sleep(100ms)
+  app = open("rows.csv {options}", is_piped: true)
+
+  // Keys are taken in order, so the search is all there once the screen shows Tab's effect.
+  press(app, keys + tab, "[month]")
   (hit_lines(app), printed_by_enter(app))
 }
 
@@ -550,8 +547,7 @@ test "among exact names, the apostrophe that was typed comes first" with scenari
 test "a name, Down and Enter in one burst print the second hit's key" with scenarios {
   on_machine(() => {
     write_file("rows.csv", header + two_darcys)
-    app = start_command("rows.csv", has_piped_output: true, has_terminal: true)
-    press(app, "", "Esc quit")
+    app = open("rows.csv", is_piped: true)
     app.type_text("D'Arcy{down}{enter}")
     expect app.wait_for_exit(1s) == 0 and app.stdout() == "1\n"
   })
@@ -591,7 +587,6 @@ const example: Str = embed "../example/customers.csv"
 
 test "the example in README.md runs as it's shown" with scenarios {
   on_machine(() => {
-    write_file("customers.csv", example)
     app = start_command(
       "customers.csv --date 2016-03-01",
       has_piped_output: true,
@@ -662,7 +657,7 @@ test "two stray quotes merge rows, even in a file of tabs" with scenarios {
   on_machine(() => {
     rows = "1,C1,\"Big Acme,2010-01-01,\n2,C2,Pipe 12\",2012-01-01,"
     write_file("t.csv", (header + rows).replace(",", "\t"))
-    app = start_command("t.csv", has_piped_output: true, has_terminal: true)
+    app = open("t.csv", is_piped: true)
     press(app, "", "1 of 1 member")
     expect line_under(app, "Versions").starts_with("▶ from 2012-01-01")
     expect line_under(app, "▶") == "" and screen(app).contains("Key for C1")
