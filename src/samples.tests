@@ -29,18 +29,20 @@ pub fn versions(rows: [(Str, Str, Str, Str, Str)]) -> List<Version> {
   })
 }
 
+pub fn dimension_of(rows: [(Str, Str, Str, Str, Str)]) -> Dimension {
+  Dimension.of(versions(rows)) catch overlap { panic("{overlap.text(times)}") }
+}
+
 // Out of order, and with a gap in C1's history during 2019.
 pub fn customers() -> Dimension {
-  Dimension.of(versions([
+  dimension_of([
     ("103", "C1", "Zenith Group", "2020-01-01", ""),
     ("101", "C1", "Acme Tools", "2010-01-01", "2015-07-01"),
     ("201", "C2", "Blue Harbor", "2012-03-01", "2018-01-01"),
     ("102", "C1", "Acme Industries", "2015-07-01", "2019-01-01"),
     ("202", "C2", "Blue Harbor", "2018-01-01", ""),
     ("301", "C3", "Café Müller", "2016-01-01", "2021-01-01"),
-  ])) catch e {
-    panic("{e.text(dates)}")
-  }
+  ])
 }
 
 pub fn member_of(dimension: Dimension, natural_key: Str) -> Id<Member> {

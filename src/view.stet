@@ -16,7 +16,7 @@ const help = "↑↓ member  ←→ date  Tab step  Ctrl-Y copy  Enter return ke
 const history_rows = 5
 
 // Any pause at all lets the keys that are waiting go ahead of a search's next slice.
-const pause_between_slices = 1ms
+pub const pause_between_slices = 1ms
 
 // The table's first column has room for the mark and the longest interval.
 const days_width = 32

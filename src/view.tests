@@ -1,14 +1,13 @@
-// A Session runs the view with no terminal.
 import time { Date }
 import zone
 import ./dimension { Dimension }
 import ./samples {
-  Sketch, customers, dates, day, times, nth_day, sketched, versions, without_clashes,
+  Sketch, customers, dates, dimension_of, times, nth_day, sketched, without_clashes,
 }
 import ./history_file { History, Layout }
 import ./interval
 import ./workload
-import ./index { Index }
+import ./screens { FakeClipboard, Screen, answer_rows, picked_out, rows_of }
 import ./stamp
 import /test/key_codes {
   backspace, click_third_hit_row, ctrl_a, ctrl_j, ctrl_n, ctrl_page_down, ctrl_u, ctrl_y, down,
@@ -16,44 +15,11 @@ import /test/key_codes {
   wheel_down_on_hits,
 }
 
-type FakeClipboard { texts: List<Text> = [] }
-
-FakeClipboard is Clipboard {
-  fn put(edit self, text: Str) -> Clipboard.put {
-    @texts.push(text)
-    :copied
-  }
-}
-
 with Clipboard = FakeClipboard {}
-
-type Screen { app: App, session: ui.Session }
-
-fn Screen.new(take dimension: Dimension, size: (Int, Int) = (80, 24)) -> Screen {
-  today = day("2024-06-01")
-  Screen {
-    app: App { picker: Picker.new(Index.new(dimension, today), dates, today) },
-    session: ui.Session.new(size),
-  }
-}
-
-fn Screen.press(edit self, keys: Str) -> tui.Frame {
-  @session.send_keys(keys)
-  @session.render((edit provider) => with ui.View = edit provider { show(edit @app) })
-}
 
 fn frame_after(keys: Str) -> tui.Frame {
   var screen = Screen.new(customers())
   screen.press(keys)
-}
-
-// Returns the rows that have any words, with single spaces between those.
-fn rows_of(frame: tui.Frame) -> List<Text> {
-  frame.text()
-    .replace("─", "")
-    .lines()
-    .map(line => line.words().list().join(" "))
-    .filter(row => row != "")
 }
 
 fn selection_after(keys: Str) -> Text { ui.highlighted_text(frame_after(keys)) }
@@ -77,45 +43,34 @@ test "a hit has the current name, with the matched old name beneath" {
   ]
 }
 
-test "the letters that matched are picked out" {
-  runs = frame_after("mul").runs().flat_map(row => row)
-  expect runs.filter(run => run.style.color == :yellow).map(run => copy run.text) == ["Mül"]
-}
+test "the letters that matched are picked out" { expect picked_out(frame_after("mul")) == ["Mül"] }
 
 test "they're picked out in a name with ß too" {
-  var screen = Screen.new(Dimension.of(versions([("1", "A", "GROẞE Straße 5", "2010-01-01", "")])))
-  runs = screen.press("asse 5").runs().flat_map(row => row)
-  expect runs.filter(run => run.style.color == :yellow).map(run => copy run.text) == ["aße", "5"]
+  var screen = Screen.new(dimension_of([("1", "A", "GROẞE Straße 5", "2010-01-01", "")]))
+  expect picked_out(screen.press("asse 5")) == ["aße", "5"]
 }
 
 test "they're picked out after a character that counts as a plain one, as it's written" {
   name = each("", "ẞ ") + "Ｏ’Ⱥb – 5"
-  var screen = Screen.new(Dimension.of(versions([("1", "A", name, "2010-01-01", "")])))
+  var screen = Screen.new(dimension_of([("1", "A", name, "2010-01-01", "")]))
   expect picked_out(screen.press("o'ⱥ 5")) == ["Ｏ’Ⱥ", "5"]
 }
 
-fn picked_out(frame: tui.Frame) -> List<Text> {
-  runs = frame.runs().flat_map(row => row)
-  runs
-    .filter(run => run.style.color == :yellow and run.style.bold and not run.style.dim)
-    .map(run => copy run.text)
-}
-
 test "an id that's typed is picked out, whether or not its hit is selected, and no other id is" {
-  var screen = Screen.new(Dimension.of(versions([
+  var screen = Screen.new(dimension_of([
     ("1", "C1", "Zenith", "2010-01-01", ""),
     ("2", "C10", "Depot c1", "2010-01-01", ""),
-  ])))
+  ]))
   expect picked_out(screen.press("C")) == ["c"]
   expect picked_out(screen.press("1 ")) == ["C1", "c1"]
   expect picked_out(screen.press(down)) == ["C1", "c1"]
 }
 
 test "a hit by its id still shows the names that match" {
-  var screen = Screen.new(Dimension.of(versions([
+  var screen = Screen.new(dimension_of([
     ("1", "12", "Dock 12", "2010-01-01", "2015-01-01"),
     ("2", "12", "Pier 1 Gate 2", "2015-01-01", ""),
-  ])))
+  ]))
   frame = screen.press("12")
   expect rows_of(frame)[2..4] == ["Pier 1 Gate 2 12", "was Dock 12, 2010-01-01 to 2014-12-31"]
   expect picked_out(frame) == ["1", "2", "12", "12"]
@@ -123,7 +78,7 @@ test "a hit by its id still shows the names that match" {
 
 test "a long id is found when it's pasted, and picked out as far as it's shown" {
   id = "0123456789abcdef".repeat(4)
-  var screen = Screen.new(Dimension.of(versions([("1", id, "Acme", "2010-01-01", "")])))
+  var screen = Screen.new(dimension_of([("1", id, "Acme", "2010-01-01", "")]))
   expect picked_out(screen.press(pasted("{id}\r\n"))) == ["{id.first_bytes(23)}…"]
 }
 
@@ -139,10 +94,10 @@ test "Up and Down move the selection, and typing puts it back on the best hit" {
 }
 
 test "a planned name, a blank name and a name with control characters are all shown safely" {
-  var screen = Screen.new(Dimension.of(versions([
+  var screen = Screen.new(dimension_of([
     ("1", "A", "", "2010-01-01", "2030-01-01"),
     ("2", "A", "Birch\x1b[2J\nLtd", "2030-01-01", ""),
-  ])))
+  ]))
   expect rows_of(screen.press("birch"))[2..4]
     == ["(no name) A", "will be Birch?[2J?Ltd, from 2030-01-01"]
 }
@@ -177,7 +132,7 @@ test "it says so if no version covers the date" {
 
 test "a key that's longer than the screen is wide is shown whole" {
   key = "0123456789abcdef".repeat(4)
-  var screen = Screen.new(Dimension.of(versions([(key, "A", "Acme", "2010-01-01", "")])), (40, 12))
+  var screen = Screen.new(dimension_of([(key, "A", "Acme", "2010-01-01", "")]), (40, 12))
   expect rows_of(screen.press("")).join("").contains(key)
 }
 
@@ -247,7 +202,7 @@ test "a small screen keeps the hit and the key, and a tiny one does no harm" {
 }
 
 test "a screen of four rows has no room for the answer line, but Enter still accepts the key" {
-  var screen = Screen.new(Dimension.of(versions([("1", "C1", "Acme", "2010-01-01", "")])), (80, 4))
+  var screen = Screen.new(dimension_of([("1", "C1", "Acme", "2010-01-01", "")]), (80, 4))
   expect not screen.press("").text().contains("Key for")
   _ = screen.press(enter)
   expect screen.app.is_accepted and screen.app.picker.answer()?.key == "1"
@@ -259,11 +214,13 @@ fn timed_screen(
   timing: Timing = times,
   size: (Int, Int) = (80, 24),
 ) -> Screen {
-  index = Index.new(Dimension.of(versions(rows)), samples.at("2024-06-01 12:00"))
-  Screen {
-    app: App { picker: Picker.new(index, timing, samples.at(moment)) },
-    session: ui.Session.new(size),
-  }
+  Screen.new(
+    dimension_of(rows),
+    size,
+    timing,
+    now: samples.at("2024-06-01 12:00"),
+    moment: samples.at(moment),
+  )
 }
 
 test "a timed file's screen has its times, and they fit in 80 columns" {
@@ -314,14 +271,6 @@ test "a name that starts later today isn't current yet" {
   )
   expect rows_of(screen.press("cedar"))[2..4]
     == ["Birch C1", "will be Cedar, from 2024-06-01 12:00:00"]
-}
-
-// Returns the answer line and any under it, without the help.
-fn answer_rows(frame: tui.Frame) -> List<Text> {
-  rows = rows_of(frame)
-  first = rows.find_where(row => row.starts_with("Key for") or row.starts_with("No "))
-    else panic("there's always an answer")
-  copy rows[first..rows.size - 1]
 }
 
 const busy_day = [
@@ -504,12 +453,14 @@ fn check_frame(frame: tui.Frame, model: Model, has_table: Bool) -> Int? {
 
 // Presses Ctrl-Y after each key too. It stops once Enter has accepted a key.
 fn check_presses(sketches: [Sketch], presses: [Press], tabs: Int, has_table: Bool) {
-  index = Index.new(Dimension.of(sketched(sketches)), nth_day(6))
   var model = Model { sketches, tabs }, copied = List<Text>()
-  var screen = Screen {
-    app: App { picker: Picker.new(index, dates, nth_day(model.offset)) },
-    session: ui.Session.new((72, if has_table { 24 } else { 16 })),
-  }
+  size = (72, if has_table { 24 } else { 16 })
+  var screen = Screen.new(
+    Dimension.of(sketched(sketches)),
+    size,
+    now: nth_day(6),
+    moment: nth_day(model.offset),
+  )
 
   var member = check_frame(screen.press(tab.repeat(tabs)), model, has_table)
   for press in presses {
@@ -595,21 +546,13 @@ fn crowd_screen(crowd: Crowd, is_ascii: Bool, rows: Int, slice_work: Int) -> Scr
     }
   }
 
-  index = Index.new(Dimension.of(history), nth_day(6), slice_work)
-  Screen {
-    app: App { picker: Picker.new(index, dates, nth_day(3)) },
-    session: ui.Session.new((72, rows)),
-  }
-}
-
-fn Screen.wait(edit self) -> tui.Frame {
-  @session.advance(pause_between_slices)
-  @press("")
-}
-
-fn Screen.wait_for_hits(edit self) -> tui.Frame {
-  while @app.picker.is_searching() { _ = @wait() }
-  @press("")
+  Screen.new(
+    Dimension.of(history),
+    (72, rows),
+    now: nth_day(6),
+    moment: nth_day(3),
+    slice_work: slice_work,
+  )
 }
 
 test "a slow search shows no hit or key until it's done, and Esc doesn't wait for it" {
@@ -810,16 +753,11 @@ test "a timed file is refused or answers as its rows say, at each end and a nano
   }
 
   (dimension, timing) = file.load() else panic("it has no fault")
-  index = Index.new(dimension, day("2024-06-01"))
   for (start, end) in file.spans() {
     for nanos in [start - 1, start, min(end, 9 * one_day) - 1, min(end, 9 * one_day)] {
       asked = stamp.Stamp.parse(in_full(nanos)) else panic("it's well formed")
       moment = timing.moment_for(asked) else panic("it has no zone")
-      var screen = Screen {
-        app: App { picker: Picker.new(index, timing, moment) },
-        session: ui.Session.new((80, 12)),
-      }
-
+      var screen = Screen.new(dimension, (80, 12), timing, moment: moment)
       expect answer_rows(screen.press("")) == file.answer_rows(nanos)
     }
   }
