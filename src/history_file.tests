@@ -221,7 +221,7 @@ test "a line of spaces doesn't hide the bars between the cells" {
 }
 
 test "the column that's called missing is the one that is, whatever the separator" {
-  text = " \nsurrogate_key,member_id,name,valid_from\n".replace(",", each(Mark.all).text)
+  text = " \nsurrogate_key,member_id,name,valid_from\n".replace(",", each(Separator.all).text)
   expect parse(text, Layout {}) fails Problem.missing_column("valid_to")
 }
 
@@ -256,25 +256,25 @@ test "versions that are written out read back the same" (sketches: List<Sketch>)
   expect versions_in(header + rows.join(""), Layout {}) == written
 }
 
-table Mark  | text: Str {
-  comma     | ","
-  semicolon | ";"
-  tab       | "\t"
-  bar       | "|"
+table Separator | text: Str {
+  comma         | ","
+  semicolon     | ";"
+  tab           | "\t"
+  bar           | "|"
 }
 
-type Marks = List<Mark> where it.size <= 8
+type Separators = List<Separator> where it.size <= 8
 type Gaps = List<samples.Few> where it.size <= 6
 
-// `marks` go in every name, and in the heading of a column that's ignored. `gaps` chooses what's
+// `strays` go in every name, and in the heading of a column that's ignored. `gaps` chooses what's
 // above each row.
 test "a file reads the same with any separator, whatever its cells and blank rows hold" (
   sketches: List<Sketch>,
-  separator: Mark,
-  marks: Marks,
+  separator: Separator,
+  strays: Separators,
   gaps: Gaps,
 ) {
-  note = marks.map(mark => "{mark.text}x").join("")
+  note = strays.map(stray => "{stray.text}x").join("")
   var rows: List<List<Text>> = [headings + ["note{note}"]]
   written = sketched(sketches).map(version => Version { ..version, name: version.name + note })
   for version in written { rows.push(cells_of(version) + [""]) }

@@ -29,6 +29,15 @@ pub fn versions(rows: [(Str, Str, Str, Str, Str)]) -> List<Version> {
   })
 }
 
+// Returns so many versions, whose keys are k0, k1 and so on. `row_at` gives each its member, its
+// name and its interval.
+pub fn numbered(count: Size, row_at: fn(Size) -> (Text, Text, Interval)) -> List<Version> {
+  List.filled_by(count, position => {
+    (member, name, valid) = row_at(position)
+    Version { row: position + 2, key: "k{position}", member, name, valid }
+  })
+}
+
 pub fn dimension_of(rows: [(Str, Str, Str, Str, Str)]) -> Dimension {
   Dimension.of(versions(rows)) catch overlap { panic("{overlap.text(times)}") }
 }
@@ -87,10 +96,10 @@ pub fn nth_day(offset: Int) -> Instant {
 }
 
 pub fn sketched(sketches: [Sketch]) -> List<Version> {
-  List.filled_by(sketches.size, at => {
+  numbered(sketches.size, at => {
     Sketch { member, name, start, days } = sketches[at]
     valid = Interval { start: nth_day(start), end: days.map(count => nth_day(start + count)) }
-    Version { row: at + 2, key: "k{at}", member: "M{member}", name: names[name], valid }
+    ("M{member}", names[name], valid)
   })
 }
 

@@ -7,11 +7,13 @@ import ./hit { Hit }
 import ./matcher { match_offsets, query }
 import ./stretches { Stretch }
 import ./version { Version }
-import ./samples { Sketch, customers, day, member_of, nth_day, sketched, versions, without_clashes }
+import ./samples {
+  Sketch, customers, day, dimension_of, numbered, member_of, nth_day, sketched, without_clashes,
+}
 import ./interval { Interval }
 
 fn index_of(rows: [(Str, Str, Str, Str, Str)]) -> Index {
-  Index.new(Dimension.of(versions(rows)), day("2024-06-01"))
+  Index.new(dimension_of(rows), day("2024-06-01"))
 }
 
 // Describes each hit by its current name, and any other name that matched.
@@ -258,12 +260,8 @@ test "a name that was never valid isn't current, unless the member had no other"
 }
 
 test "a large dimension loses no member and repeats none" {
-  rows = List.filled_by(900, at => Version {
-    row: at + 2,
-    key: "{at}",
-    member: "M{at / 3}",
-    name: "Shop {at}",
-    valid: interval.Interval { start: nth_day(at), end: nth_day(at + 1) },
+  rows = numbered(900, at => {
+    ("M{at / 3}", "Shop {at}", Interval { start: nth_day(at), end: nth_day(at + 1) })
   })
 
   members = find(Index.new(Dimension.of(rows), nth_day(0)), "shop")
@@ -385,19 +383,14 @@ test "an exact name may differ in just the case and accents that the search igno
 // The matcher changes to other code at 256 names, and again for a name that's long or isn't ASCII.
 test "in a large dimension, any kind of old name finds just the members that had it" {
   old_names = ["Acme", "Müller", "Ромашка", "Quay " + "and sons ".repeat(30)]
-  rows = List.filled_by(400, at => Version {
-    row: at + 2,
-    key: "{at}",
-    member: "M{at / 2}",
-    name: if at % 2 == 0 { old_names[at / 2 % 4] } else { "Zip {at}" },
-    valid: interval.Interval { start: nth_day(at % 2), end: nth_day(at % 2 + 1) },
+  rows = numbered(400, at => {
+    name = if at % 2 == 0 { old_names[at / 2 % 4] } else { "Zip {at}" }
+    ("M{at / 2}", name, Interval { start: nth_day(at % 2), end: nth_day(at % 2 + 1) })
   })
 
   index = Index.new(Dimension.of(rows), nth_day(1))
   name = each(old_names)
-  expect find(index, name)
-      .map(member => copy index.dimension.members.at(member).natural_key)
-      .sorted()
+  expect members_found(index, name).sorted()
     == rows.filter(row => row.name == name).map(row => copy row.member).sorted()
 }
 
@@ -514,12 +507,11 @@ type Renames = List<(samples.Few, Spelled)> where it.size <= 12
 
 // Each row lasts until its member's next one, and they start a day apart.
 fn renamed(renames: Renames) -> List<Version> {
-  List.filled_by(renames.size, at => {
+  numbered(renames.size, at => {
     (member, name) = renames[at]
     days = renames[at + 1..].find_where(next => next.0 == member)
     end = days.map(count => nth_day(at + 1 + count))
-    valid = interval.Interval { start: nth_day(at), end }
-    Version { row: at + 2, key: "k{at}", member: "M{member}", name: name.text(), valid }
+    ("M{member}", name.text(), Interval { start: nth_day(at), end })
   })
 }
 
@@ -573,12 +565,8 @@ test "scoring each name by itself gives the order that the matcher does" (
   drawn: Spelled,
 ) {
   names = renames.map(((_, name)) => name.text()) + ["Quay 20 " + "and sons ".repeat(60)]
-  rows = List.filled_by(260, at => Version {
-    row: at + 2,
-    key: "{at}",
-    member: "M{at}",
-    name: names[at % names.size],
-    valid: samples.between("2010-01-01", ""),
+  rows = numbered(260, at => {
+    ("M{at}", names[at % names.size], samples.between("2010-01-01", ""))
   })
 
   whole = Index.new(Dimension.of(rows), nth_day(0))
@@ -672,12 +660,8 @@ fn keys_found(index: Index, typed: Str) -> List<Text> {
 }
 
 test "each of 400 products that are named by their sizes is selected by its own name" {
-  rows = List.filled_by(400, at => Version {
-    row: at + 2,
-    key: "{at}",
-    member: "P{at}",
-    name: "Tile {at / 20 + 1} x {at % 20 + 1}",
-    valid: samples.between("2010-01-01", ""),
+  rows = numbered(400, at => {
+    ("P{at}", "Tile {at / 20 + 1} x {at % 20 + 1}", samples.between("2010-01-01", ""))
   })
 
   index = Index.new(Dimension.of(rows), nth_day(0))
