@@ -1,7 +1,7 @@
 // Runs the built program on 4,000 rows, which any kind of build loads at once.
-import ./analyst
+import ./finding_keys
 
 fn main() {
-  analyst.find_a_key(member_count: 1000, wanted: 456)
-  analyst.find_a_timed_key(member_count: 1000, wanted: 456)
+  finding_keys.find_a_key(member_count: 1000, wanted: 456)
+  finding_keys.find_a_timed_key(member_count: 1000, wanted: 456)
 }
