@@ -1,8 +1,8 @@
-// Whatever a million names are like, keys that come faster than the screen can follow mustn't
-// leave Enter or Esc waiting behind a search for each one.
+// Types a whole search at once, on a million slow names. Whatever those are like, that mustn't
+// leave Enter or Esc waiting behind a search for each letter.
 import ./analyst
-import ./histories { million }
-import ./key_codes { enter, escape }
+import ./histories { company, million }
+import ./key_codes { enter, escape, page_down }
 
 fn type_at_once(search: Str) {
   analyst.type_ahead(million, "{search} 123456", 0s, enter, exit_code: 0, printed: "123456")
@@ -23,4 +23,15 @@ fn main() {
   // A few that it's slow on, among many that it's fast on.
   histories.save_a_million(member => histories.title(member, if member % 4 == 0 { 48 } else { 3 }))
   type_at_once("stainless steel water bottle")
+
+  // Page Down has to wait for the hits, and for the 11 that fit to be laid out.
+  histories.save_a_million(_ => company)
+  analyst.type_ahead(
+    million,
+    "Ромашка",
+    0s,
+    "{page_down}{page_down}{enter}",
+    exit_code: 0,
+    printed: "20",
+  )
 }
