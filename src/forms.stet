@@ -7,6 +7,7 @@
 import unicode
 import ./spaces { with_single_spaces, without_marks }
 
+// One name, in both of those forms.
 pub data Name { written: Str, searchable: Str }
 
 // Returns a name without its marks, and with its characters in their plain forms.

@@ -9,7 +9,7 @@ import ./search_meaning { is_true_listing, lists_names_of }
 import ./version { Version }
 import ./workload { SliceWork, Workload, usual_slice_work }
 
-// One of a member's names. It's told by a version that has it.
+// One of a member's names, given as a version that has it.
 pub data Listing { member: Id<Member>, version: Id<Version> }
 
 pub type Index {

@@ -67,7 +67,7 @@ spec fn has_typed_letters(typed: Str, searchable: Str, unmarked: Str) -> Bool {
     and FullName(typed).has_letters_of(Spelling.of_unmarked(unmarked))
 }
 
-// Two names that differ only in their marks are plainly both exact, or neither.
+// This drops the marks first, so that the prover sees that they make no difference.
 pub spec fn is_exact(typed: Str, written: Str) -> Bool {
   opaque
   has_typed_letters(typed, searchable_form(written), without_marks(written))
