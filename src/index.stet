@@ -21,15 +21,19 @@ pub type Index {
   pub readonly listings: List<Listing>,
   // The same names, in a list of their own for the matcher.
   pub readonly searchable_names: List<Text>,
+  // Whether each of those is written just the same, as most are. It only spares `name_at` a lookup.
+  is_unconverted: List<Bool>,
   pub readonly workload: Workload,
 }
   // Every name that a member has had is listed for that member.
   claim every member: Id<Member> { lists_names_of(@dimension, member, @listings) }
   // No name is listed for a member that never had it.
   claim every listing in @listings { is_true_listing(@dimension, listing) }
-  claim @searchable_names.size == @listings.size
+  claim @searchable_names.size == @listings.size and @is_unconverted.size == @listings.size
   claim every at, listing in @listings {
     @searchable_names[at] == searchable_form(@dimension.versions.at(listing.version).name)
+      and @is_unconverted[at]
+        == (@searchable_names[at] == @dimension.versions.at(listing.version).name)
   }
 
 // A test can pass a smaller `slice_work`, to have a few names treated as a million would be.
@@ -41,17 +45,27 @@ pub fn Index.new(
   claim identical(result.dimension, old dimension) and result.now == now
 
   listings = list_names(dimension, now)
-  searchable_names =
-    listings.map(listing => searchable_form(dimension.versions.at(listing.version).name))
+  var searchable_names = List<Text>(), is_unconverted = List<Bool>()
+  searchable_names.reserve(listings.size)
+  for listing in listings {
+    written = dimension.versions.at(listing.version).name
+    searchable = searchable_form(written)
+    is_unconverted.push(searchable == written)
+    searchable_names.push(searchable)
+  }
+
   workload = Workload.of(searchable_names, slice_work)
-  Index { dimension, now, listings, searchable_names, workload }
+  Index { dimension, now, listings, searchable_names, is_unconverted, workload }
 }
 
 pub fn Index.name_at(self, position: Size) -> Name {
   require position < @listings.size
+  claim result.written == @dimension.versions.at(@listings[position].version).name
+  claim result.searchable == @searchable_names[position]
 
-  written = @dimension.versions.at(@listings[position].version).name
-  Name { written, searchable: @searchable_names[position] }
+  searchable = @searchable_names[position]
+  if @is_unconverted[position] { return Name { written: searchable, searchable } }
+  Name { written: @dimension.versions.at(@listings[position].version).name, searchable }
 }
 
 pub fn Index.has_current_name_at(self, position: Size) -> Bool {

@@ -110,6 +110,7 @@ fn owners_of(index: Index, exact: [Size], rest: [Size]) -> RankedMembers {
   }
 
   var members = List<Id<Member>>(), seen = Set<Id<Member>>(), exact_count: Size = 0
+  seen.reserve(min(rest.size, index.dimension.members.by_id.size()))
   ranking = exact + rest
   for rank, position in ranking {
     invariant every member in seen { members.has(member) }
@@ -118,8 +119,7 @@ fn owners_of(index: Index, exact: [Size], rest: [Size]) -> RankedMembers {
     }
 
     member = index.listings[position].member
-    if seen.has(member) { continue }
-    seen.add(member)
+    if not seen.add(member) { continue }
     members.push(member)
     if rank < exact.size { exact_count = members.size }
   }
