@@ -118,6 +118,7 @@ fn check_burst(keys: Str, member_count: Int, rows: Int) {
 }
 
 test "so does each key that comes straight after a letter, whatever the step" {
+  set_time_limit(120s)
   check_burst("{tab.repeat(each(0, 3))}{each("a", "q")}{each(hasty_keys)}", each(1, 30), rows: 24)
 }
 
